@@ -1,0 +1,28 @@
+// What the scenario tests share. They run the real server on a simulated network, disk and clock.
+import json
+import server/scenarios { Reply, TestClient, anonymous, as_user }
+import ./main
+
+pub fn with_server(scene: fn()) {
+  settings: List<Text> = ["SUPERVISOR_NAME=sue", "SUPERVISOR_PASSWORD=sue password"]
+  scenarios.run(main.main, settings: settings, scene)
+}
+
+pub fn try_login(name: Str, password: Str) -> Reply {
+  anonymous().post("/login", json.object().put("name", name).put("password", password).finish())
+}
+
+pub fn log_in(name: Str) -> TestClient {
+  as_user(name).with_login(try_login(name, "{name} password"))
+}
+
+// Returns a request for a grid whose sheets are 1,000 wide and 800 high.
+pub fn grid_json(columns: Int = 3, rows: Int = 2, tolerance: Int = 5) -> Text {
+  json.object()
+    .put("columns", columns)
+    .put("rows", rows)
+    .put("sheet_width", 1_000)
+    .put("sheet_height", 800)
+    .put("tolerance", tolerance)
+    .finish()
+}
