@@ -12,7 +12,7 @@ pub fn try_login(name: Str, password: Str) -> Reply {
   anonymous().post("/login", json.object().put("name", name).put("password", password).finish())
 }
 
-pub fn log_in(name: Str) -> TestClient {
+pub fn signed_in(name: Str) -> TestClient {
   as_user(name).with_login(try_login(name, "{name} password"))
 }
 
@@ -26,3 +26,15 @@ pub fn grid_json(columns: Int = 3, rows: Int = 2, tolerance: Int = 5) -> Text {
     .put("tolerance", tolerance)
     .finish()
 }
+
+pub fn member_json(name: Str, role: Str) -> Text {
+  json.object().put("name", name).put("password", "{name} password").put("role", role).finish()
+}
+
+pub fn hire(supervisor: TestClient, name: Str, role: Str) -> TestClient {
+  expect supervisor.post("/members", member_json(name, role)).status() == 201
+  signed_in(name)
+}
+
+// Returns a refusal's status and code, as in "409 stale".
+pub fn refusal(reply: Reply) -> Text { "{reply.status()} {reply.text_at("error")}" }
