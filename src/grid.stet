@@ -15,3 +15,38 @@ pub data Grid {
 }
 
 pub Grid is Json
+
+pub type SheetIndex = Int where 0 <= it < 10_000
+
+// It's written as in "3-0", for the fourth sheet from the west in the southernmost row.
+pub data SheetId { column: SheetIndex, row: SheetIndex }
+pub SheetId is Ordered
+
+pub SheetId is Shown {
+  fn text(self) -> Text { "{@column}-{@row}" }
+}
+
+pub SheetId is FromText {
+  misfit = "must be a column and a row, as in 3-0"
+
+  fn read(text: Str) -> SheetId? {
+    (before, after) = text.cut('-')
+    column = try SheetIndex.of(try before.to_int())
+    row = try SheetIndex.of(try (try after).to_int())
+    sheet = SheetId { column, row }
+    if "{sheet}" == text { sheet } else { none }
+  }
+}
+
+// A sheet includes its edges, so neighbors share theirs.
+pub data Bounds { west: Int, south: Int, east: Int, north: Int }
+pub Bounds is Json
+
+pub fn Grid.has_sheet(self, sheet: SheetId) -> Bool {
+  sheet.column < @columns and sheet.row < @rows
+}
+
+pub fn Grid.bounds(self, sheet: SheetId) -> Bounds {
+  (west, south) = (sheet.column * @sheet_width, sheet.row * @sheet_height)
+  Bounds { west, south, east: west + @sheet_width, north: south + @sheet_height }
+}

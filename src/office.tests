@@ -38,3 +38,18 @@ pub fn hire(supervisor: TestClient, name: Str, role: Str) -> TestClient {
 
 // Returns a refusal's status and code, as in "409 stale".
 pub fn refusal(reply: Reply) -> Text { "{reply.status()} {reply.text_at("error")}" }
+
+// A supervisor, a surveyor and two editors.
+pub data Office { sue: TestClient, sam: TestClient, ed: TestClient, eve: TestClient }
+
+// Runs the scene in an office that has the grid of `grid_json()`.
+pub fn with_office(scene: fn(Office)) {
+  with_server(() => {
+    sue = signed_in("sue")
+    expect sue.put("/grid", grid_json()).status() == 200
+    sam = hire(sue, "sam", "surveyor")
+    scene(Office { sue, sam, ed: hire(sue, "ed", "editor"), eve: hire(sue, "eve", "editor") })
+  })
+}
+
+pub fn lock(editor: TestClient, sheet: Str) -> Reply { editor.put("/sheets/{sheet}/lock", "") }

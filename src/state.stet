@@ -1,22 +1,59 @@
 // The stored data, and the rules that every change to it has to follow.
+import error
+import json { Json }
 import server/saved_state { Tx }
 import server/store
 import ./access { Role }
-import ./grid { Grid }
+import ./grid { Grid, SheetId }
 
-pub type State { pub grid: Grid? = none }
+// How long a lock lasts unless its holder renews it.
+pub const lock_lifetime = 30m
+
+pub data Lock { holder: Text, expires_at: Moment }
+pub Lock is Json
+
+pub type State {
+  pub grid: Grid? = none,
+
+  // A lock that has run out stays here until someone replaces it.
+  pub locks: store.Table<SheetId, Lock> = store.Table(),
+}
+
 pub State is store.Tables
 
 pub const database = saved_state.Database<State>.new()
+
+// Returns the grid, or fails with 404 unless it has this sheet.
+pub fn State.grid_with(self, sheet: SheetId) -> Grid {
+  if @grid is some(layout) and layout.has_sheet(sheet) { return layout }
+  fail error.not_found()
+}
+
+pub fn State.current_lock(self, sheet: SheetId, now: Moment) -> Lock? {
+  lock = try @locks.get(sheet)
+  if now < lock.expires_at { lock } else { none }
+}
 
 pub State is saved_state.Stored {
   keeps_members = true
 
   // This runs after every change, whichever route made it. If a rule is broken, nothing is saved.
   fn rules(before: State, after: State, edit tx: Tx) {
-    State { grid } = after  // A new table won't compile until it's listed here.
+    State { grid: layout, locks } = after  // A new table won't compile until it's listed here.
+    is_editor = tx.role == Role.editor.level
+    is_supervisor = tx.role == Role.supervisor.level
 
-    set_by_supervisor = grid == before.grid or tx.role == Role.supervisor.level
-    tx.guard_rule("only a supervisor sets the grid", set_by_supervisor)
+    tx.guard_rule("only a supervisor sets the grid", layout == before.grid or is_supervisor)
+
+    locks_are_respected = locks.all_changes(before.locks, (_, old_lock, new_lock) => {
+      is_another_editors =
+        old_lock is some(held) and held.holder != tx.user_id and tx.now < held.expires_at
+      match new_lock {
+        some(lock) => is_editor and lock.holder == tx.user_id and not is_another_editors
+        none => is_supervisor or not is_another_editors
+      }
+    })
+
+    tx.guard_rule("an editor can't take or end another's lock", locks_are_respected)
   }
 }

@@ -1,0 +1,6 @@
+test "a sheet's id reads back" (sheet: SheetId) { expect SheetId.read("{sheet}") == sheet }
+
+test "a sheet's id has only one spelling" {
+  expect SheetId.read(each("", "1", "1-", "-1-1", "1--1", "01-1", "+1-1", "1-1-1", "10000-0"))
+    is none
+}
