@@ -50,3 +50,19 @@ pub fn Grid.bounds(self, sheet: SheetId) -> Bounds {
   (west, south) = (sheet.column * @sheet_width, sheet.row * @sheet_height)
   Bounds { west, south, east: west + @sheet_width, north: south + @sheet_height }
 }
+
+pub type Coordinate = Int where 0 <= it <= 10_000_000_000_000
+
+// x runs east and y runs north, from the grid's south-west corner.
+pub data Point { x: Coordinate, y: Coordinate }
+pub Point is Json
+
+pub fn Grid.covers(self, sheet: SheetId, point: Point) -> Bool {
+  Bounds { west, south, east, north } = @bounds(sheet)
+  @has_sheet(sheet) and west <= point.x <= east and south <= point.y <= north
+}
+
+// Returns whether the two put every sheet in the same place.
+pub fn Grid.has_same_sheets(self, other: Grid) -> Bool {
+  Grid { ..self, tolerance: other.tolerance } == other
+}

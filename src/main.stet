@@ -11,12 +11,14 @@ import server/members
 import server/saved_state
 import ./access { Role }
 import ./accounts
+import ./proposals
 import ./sheets
 import ./state { database }
 
 fn add_routes(edit router: http.Router<Text>) {
   accounts.add_routes(edit router)
   sheets.add_routes(edit router)
+  proposals.add_routes(edit router)
   router.health("/healthz", () => true)
 }
 
@@ -29,7 +31,11 @@ fn main() {
   host = settings.host("HOST") else "127.0.0.1"
   port = settings.port("PORT") else 8080
   supervisor = Role.supervisor.level
-  http_config = http.Config { max_body: 65_536, staff_role: supervisor, logged_params: ["id"] }
+  http_config = http.Config {
+    max_body: 65_536,
+    staff_role: supervisor,
+    logged_params: ["id", "sheet"],
+  }
 
   // Check the settings first, since opening the data may upgrade it, and that can't be undone.
   http_config.validate(host)

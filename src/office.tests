@@ -53,3 +53,16 @@ pub fn with_office(scene: fn(Office)) {
 }
 
 pub fn lock(editor: TestClient, sheet: Str) -> Reply { editor.put("/sheets/{sheet}/lock", "") }
+
+// Returns the JSON for a drawing of a line.
+pub fn line(kind: Str, name: Str, points: [(Int, Int)]) -> Text {
+  written = points.map(((x, y)) => "\{\"x\":{x},\"y\":{y}}").join(",")
+  "\{\"type\":\"{kind}\",\"name\":\"{name}\",\"geometry\":\{\"line\":[{written}]}}"
+}
+
+// Returns a road in the middle of sheet 0-0.
+pub fn road(name: Str) -> Text { line("road", name, [(100, 100), (200, 200)]) }
+
+pub fn propose_addition(surveyor: TestClient, sheet: Str, drawing: Str) -> Reply {
+  surveyor.post("/sheets/{sheet}/proposals", "\{\"action\":\"add\",\"drawing\":{drawing}}")
+}

@@ -19,6 +19,13 @@ pub fn add_routes(edit router: http.Router<Text>) {
 fn set_grid(caller: SignedIn<Text>, request: Request, wanted: Grid) -> Response {
   database.write(request, caller, (state, tx) => {
     access.permit(tx.role, :supervisor)
+    if not state.allows_grid(wanted) {
+      fail error.conflict(
+        "the grid is in use, so only its tolerance can change",
+        code: "grid_in_use",
+      )
+    }
+
     state.grid = wanted
     http.json_of(200, wanted)
   })

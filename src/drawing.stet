@@ -1,0 +1,34 @@
+// What a feature looks like on its sheet.
+import json { Json }
+import unicode
+import ./grid { Grid, Point, SheetId }
+
+pub type Kind = Text
+  where 1 <= it.size <= 40 and it.bytes.all(byte => byte is 'a'..='z' | '0'..='9' | '_'),
+    "must be 1 to 40 lower-case letters, digits or underscores"
+
+pub type Name = Text where it.size <= 400
+
+pub type Line = List<Point>
+  where 2 <= it.size <= 10_000 and it.any(point => point != it[0]),
+    "must have 2 to 10,000 points, which aren't all the same"
+
+pub type Geometry = point(Point) | line(Line)
+
+// A feature that has no name has "".
+pub data Drawing { kind: Kind, name: Name = "", geometry: Geometry }
+pub Drawing is Json { kind as "type" }
+
+// A sheet is a rectangle, so a line is inside it if all of its points are.
+pub fn Drawing.fits(self, layout: Grid, sheet: SheetId) -> Bool {
+  match @geometry {
+    :point(point) => layout.covers(sheet, point)
+    :line(points) => points.all(point => layout.covers(sheet, point))
+  }
+}
+
+// Gives names that print the same one spelling, so that they can be compared with `==`. Returns
+// none if that spelling is too long.
+pub fn Drawing.with_normalized_name(self) -> Drawing? {
+  Drawing { ..self, name: try Name.of(unicode.nfc(unicode.trim(@name))) }
+}

@@ -1,0 +1,72 @@
+import server/scenarios
+import ./office { Office, grid_json, line, propose_addition, refusal, road, with_office }
+
+with scenarios
+
+test "a surveyor's proposals join the queue in order" {
+  with_office(Office { sue, sam, ed, .. } => {
+    for client in [sue, ed] {
+      expect refusal(propose_addition(client, "0-0", road("A"))) == "403 wrong_role"
+    }
+
+    first = propose_addition(sam, "0-0", road("A"))
+    expect first.status() == 201 and first.json_at("drawing") == road("A")
+    expect ed.get("/proposals/{first.text_at("id")}").body == first.body
+    well = `{"type":"well","geometry":{"point":{"x":1500,"y":5}}}`
+    second = propose_addition(sam, "1-0", well)
+
+    page = ed.get("/proposals?limit=1")
+    expect page.json_at("items") == "[{first.body}]"
+    expect ed.get("/proposals?from={page.text_at("next")}").json_at("items") == "[{second.body}]"
+    expect ed.get("/proposals?sheet=1-0").json_at("items") == "[{second.body}]"
+    expect ed.get("/proposals?status=merged").json_at("items") == "[]"
+    expect ed.get("/proposals?sheet=3-0").status() == 404
+  })
+}
+
+test "a drawing may reach its sheet's edges, and no further" {
+  with_office(Office { sam, .. } => {
+    diagonal = line("road", "", [(1_000, 800), (2_000, 1_600)])
+    expect propose_addition(sam, "1-1", diagonal).status() == 201
+    expect propose_addition(sam, "3-0", diagonal).status() == 404
+    for outside in [(999, 900), (2_001, 900), (1_500, 799), (1_500, 1_601)] {
+      detour = line("road", "", [(1_100, 900), outside, (1_200, 900)])
+      expect refusal(propose_addition(sam, "1-1", detour)) == "422 off_sheet"
+    }
+
+    well = `{"type":"well","geometry":{"point":{"x":5,"y":5}}}`
+    expect refusal(propose_addition(sam, "1-1", well)) == "422 off_sheet"
+  })
+}
+
+test "a malformed drawing is refused" {
+  with_office(Office { sam, .. } => {
+    for drawing in [
+      line("road", "", []),
+      line("road", "", [(1, 1)]),
+      line("road", "", [(1, 1), (1, 1)]),
+      line("road", "", [(1, 1), (-1, 1)]),
+      line("Road", "", [(1, 1), (2, 2)]),
+      road("a".repeat(401)),
+      road("\u{958}".repeat(100)),  // Each of these is twice as long once it's normalized.
+    ] {
+      expect propose_addition(sam, "0-0", drawing).status() == 400
+    }
+  })
+}
+
+test "names that print the same are saved the same" {
+  with_office(Office { sam, .. } => {
+    expect propose_addition(sam, "0-0", road(" Alle\u{301}e ")).text_at("drawing.name")
+      == "All\u{e9}e"
+  })
+}
+
+test "once there's a proposal, only the grid's tolerance can change" {
+  with_office(Office { sue, sam, .. } => {
+    expect sue.put("/grid", grid_json(columns: 4)).status() == 200
+    expect propose_addition(sam, "0-0", road("A")).status() == 201
+    expect refusal(sue.put("/grid", grid_json(columns: 3))) == "409 grid_in_use"
+    expect sue.put("/grid", grid_json(columns: 4, tolerance: 0)).status() == 200
+  })
+}
