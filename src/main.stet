@@ -11,6 +11,7 @@ import server/members
 import server/saved_state
 import ./access { Role }
 import ./accounts
+import ./features
 import ./proposals
 import ./sheets
 import ./state { database }
@@ -19,6 +20,7 @@ fn add_routes(edit router: http.Router<Text>) {
   accounts.add_routes(edit router)
   sheets.add_routes(edit router)
   proposals.add_routes(edit router)
+  features.add_routes(edit router)
   router.health("/healthz", () => true)
 }
 

@@ -66,3 +66,11 @@ pub fn road(name: Str) -> Text { line("road", name, [(100, 100), (200, 200)]) }
 pub fn propose_addition(surveyor: TestClient, sheet: Str, drawing: Str) -> Reply {
   surveyor.post("/sheets/{sheet}/proposals", "\{\"action\":\"add\",\"drawing\":{drawing}}")
 }
+
+pub fn merge(editor: TestClient, proposal: Reply) -> Reply {
+  editor.post("/proposals/{proposal.text_at("id")}/merge", "")
+}
+
+pub fn reject(editor: TestClient, proposal: Reply) -> Reply {
+  editor.post("/proposals/{proposal.text_at("id")}/reject", `{"reason":"not on the photo"}`)
+}

@@ -14,6 +14,8 @@ const max_pending_per_surveyor = 10_000
 pub fn add_routes(edit router: http.Router<Text>) {
   router.read("GET /proposals", list)
   router.read("GET /proposals/:id", show)
+  router.write("POST /proposals/:id/merge", merge)
+  router.write("POST /proposals/:id/reject", reject)
 
   // This leaves room for the longest line, even if it's indented.
   router.with(http.Options { max_body: 2 << 20 }, group => {
@@ -22,6 +24,8 @@ pub fn add_routes(edit router: http.Router<Text>) {
 }
 
 type Action = add
+
+data DecisionView { editor: Text, decided_at: Moment, reason: Text }
 
 data ProposalView {
   id: Text,
@@ -33,13 +37,31 @@ data ProposalView {
   author: Text,
   proposed_at: Moment,
   status: Status,
+  decision: DecisionView?,
 }
 
 ProposalView is Json
 
 fn view_of(id: Str, proposal: Proposal) -> ProposalView {
-  Proposal { sheet, feature_id, drawing, note, author, proposed_at, status } = proposal
-  ProposalView { id, sheet, action: :add, feature_id, drawing, note, author, proposed_at, status }
+  Proposal { sheet, feature_id, drawing, note, author, proposed_at, .. } = proposal
+  decision = proposal.decision.map(made => DecisionView {
+    editor: made.editor,
+    decided_at: made.decided_at,
+    reason: made.reason,
+  })
+
+  ProposalView {
+    id,
+    sheet,
+    action: :add,
+    feature_id,
+    drawing,
+    note,
+    author,
+    proposed_at,
+    status: proposal.status(),
+    decision,
+  }
 }
 
 data Filter { status: Status = :pending, sheet: SheetId?, from: Text = "", limit: PageSize = 100 }
@@ -93,5 +115,21 @@ fn propose(caller: SignedIn<Text>, request: Request, sheet: SheetId, new: NewPro
 
     state.proposals.insert(id, proposal)
     http.json_of(201, view_of(id, proposal))
+  })
+}
+
+fn merge(caller: SignedIn<Text>, request: Request, id: Str) -> Response {
+  database.write(request, caller, (state, tx) => {
+    merged = state.decide(tx, id, is_merged: true, reason: "")
+    http.json_of(200, view_of(id, merged))
+  })
+}
+
+data Rejection is Json { reason: Remark }
+
+fn reject(caller: SignedIn<Text>, request: Request, id: Str, sent: Rejection) -> Response {
+  database.write(request, caller, (state, tx) => {
+    rejected = state.decide(tx, id, is_merged: false, reason: sent.reason)
+    http.json_of(200, view_of(id, rejected))
   })
 }

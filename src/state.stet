@@ -16,6 +16,8 @@ pub Lock is Json
 pub type Remark = Text where it.size <= 2_000
 pub type Status = pending | merged | rejected
 
+pub data Decision { is_merged: Bool, editor: Text, decided_at: Moment, reason: Remark = "" }
+
 pub data Proposal {
   sheet: SheetId,
   feature_id: Text,
@@ -23,7 +25,14 @@ pub data Proposal {
   note: Remark,
   author: Text,
   proposed_at: Moment,
-  status: Status = :pending,
+  decision: Decision? = none,
+}
+
+pub fn Proposal.status(self) -> Status {
+  match @decision {
+    none => :pending
+    some(decision) => if decision.is_merged { :merged } else { :rejected }
+  }
 }
 
 pub data ProposalIndexes {
@@ -34,11 +43,13 @@ pub data ProposalIndexes {
 
 pub ProposalIndexes is store.Indexes<Text, Proposal> {
   fn add_keys(edit self, _id: Text, proposal: Proposal) {
-    @status.add(proposal.status.name)
-    @sheet_and_status.add((proposal.sheet, proposal.status.name))
-    if proposal.status is :pending { @pending_author.add(proposal.author) }
+    @status.add(proposal.status().name)
+    @sheet_and_status.add((proposal.sheet, proposal.status().name))
+    if proposal.decision is none { @pending_author.add(proposal.author) }
   }
 }
+
+pub data Feature { drawing: Drawing, proposal_id: Text }
 
 pub type State {
   pub grid: Grid? = none,
@@ -48,6 +59,9 @@ pub type State {
 
   // Their ids are in the order that they were proposed.
   pub proposals: store.Table<Text, Proposal, store.InMemory, ProposalIndexes> = store.Table(),
+
+  // The working map, by sheet and feature id.
+  pub features: store.Table<(SheetId, Text), Feature> = store.Table(),
 }
 
 pub State is store.Tables
@@ -70,13 +84,37 @@ pub fn State.current_lock(self, sheet: SheetId, now: Moment) -> Lock? {
   if now < lock.expires_at { lock } else { none }
 }
 
+// Merges or rejects a proposal as the user of `tx`, and returns it.
+pub fn State.decide(edit self, tx: Tx, id: Str, is_merged: Bool, take reason: Remark) -> Proposal {
+  access.permit(tx.role, :editor)
+  var proposal = error.found(@proposals.get(id))
+  if proposal.decision is not none {
+    fail error.conflict("this proposal is already {proposal.status()}", code: "already_decided")
+  }
+
+  if @current_lock(proposal.sheet, tx.now)?.holder != tx.user_id {
+    fail error.conflict("you don't hold this sheet's lock", code: "lock_not_held")
+  }
+
+  if is_merged {
+    @features.put((proposal.sheet, proposal.feature_id), Feature {
+      drawing: proposal.drawing,
+      proposal_id: id,
+    })
+  }
+
+  proposal.decision = Decision { is_merged, editor: tx.user_id, decided_at: tx.now, reason }
+  @proposals.put(id, proposal)
+  proposal
+}
+
 pub State is saved_state.Stored {
   keeps_members = true
 
   // This runs after every change, whichever route made it. If a rule is broken, nothing is saved.
   fn rules(before: State, after: State, edit tx: Tx) {
     // A new table won't compile until it's listed here.
-    State { grid: layout, locks, proposals } = after
+    State { grid: layout, locks, proposals, features } = after
     is_editor = tx.role == Role.editor.level
     is_supervisor = tx.role == Role.supervisor.level
 
@@ -100,12 +138,59 @@ pub State is saved_state.Stored {
       if was is none and now is some(proposal) {
         tx.role == Role.surveyor.level
           and proposal.author == tx.user_id
-          and proposal.status is :pending
+          and proposal.decision is none
       } else {
         true
       }
     })
 
     tx.guard_rule("a proposal starts out pending, in its surveyor's name", proposed_by_surveyor)
+
+    decided_once = proposals.all_changes(before.proposals, (_, was, now) => match (was, now) {
+      (none, _) => true
+      (some(pending), some(decided)) => Proposal { ..decided, decision: none } == pending
+      (some(_), none) => false
+    })
+
+    tx.guard_rule("a proposal is decided once, and never rewritten or removed", decided_once)
+
+    decided_by_holder = proposals.all_changes(before.proposals, (_, _, now) => {
+      if now is some(proposal) and proposal.decision is some(decision) {
+        is_editor
+          and decision.editor == tx.user_id
+          and before.locks.get(proposal.sheet) is some(lock)
+          and lock.holder == tx.user_id
+          and tx.now < lock.expires_at
+      } else {
+        true
+      }
+    })
+
+    tx.guard_rule(
+      "only the current holder of a sheet's lock decides its proposals",
+      decided_by_holder,
+    )
+
+    made_by_merging = features.all_changes(before.features, ((sheet, id), _, now) => {
+      now is some(feature)
+        and before.proposals.get(feature.proposal_id) is some(proposal)
+        and proposal.decision is none
+        and proposals.get(feature.proposal_id)?.decision?.is_merged == true
+        and proposal.sheet == sheet
+        and proposal.feature_id == id
+        and proposal.drawing == feature.drawing
+    })
+
+    tx.guard_rule("the map changes only by merging a proposal, as it was proposed", made_by_merging)
+
+    merges_are_applied = proposals.all_changes(before.proposals, (id, _, now) => {
+      if now is some(proposal) and proposal.decision?.is_merged == true {
+        features.get((proposal.sheet, proposal.feature_id))?.proposal_id == id
+      } else {
+        true
+      }
+    })
+
+    tx.guard_rule("a merged proposal reaches the map", merges_are_applied)
   }
 }
