@@ -13,10 +13,23 @@ pub fn add_routes(edit router: http.Router<Text>) {
   router.read("GET /sheets/:sheet/features/:id", show)
 }
 
-data FeatureView is Json { id: Text, sheet: SheetId, drawing: Drawing, proposal_id: Text }
+data FeatureView is Json {
+  id: Text,
+  sheet: SheetId,
+  version: Int,
+  drawing: Drawing,
+  proposal_id: Text,
+}
 
-fn view_of(sheet: SheetId, id: Str, feature: Feature) -> FeatureView {
-  FeatureView { id, sheet, drawing: feature.drawing, proposal_id: feature.proposal_id }
+// Returns none if the feature has been removed.
+fn view_of(sheet: SheetId, id: Str, feature: Feature) -> FeatureView? {
+  FeatureView {
+    id,
+    sheet,
+    version: feature.version,
+    drawing: try feature.drawing,
+    proposal_id: feature.proposal_id,
+  }
 }
 
 fn list(
@@ -35,5 +48,6 @@ fn list(
 }
 
 fn show(_: SignedIn<Text>, sheet: SheetId, id: Str) -> FeatureView {
-  view_of(sheet, id, error.found(database.state().features.get((sheet, id))))
+  feature = error.found(database.state().features.get((sheet, id)))
+  error.found(view_of(sheet, id, feature))
 }

@@ -1,7 +1,10 @@
 // How reviewing proposals changes the working map.
 import tasks
 import server/scenarios { move_clock }
-import ./office { Office, lock, merge, propose_addition, refusal, reject, road, with_office }
+import ./office {
+  Office, draw, lock, merge, propose_addition, propose_change, propose_removal, refusal, reject,
+  road, with_office,
+}
 
 with scenarios
 
@@ -62,5 +65,57 @@ test "a proposal that's merged and rejected together is decided once" {
 
     on_map = sam.get("/sheets/0-0/features").int_at("items.size")
     expect (merged, rejected, on_map) is (200, 409, 1) | (409, 200, 0)
+  })
+}
+
+test "a feature is changed and then removed" {
+  with_office(office => {
+    Office { sam, ed, .. } = office
+    id = draw(office, "0-0", road("Old"))
+    expect merge(ed, propose_change(sam, "0-0", id, 1, road("New"))).text_at("action") == "change"
+    changed = sam.get("/sheets/0-0/features/{id}")
+    expect changed.int_at("version") == 2 and changed.json_at("drawing") == road("New")
+
+    expect merge(ed, propose_removal(sam, "0-0", id, 2)).text_at("action") == "remove"
+    expect sam.get("/sheets/0-0/features/{id}").status() == 404
+    expect sam.get("/sheets/0-0/features").json_at("items") == "[]"
+    expect refusal(propose_change(sam, "0-0", id, each(2, 3), road("Back")))
+      == "404 no_such_feature"
+  })
+}
+
+test "a proposal that newer work has overtaken can only be rejected" {
+  with_office(office => {
+    Office { sam, ed, .. } = office
+    id = draw(office, "0-0", road("Old"))
+    rivals = ["First", "Second"].map(name => {
+      if each(true, false) {
+        propose_change(sam, "0-0", id, 1, road(name))
+      } else {
+        propose_removal(sam, "0-0", id, 1)
+      }
+    })
+
+    expect ed.get("/proposals").json_at("items.1.is_stale") == "false"
+    expect merge(ed, rivals[0]).status() == 200
+    newer_work = sam.get("/sheets/0-0/features").body
+
+    expect ed.get("/proposals").json_at("items.0.is_stale") == "true"
+    expect refusal(merge(ed, rivals[1])) == "409 stale"
+    expect reject(ed, rivals[1]).status() == 200
+    expect sam.get("/sheets/0-0/features").body == newer_work
+  })
+}
+
+test "when rival changes are merged together, one wins" {
+  with_office(office => {
+    Office { sam, ed, .. } = office
+    id = draw(office, "0-0", road("Old"))
+    rivals = ["A", "B", "C"].map(name => propose_change(sam, "0-0", id, 1, road(name)))
+    statuses = simulate(only: [], () => tasks.map_index(3, i => merge(ed, rivals[i]).status()))
+    expect statuses.sorted() == [200, 409, 409]
+
+    winner = rivals[statuses.find(200) else panic("one succeeded")]
+    expect sam.get("/sheets/0-0/features/{id}").json_at("drawing") == winner.json_at("drawing")
   })
 }

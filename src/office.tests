@@ -74,3 +74,35 @@ pub fn merge(editor: TestClient, proposal: Reply) -> Reply {
 pub fn reject(editor: TestClient, proposal: Reply) -> Reply {
   editor.post("/proposals/{proposal.text_at("id")}/reject", `{"reason":"not on the photo"}`)
 }
+
+pub fn propose_change(
+  surveyor: TestClient,
+  sheet: Str,
+  id: Str,
+  version: Int,
+  drawing: Str,
+) -> Reply {
+  target = "\"feature_id\":\"{id}\",\"base_version\":{version}"
+  surveyor.post(
+    "/sheets/{sheet}/proposals",
+    "\{\"action\":\"change\",{target},\"drawing\":{drawing}}",
+  )
+}
+
+pub fn propose_removal(surveyor: TestClient, sheet: Str, id: Str, version: Int) -> Reply {
+  body = json.object().put("action", "remove").put("feature_id", id).put("base_version", version)
+  surveyor.post("/sheets/{sheet}/proposals", body.finish())
+}
+
+// Has Ed lock the proposal's sheet and merge it.
+pub fn accept(office: Office, proposal: Reply) {
+  expect lock(office.ed, proposal.text_at("sheet")).status() == 200
+  expect merge(office.ed, proposal).status() == 200
+}
+
+// Puts a new feature on the map, and returns its id.
+pub fn draw(office: Office, sheet: Str, drawing: Str) -> Text {
+  proposal = propose_addition(office.sam, sheet, drawing)
+  accept(office, proposal)
+  proposal.text_at("feature_id")
+}

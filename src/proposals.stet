@@ -5,9 +5,9 @@ import server/http { Request, Response, SignedIn }
 import server/verbs { Verbs }
 import ./access
 import ./drawing { Drawing }
-import ./grid { SheetId }
+import ./grid { Grid, SheetId }
 import ./paging { Listing, PageSize }
-import ./state { Proposal, Remark, Status, database }
+import ./state { Proposal, Remark, State, Status, database }
 
 const max_pending_per_surveyor = 10_000
 
@@ -23,7 +23,17 @@ pub fn add_routes(edit router: http.Router<Text>) {
   })
 }
 
-type Action = add
+type Action = add | change | remove
+
+fn action_of(proposal: Proposal) -> Action {
+  if proposal.drawing is none {
+    :remove
+  } else if proposal.base_version == 0 {
+    :add
+  } else {
+    :change
+  }
+}
 
 data DecisionView { editor: Text, decided_at: Moment, reason: Text }
 
@@ -32,18 +42,20 @@ data ProposalView {
   sheet: SheetId,
   action: Action,
   feature_id: Text,
-  drawing: Drawing,
+  base_version: Int?,
+  drawing: Drawing?,
   note: Text,
   author: Text,
   proposed_at: Moment,
   status: Status,
+  is_stale: Bool,  // It's pending, but can only be rejected.
   decision: DecisionView?,
 }
 
 ProposalView is Json
 
-fn view_of(id: Str, proposal: Proposal) -> ProposalView {
-  Proposal { sheet, feature_id, drawing, note, author, proposed_at, .. } = proposal
+fn view_of(state: State, id: Str, proposal: Proposal) -> ProposalView {
+  Proposal { sheet, feature_id, base_version, drawing, note, author, proposed_at, .. } = proposal
   decision = proposal.decision.map(made => DecisionView {
     editor: made.editor,
     decided_at: made.decided_at,
@@ -53,13 +65,15 @@ fn view_of(id: Str, proposal: Proposal) -> ProposalView {
   ProposalView {
     id,
     sheet,
-    action: :add,
+    action: action_of(proposal),
     feature_id,
+    base_version: if base_version > 0 { base_version } else { none },
     drawing,
     note,
     author,
     proposed_at,
     status: proposal.status(),
+    is_stale: decision is none and state.is_stale(proposal),
     decision,
   }
 }
@@ -77,51 +91,85 @@ fn list(_: SignedIn<Text>, request: Request, filter: Filter) -> Listing<Proposal
       state.proposals.all_with_key(it => it.status, status)
     }
 
-    paging.listing(rows.page(filter.from, filter.limit, (id, proposal) => view_of(id, proposal)))
+    paging.listing(
+      rows.page(filter.from, filter.limit, (id, proposal) => view_of(state, id, proposal))
+    )
   })
 }
 
 fn show(_: SignedIn<Text>, id: Str) -> ProposalView {
-  view_of(id, error.found(database.state().proposals.get(id)))
+  saved = database.state()
+  view_of(saved, id, error.found(saved.proposals.get(id)))
 }
 
-data NewProposal is Json { action: Action, drawing: Drawing, note: Remark = "" }
+type Version = Size where it >= 1
+
+data NewProposal is Json {
+  action: Action,
+  feature_id: Text?,
+  base_version: Version?,
+  drawing: Drawing?,
+  note: Remark = "",
+}
+
+// Returns the feature that's to be changed or removed, and its version, or none for an addition.
+fn NewProposal.target(self) -> (Text, Size)? {
+  match (@action, @feature_id, @base_version, @drawing is not none) {
+    (:add, none, none, true) => none
+    (:change, some(id), some(version), true) | (:remove, some(id), some(version), false) =>
+      (id, version)
+    (:add, _, _, _) =>
+      fail error.bad_request("add takes a drawing, and no feature_id or base_version")
+    (:change, _, _, _) =>
+      fail error.bad_request("change takes a feature_id, a base_version and a drawing")
+    (:remove, _, _, _) =>
+      fail error.bad_request("remove takes a feature_id and a base_version, and no drawing")
+  }
+}
+
+fn checked_drawing(sent: Drawing, layout: Grid, sheet: SheetId) -> Drawing {
+  if not sent.fits(layout, sheet) {
+    fail error.new(422, "the drawing leaves its sheet, so split it at the edge", code: "off_sheet")
+  }
+
+  error.check_field("drawing.name", sent.with_normalized_name(), "is too long")
+}
 
 fn propose(caller: SignedIn<Text>, request: Request, sheet: SheetId, new: NewProposal) -> Response {
   database.write(request, caller, (state, tx) => {
     access.permit(tx.role, :surveyor)
     layout = state.grid_with(sheet)
-    if not new.drawing.fits(layout, sheet) {
-      fail error.new(
-        422,
-        "the drawing leaves its sheet, so split it at the edge",
-        code: "off_sheet",
-      )
+    target = new.target()
+    if target is some((target_id, _)) and state.features.get((sheet, target_id))?.drawing is none {
+      fail error.new(404, "this sheet has no such feature", code: "no_such_feature")
     }
 
     if state.proposals.count_by(it => it.pending_author, tx.user_id) >= max_pending_per_surveyor {
       fail error.conflict("too many of your proposals are waiting for review", code: "queue_full")
     }
 
-    id = tx.new_id()
+    (feature_id, base_version) = target else (tx.new_id(), 0)
     proposal = Proposal {
       sheet,
-      feature_id: tx.new_id(),
-      drawing: error.check_field("drawing.name", new.drawing.with_normalized_name(), "is too long"),
+      feature_id,
+      base_version,
+      drawing: if new.drawing is some(sent) { checked_drawing(sent, layout, sheet) } else { none },
       note: new.note,
       author: tx.user_id,
       proposed_at: tx.now,
     }
 
+    state.refuse_if_stale(proposal)
+    id = tx.new_id()
     state.proposals.insert(id, proposal)
-    http.json_of(201, view_of(id, proposal))
+    http.json_of(201, view_of(state, id, proposal))
   })
 }
 
 fn merge(caller: SignedIn<Text>, request: Request, id: Str) -> Response {
   database.write(request, caller, (state, tx) => {
     merged = state.decide(tx, id, is_merged: true, reason: "")
-    http.json_of(200, view_of(id, merged))
+    http.json_of(200, view_of(state, id, merged))
   })
 }
 
@@ -130,6 +178,6 @@ data Rejection is Json { reason: Remark }
 fn reject(caller: SignedIn<Text>, request: Request, id: Str, sent: Rejection) -> Response {
   database.write(request, caller, (state, tx) => {
     rejected = state.decide(tx, id, is_merged: false, reason: sent.reason)
-    http.json_of(200, view_of(id, rejected))
+    http.json_of(200, view_of(state, id, rejected))
   })
 }

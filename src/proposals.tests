@@ -1,5 +1,8 @@
 import server/scenarios
-import ./office { Office, grid_json, line, propose_addition, refusal, road, with_office }
+import ./office {
+  Office, accept, draw, grid_json, line, propose_addition, propose_change, refusal, road,
+  with_office,
+}
 
 with scenarios
 
@@ -68,5 +71,40 @@ test "once there's a proposal, only the grid's tolerance can change" {
     expect propose_addition(sam, "0-0", road("A")).status() == 201
     expect refusal(sue.put("/grid", grid_json(columns: 3))) == "409 grid_in_use"
     expect sue.put("/grid", grid_json(columns: 4, tolerance: 0)).status() == 200
+  })
+}
+
+test "a change has to name the current version of a feature on its own sheet" {
+  with_office(office => {
+    id = draw(office, "0-0", road("A"))
+    sam = office.sam
+    accept(office, propose_change(sam, "0-0", id, 1, road("B")))
+    for version in [1, 3] {
+      expect refusal(propose_change(sam, "0-0", id, version, road("C"))) == "409 stale"
+    }
+
+    expect propose_change(sam, "0-0", id, 0, road("C")).status() == 400
+    expect refusal(propose_change(sam, "0-0", "other", 2, road("C"))) == "404 no_such_feature"
+
+    moved = line("road", "B", [(1_100, 100), (1_200, 200)])
+    expect refusal(propose_change(sam, "0-0", id, 2, moved)) == "422 off_sheet"
+    expect refusal(propose_change(sam, "1-0", id, 2, moved)) == "404 no_such_feature"
+  })
+}
+
+test "each action takes just its own fields" {
+  with_office(office => {
+    (id, version) = ("\"feature_id\":\"{draw(office, "0-0", road("A"))}\"", `"base_version":1`)
+    drawing = "\"drawing\":{road("B")}"
+    for fields in [
+      `"action":"add"`,
+      "\"action\":\"add\",{id},{version},{drawing}",
+      "\"action\":\"change\",{id},{version}",
+      "\"action\":\"change\",{id},{drawing}",
+      "\"action\":\"remove\",{id}",
+      "\"action\":\"remove\",{id},{version},{drawing}",
+    ] {
+      expect office.sam.post("/sheets/0-0/proposals", "\{{fields}}").status() == 400
+    }
   })
 }

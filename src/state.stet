@@ -21,7 +21,8 @@ pub data Decision { is_merged: Bool, editor: Text, decided_at: Moment, reason: R
 pub data Proposal {
   sheet: SheetId,
   feature_id: Text,
-  drawing: Drawing,
+  base_version: Size,  // The version that the surveyor worked from, or 0 for a new feature.
+  drawing: Drawing?,   // This is none for a removal.
   note: Remark,
   author: Text,
   proposed_at: Moment,
@@ -49,7 +50,8 @@ pub ProposalIndexes is store.Indexes<Text, Proposal> {
   }
 }
 
-pub data Feature { drawing: Drawing, proposal_id: Text }
+// A removed feature keeps its row, with no drawing, so that its version never starts again.
+pub data Feature { version: Int, drawing: Drawing?, proposal_id: Text }
 
 pub type State {
   pub grid: Grid? = none,
@@ -84,6 +86,19 @@ pub fn State.current_lock(self, sheet: SheetId, now: Moment) -> Lock? {
   if now < lock.expires_at { lock } else { none }
 }
 
+// Returns whether the feature has been changed or removed since the version that the proposal is
+// based on.
+pub fn State.is_stale(self, proposal: Proposal) -> Bool {
+  version = @features.read((proposal.sheet, proposal.feature_id), feature => feature.version)
+  (version else 0) != proposal.base_version
+}
+
+pub fn State.refuse_if_stale(self, proposal: Proposal) {
+  if @is_stale(proposal) {
+    fail error.conflict("the feature isn't at version {proposal.base_version}", code: "stale")
+  }
+}
+
 // Merges or rejects a proposal as the user of `tx`, and returns it.
 pub fn State.decide(edit self, tx: Tx, id: Str, is_merged: Bool, take reason: Remark) -> Proposal {
   access.permit(tx.role, :editor)
@@ -97,10 +112,14 @@ pub fn State.decide(edit self, tx: Tx, id: Str, is_merged: Bool, take reason: Re
   }
 
   if is_merged {
-    @features.put((proposal.sheet, proposal.feature_id), Feature {
+    @refuse_if_stale(proposal)
+    feature = Feature {
+      version: proposal.base_version + 1,
       drawing: proposal.drawing,
       proposal_id: id,
-    })
+    }
+
+    @features.put((proposal.sheet, proposal.feature_id), feature)
   }
 
   proposal.decision = Decision { is_merged, editor: tx.user_id, decided_at: tx.now, reason }
@@ -182,6 +201,15 @@ pub State is saved_state.Stored {
     })
 
     tx.guard_rule("the map changes only by merging a proposal, as it was proposed", made_by_merging)
+
+    nothing_overwritten = features.all_changes(before.features, (_, was, now) => {
+      version = was?.version else 0
+      now is some(feature)
+        and feature.version > version
+        and proposals.get(feature.proposal_id)?.base_version == version
+    })
+
+    tx.guard_rule("a proposal replaces only the version that it's based on", nothing_overwritten)
 
     merges_are_applied = proposals.all_changes(before.proposals, (id, _, now) => {
       if now is some(proposal) and proposal.decision?.is_merged == true {
