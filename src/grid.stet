@@ -66,3 +66,32 @@ pub fn Grid.covers(self, sheet: SheetId, point: Point) -> Bool {
 pub fn Grid.has_same_sheets(self, other: Grid) -> Bool {
   Grid { ..self, tolerance: other.tolerance } == other
 }
+
+// Returns the other sheets that share this point of `sheet`. There's one along an edge and up to
+// three at a corner, but none inside the sheet or beyond the grid's outer border.
+pub fn Grid.neighbors_at(self, sheet: SheetId, point: Point) -> List<SheetId> {
+  var neighbors = List<SheetId>()
+  for column in max(sheet.column - 1, 0)..min(sheet.column + 2, @columns) {
+    for row in max(sheet.row - 1, 0)..min(sheet.row + 2, @rows) {
+      other = SheetId { column, row }
+      if other != sheet and @covers(other, point) { neighbors.push(other) }
+    }
+  }
+
+  neighbors
+}
+
+// Returns whether a point of `sheet` is within the tolerance of one of its sides.
+pub fn Grid.is_near_edge(self, sheet: SheetId, point: Point) -> Bool {
+  Bounds { west, south, east, north } = @bounds(sheet)
+  min(min(point.x - west, east - point.x), min(point.y - south, north - point.y)) <= @tolerance
+}
+
+pub fn Point.squared_distance(self, other: Point) -> i128 {
+  (across, up) = (i128(@x - other.x), i128(@y - other.y))
+  across * across + up * up
+}
+
+pub fn Grid.is_within_tolerance(self, first: Point, second: Point) -> Bool {
+  first.squared_distance(second) <= @tolerance * @tolerance
+}

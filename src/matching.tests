@@ -1,0 +1,146 @@
+import ./drawing { Drawing }
+
+data Stroke { sheet: (Int, Int), points: List<(Int, Int)>, kind: Text = "road", name: Text = "A" }
+
+// Returns the positions in `strokes` of the lines that have an unmatched crossing, once for each.
+fn unmatched(layout: Grid, strokes: [Stroke]) -> List<Int> {
+  var features = store.Table<(SheetId, Text), Feature>()
+  for i, stroke in strokes {
+    points = stroke.points.map(((x, y)) => Point { x, y })
+    drawing = Drawing { kind: stroke.kind, name: stroke.name, geometry: :line(points) }
+    sheet = SheetId { column: stroke.sheet.0, row: stroke.sheet.1 }
+    expect drawing.fits(layout, sheet)
+    features.put((sheet, "{i}"), Feature { version: 1, drawing, proposal_id: "" })
+  }
+
+  unmatched_crossings(layout, features)
+    .map(end => end.feature_id.to_int() else panic("it's a position"))
+    .sorted()
+}
+
+const four_sheets = Grid { columns: 2, rows: 2, sheet_width: 100, sheet_height: 100, tolerance: 5 }
+
+fn to_edge() -> Stroke { Stroke { sheet: (0, 0), points: [(50, 50), (100, 50)] } }
+fn onward_from(x: Int, y: Int) -> Stroke { Stroke { sheet: (1, 0), points: [(x, y), (150, 50)] } }
+
+test "a crossing needs a partner of the same type and name" {
+  expect unmatched(four_sheets, [to_edge()]) == [0]
+  expect unmatched(four_sheets, [to_edge(), onward_from(100, 50)]) == []
+  expect unmatched(four_sheets, [to_edge(), Stroke { ..onward_from(100, 50), kind: "path" }])
+    == [0, 1]
+  expect unmatched(four_sheets, [to_edge(), Stroke { ..onward_from(100, 50), name: each("a", "") }])
+    == [0, 1]
+}
+
+test "the tolerance is a straight-line distance, and includes its limit" {
+  expect unmatched(four_sheets, [to_edge(), onward_from(100, each(45, 55))]) == []
+  expect unmatched(four_sheets, [to_edge(), onward_from(100, each(44, 56))]) == [0, 1]
+  expect unmatched(four_sheets, [to_edge(), onward_from(103, 54)]) == []
+  expect unmatched(four_sheets, [to_edge(), onward_from(104, 54)]) == [0]
+}
+
+test "a line on the same sheet is no partner, but a road may fork on the edge" {
+  expect unmatched(four_sheets, [to_edge(), to_edge()]) == [0, 1]
+  expect unmatched(four_sheets, [to_edge(), onward_from(100, 49), onward_from(100, 51)]) == []
+}
+
+test "a line that stops short, turns back or leaves the territory crosses nothing" {
+  points: List<(Int, Int)> =
+    each([(50, 50), (99, 50)], [(50, 40), (100, 50), (50, 60)], [(0, 0), (0, 50)])
+  expect unmatched(four_sheets, [Stroke { sheet: (0, 0), points }]) == []
+}
+
+test "at a corner, a partner on any of the other three sheets will do" {
+  to_corner = Stroke { sheet: (0, 0), points: [(50, 50), (100, 100)] }
+  expect unmatched(four_sheets, [to_corner]) == [0]
+
+  (column, row) = each((1, 0), (0, 1), (1, 1))
+  onward = Stroke {
+    sheet: (column, row),
+    points: [(100, 100), (50 + column * 100, 50 + row * 100)],
+  }
+
+  expect unmatched(four_sheets, [to_corner, onward]) == []
+}
+
+test "a boundary along the outer border has to continue on the next sheet" {
+  west = Stroke { sheet: (0, 0), points: [(0, 0), (100, 0)] }
+  expect unmatched(four_sheets, [west]) == [0]
+  expect unmatched(four_sheets, [west, Stroke { sheet: (1, 0), points: [(100, 0), (200, 0)] }])
+    == []
+}
+
+test "the far corner of the largest grid is matched exactly" {
+  side = 1_000_000_000
+  layout = Grid {
+    columns: 10_000,
+    rows: 10_000,
+    sheet_width: side,
+    sheet_height: side,
+    tolerance: side - 2,
+  }
+
+  (edge, top) = (9_999 * side, 10_000 * side)
+  west = Stroke { sheet: (9_998, 9_999), points: [(edge - 1, top), (edge, top)] }
+  east = Stroke { sheet: (9_999, 9_999), points: [(edge + side - 2, top), (top, top)] }
+  expect unmatched(layout, [west, east]) == []
+  expect unmatched(Grid { ..layout, tolerance: side - 3 }, [west, east]) == [0]
+}
+
+// The model is written from the spec's words, for a grid of 3 by 2 sheets that are 4 by 3. They're
+// that small so that random lines often meet.
+type Column = Int where 0 <= it <= 2
+type Across = Int where 0 <= it <= 4
+type Up = Int where 0 <= it <= 3
+type Reach = Int where 0 <= it <= 6
+
+data Sketch {
+  column: Column,
+  is_north: Bool,
+  from: (Across, Up),
+  to: (Across, Up),
+  is_road: Bool,
+  is_named: Bool,
+}
+
+fn is_on(sheet: (Int, Int), point: (Int, Int)) -> Bool {
+  0 <= point.0 - sheet.0 * 4 <= 4 and 0 <= point.1 - sheet.1 * 3 <= 3
+}
+
+fn model(tolerance: Int, strokes: [Stroke]) -> List<Int> {
+  var found = List<Int>()
+  for i, stroke in strokes {
+    for end in stroke.points {
+      across = [(0, 0), (1, 0), (2, 0), (0, 1), (1, 1), (2, 1)].filter(
+        sheet => sheet != stroke.sheet and is_on(sheet, end)
+      )
+      has_partner = strokes.any(other => {
+        across.has(other.sheet)
+          and other.kind == stroke.kind
+          and other.name == stroke.name
+          and other.points.any(
+            ((x, y)) => (x - end.0).pow(2) + (y - end.1).pow(2) <= tolerance.pow(2)
+          )
+      })
+
+      if across.size > 0 and not has_partner { found.push(i) }
+    }
+  }
+
+  found
+}
+
+test "matching agrees with a search of every pair" (tolerance: Reach, sketches: List<Sketch>) {
+  strokes = sketches.filter(sketch => sketch.from != sketch.to).map(sketch => {
+    row = if sketch.is_north { 1 } else { 0 }
+    Stroke {
+      sheet: (sketch.column, row),
+      points: [sketch.from, sketch.to].map(((x, y)) => (sketch.column * 4 + x, row * 3 + y)),
+      kind: if sketch.is_road { "road" } else { "stream" },
+      name: if sketch.is_named { "A" } else { "" },
+    }
+  })
+
+  layout = Grid { columns: 3, rows: 2, sheet_width: 4, sheet_height: 3, tolerance }
+  expect unmatched(layout, strokes) == model(tolerance, strokes)
+}
