@@ -12,6 +12,7 @@ import server/saved_state
 import ./access { Role }
 import ./accounts
 import ./features
+import ./mismatches
 import ./proposals
 import ./sheets
 import ./state { database }
@@ -21,6 +22,7 @@ fn add_routes(edit router: http.Router<Text>) {
   sheets.add_routes(edit router)
   proposals.add_routes(edit router)
   features.add_routes(edit router)
+  mismatches.add_routes(edit router)
   router.health("/healthz", () => true)
 }
 

@@ -70,6 +70,10 @@ pub State is store.Tables
 
 pub const database = saved_state.Database<State>.new()
 
+pub fn State.required_grid(self) -> Grid {
+  @grid else fail error.conflict("the grid hasn't been set", code: "no_grid")
+}
+
 // Returns the grid, or fails with 404 unless it has this sheet.
 pub fn State.grid_with(self, sheet: SheetId) -> Grid {
   if @grid is some(layout) and layout.has_sheet(sheet) { return layout }
