@@ -13,7 +13,7 @@ pub fn add_routes(edit router: http.Router<Text>) {
   router.read("GET /sheets/:sheet/features/:id", show)
 }
 
-data FeatureView is Json {
+pub data FeatureView is Json {
   id: Text,
   sheet: SheetId,
   version: Int,
@@ -22,7 +22,7 @@ data FeatureView is Json {
 }
 
 // Returns none if the feature has been removed.
-fn view_of(sheet: SheetId, id: Str, feature: Feature) -> FeatureView? {
+pub fn view_of(sheet: SheetId, id: Str, feature: Feature) -> FeatureView? {
   FeatureView {
     id,
     sheet,

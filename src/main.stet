@@ -11,6 +11,7 @@ import server/members
 import server/saved_state
 import ./access { Role }
 import ./accounts
+import ./editions
 import ./features
 import ./mismatches
 import ./proposals
@@ -23,6 +24,7 @@ fn add_routes(edit router: http.Router<Text>) {
   proposals.add_routes(edit router)
   features.add_routes(edit router)
   mismatches.add_routes(edit router)
+  editions.add_routes(edit router)
   router.health("/healthz", () => true)
 }
 

@@ -106,3 +106,7 @@ pub fn draw(office: Office, sheet: Str, drawing: Str) -> Text {
   accept(office, proposal)
   proposal.text_at("feature_id")
 }
+
+pub fn close_edition(supervisor: TestClient) -> Reply {
+  supervisor.post("/editions", `{"title":"Spring"}`)
+}

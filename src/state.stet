@@ -4,6 +4,7 @@ import json { Json }
 import server/saved_state { Tx }
 import server/store
 import ./access { Role }
+import ./clearance { Clearance }
 import ./drawing { Drawing }
 import ./grid { Grid, SheetId }
 
@@ -53,6 +54,11 @@ pub ProposalIndexes is store.Indexes<Text, Proposal> {
 // A removed feature keeps its row, with no drawing, so that its version never starts again.
 pub data Feature { version: Int, drawing: Drawing?, proposal_id: Text }
 
+pub type Title = Text where not it.is_blank() and it.size <= 400
+
+// An edition is the map as it was after `merge_count` merges, so closing one copies no features.
+pub data Edition { title: Title, merge_count: Size, grid: Grid, closed_by: Text, closed_at: Moment }
+
 pub type State {
   pub grid: Grid? = none,
 
@@ -63,7 +69,15 @@ pub type State {
   pub proposals: store.Table<Text, Proposal, store.InMemory, ProposalIndexes> = store.Table(),
 
   // The working map, by sheet and feature id.
-  pub features: store.Table<(SheetId, Text), Feature> = store.Table(),
+  pub readonly features: store.Table<(SheetId, Text), Feature> = store.Table(),
+
+  // Every version that a feature has had, by sheet, feature id and the merge that made it. Merges
+  // are numbered from 1.
+  pub readonly history: store.Table<(SheetId, Text, Int), Feature> = store.Table(),
+  pub readonly merge_count: Size = 0,
+
+  // They're numbered from 1.
+  pub readonly editions: store.Table<Int, Edition> = store.Table(),
 }
 
 pub State is store.Tables
@@ -124,11 +138,45 @@ pub fn State.decide(edit self, tx: Tx, id: Str, is_merged: Bool, take reason: Re
     }
 
     @features.put((proposal.sheet, proposal.feature_id), feature)
+    @merge_count += 1
+    @history.insert((proposal.sheet, proposal.feature_id, @merge_count), feature)
   }
 
   proposal.decision = Decision { is_merged, editor: tx.user_id, decided_at: tx.now, reason }
   @proposals.put(id, proposal)
   proposal
+}
+
+pub fn State.close_edition(edit self, tx: Tx, cleared: Clearance, take title: Title) -> Edition {
+  access.permit(tx.role, :supervisor)
+  if @editions.has(cleared.edition) or @grid != cleared.grid {
+    fail error.conflict(
+      "another edition closed or the grid changed during the check",
+      code: "overtaken",
+    )
+  }
+
+  edition = Edition {
+    title,
+    merge_count: cleared.merge_count,
+    grid: cleared.grid,
+    closed_by: tx.user_id,
+    closed_at: tx.now,
+  }
+
+  @editions.insert(cleared.edition, edition)
+  edition
+}
+
+// Returns whether the version that this merge made was the feature's latest as the edition closed.
+pub fn State.is_in_edition(self, edition: Edition, sheet: SheetId, id: Str, merge: Int) -> Bool {
+  merge <= edition.merge_count
+    and @history.all()
+        .after((sheet, id, merge))
+        .through((sheet, id, edition.merge_count))
+        .limit(1)
+        .count()
+      == 0
 }
 
 pub State is saved_state.Stored {
@@ -137,7 +185,7 @@ pub State is saved_state.Stored {
   // This runs after every change, whichever route made it. If a rule is broken, nothing is saved.
   fn rules(before: State, after: State, edit tx: Tx) {
     // A new table won't compile until it's listed here.
-    State { grid: layout, locks, proposals, features } = after
+    State { grid: layout, locks, proposals, features, history, merge_count, editions } = after
     is_editor = tx.role == Role.editor.level
     is_supervisor = tx.role == Role.supervisor.level
 
@@ -224,5 +272,34 @@ pub State is saved_state.Stored {
     })
 
     tx.guard_rule("a merged proposal reaches the map", merges_are_applied)
+
+    is_recorded = features.all_changes(before.features, ((sheet, id), _, now) => {
+      merge_count > before.merge_count and history.get((sheet, id, merge_count)) == now
+    })
+
+    tx.guard_rule("each change to the map is recorded in its history", is_recorded)
+
+    // An edition reads only the rows up to its own merge, so these two keep it the same forever.
+    past_is_fixed = merge_count >= before.merge_count
+      and history.all_changes(before.history, ((sheet, id, merge), was, now) => {
+        was is none
+          and merge > before.merge_count
+          and merge == merge_count
+          and features.get((sheet, id)) == now
+      })
+
+    tx.guard_rule("history grows only by the merge that's being made", past_is_fixed)
+
+    editions_are_fixed = editions.all_changes(before.editions, (_, was, now) => {
+      was is none
+        and now is some(edition)
+        and edition.merge_count <= before.merge_count
+        and is_supervisor
+    })
+
+    tx.guard_rule(
+      "a supervisor closes an edition of the past, and it never changes",
+      editions_are_fixed,
+    )
   }
 }

@@ -1,0 +1,25 @@
+// The check that an edition has to pass. Only this module can make a Clearance, and closing an
+// edition takes one.
+import ./grid { Grid }
+import ./matching
+import ./state { State }
+
+// Says that the map had no mismatches on this grid, as it was after `merge_count` merges.
+pub type Clearance {
+  pub readonly edition: Int,
+  pub readonly merge_count: Size,
+  pub readonly grid: Grid,
+}
+
+pub type Verdict = cleared(Clearance) | blocked(mismatch_count: Int)
+
+pub fn inspect(state: State) -> Verdict {
+  layout = state.required_grid()
+  unmatched = matching.unmatched_crossings(layout, state.features)
+  if not unmatched.is_empty() { return :blocked(mismatch_count: unmatched.size) }
+  :cleared(Clearance {
+    edition: state.editions.size() + 1,
+    merge_count: state.merge_count,
+    grid: layout,
+  })
+}

@@ -1,0 +1,132 @@
+import tasks
+import server/scenarios { TestClient, power_loss, start }
+import ./office {
+  Office, accept, close_edition, draw, grid_json, line, lock, merge, propose_addition,
+  propose_change, propose_removal, refusal, road, with_office,
+}
+
+with scenarios
+
+fn west_half() -> Text { line("road", "Mill Road", [(500, 400), (1_000, 400)]) }
+fn east_half() -> Text { line("road", "Mill Road", [(1_000, 403), (1_500, 400)]) }
+
+// Returns the names of an edition's features, which it reads one to a page.
+fn names_in(client: TestClient, number: Int) -> List<Text> {
+  var names = List<Text>(), from = ""
+  loop {
+    page = client.get("/editions/{number}/features?limit=1&from={from}")
+    if page.int_at("items.size") == 1 { names.push(page.text_at("items.0.drawing.name")) }
+    if page.json_at("next") == "null" { return names }
+    from = page.text_at("next")
+  }
+}
+
+test "an edition closes only while every crossing has its partner" {
+  with_office(office => {
+    Office { sue, sam, ed, .. } = office
+    for client in [sam, ed] { expect close_edition(client).status() == 403 }
+    _ = draw(office, "0-0", west_half())
+    expect refusal(close_edition(sue)) == "409 mismatches"
+    expect sam.get("/editions/1").status() == 404
+
+    east = draw(office, "1-0", east_half())
+    closed = close_edition(sue)
+    expect closed.status() == 201 and closed.int_at("number") == 1
+
+    accept(office, propose_removal(sam, "1-0", east, 1))
+    expect refusal(close_edition(sue)) == "409 mismatches"
+    expect sam.get("/editions").json_at("items") == "[{closed.body}]"
+  })
+}
+
+test "a closed edition reads the same after later work and a power failure" {
+  with_office(office => {
+    Office { sue, sam, .. } = office
+    ids = ["Kept", "Renamed", "Removed"].map(name => draw(office, "0-0", road(name)))
+    _ = draw(office, "1-0", line("stream", "Far", [(1_100, 100), (1_200, 200)]))
+    waiting = propose_addition(sam, "0-0", road("Added"))
+    expect close_edition(sue).status() == 201
+
+    paths = [
+      "/editions/1", "/editions/1/features", "/editions/1/features?limit=3",
+      "/editions/1/features?sheet=0-0",
+    ]
+    first_reads = paths.map(path => sam.get(path).body)
+    expect first_reads[3] == sam.get("/sheets/0-0/features").body
+
+    accept(office, waiting)
+    for version in 1..3 {
+      accept(office, propose_change(sam, "0-0", ids[1], version, road("Name {version}")))
+    }
+
+    accept(office, propose_removal(sam, "0-0", ids[2], 1))
+    expect sue.put("/grid", grid_json(tolerance: 50)).status() == 200
+    expect close_edition(sue).int_at("number") == 2
+    power_loss()
+    start([])
+
+    expect paths.map(path => sam.get(path).body) == first_reads
+    expect names_in(sam, 1) == ["Kept", "Renamed", "Removed", "Far"]
+    expect names_in(sam, 2) == ["Kept", "Name 2", "Added", "Far"]
+  })
+}
+
+test "an edition of an empty map keeps its own grid" {
+  with_office(office => {
+    expect close_edition(office.sue).status() == 201
+    expect office.sue.put("/grid", grid_json(columns: 4)).status() == 200
+    _ = draw(office, "0-0", road("Later"))
+    expect office.sam.get("/editions/1").json_at("grid") == grid_json()
+    expect office.sam.get("/editions/1/features?sheet=3-0").status() == 404
+    expect names_in(office.sam, 1) == []
+  })
+}
+
+test "a merge that races with the close never puts a mismatch in the edition" {
+  with_office(Office { sue, sam, ed, .. } => {
+    loose_end = propose_addition(sam, "0-0", west_half())
+    _ = lock(ed, "0-0")
+    (closed, merged) =
+      simulate(only: [], () => tasks.all(() => close_edition(sue), () => merge(ed, loose_end)))
+    expect merged.status() == 200
+    if closed.status() == 201 {
+      expect names_in(sam, 1) == []
+    } else {
+      expect refusal(closed) == "409 mismatches"
+    }
+  })
+}
+
+test "a tolerance that's tightened during the close is never recorded as met" {
+  with_office(office => {
+    _ = (draw(office, "0-0", west_half()), draw(office, "1-0", east_half()))
+    sue = office.sue
+    (closed, _) = simulate(
+      only: [],
+      () => tasks.all(() => close_edition(sue), () => sue.put("/grid", grid_json(tolerance: 0))),
+    )
+    if closed.status() == 201 {
+      expect closed.int_at("grid.tolerance") == 5
+    } else {
+      expect refusal(closed) is "409 mismatches" | "409 overtaken"
+    }
+  })
+}
+
+test "editions that close together never share a number" {
+  with_office(Office { sue, .. } => {
+    replies = simulate(only: [], () => tasks.map_index(3, _ => close_edition(sue)))
+    numbers = replies.filter(reply => reply.status() == 201).map(reply => reply.int_at("number"))
+    expect numbers.sorted() is [1] | [1, 2] | [1, 2, 3]
+    expect replies.all(reply => reply.status() == 201 or refusal(reply) == "409 overtaken")
+  })
+}
+
+test "a repeated close gets its first reply, even if the map no longer matches" {
+  with_office(office => {
+    sue = office.sue.with_header("idempotency-key", "spring")
+    first = close_edition(sue)
+    _ = draw(office, "0-0", west_half())
+    expect first.status() == 201 and close_edition(sue).body == first.body
+  })
+}
