@@ -1,0 +1,140 @@
+// Runs the built server on real sockets and files, with the longest line, a full queue and a map in
+// which every line crosses an edge. Set LINE_COUNT to try a larger map.
+import exec
+import json { Json }
+import settings
+import tasks
+import unix
+import web
+
+const side = 1_000_000
+const columns = 20
+const max_pending = 10_000
+const longest_line = 10_000
+
+data Point is Json { x: Int, y: Int }
+data Geometry { line: List<Point> }
+data Drawing { kind: Text = "stream", geometry: Geometry }
+Drawing is Json { kind as "type" }
+data Addition is Json { action: Text = "add", drawing: Drawing }
+
+data Session is Json { token: Text }
+data Proposal is Json { id: Text }
+data Report is Json { total: Int }
+data Feature is Json { drawing: Drawing }
+data Features is Json { items: List<Feature>, next: Text? }
+
+// Starts the server, and waits until it says that it's ready.
+fn start() -> exec.Child {
+  program = settings.program("PROGRAM") else panic("PROGRAM isn't set")
+  options = exec.Start {
+    output: :pipe,
+    error: :discard,
+    overrides: exec.any_environment(),
+    settings: [
+      exec.EnvVar { name: "SUPERVISOR_NAME", value: "supervisor" },
+      exec.EnvVar { name: "SUPERVISOR_PASSWORD", value: "a long password" },
+    ],
+  }
+
+  :started(server) = exec.start(program, options) else panic("the server didn't start")
+  if Exec.stream(server, :output)?.next() is none { panic("the server didn't start") }
+  server
+}
+
+fn log_in(name: Str) -> web.Client {
+  url = settings.url("URL") else panic("URL isn't set")
+  var api = web.Client { site: web.site(url), timeout: 5m }
+  login = json.object().put("name", name).put("password", "a long password").finish()
+  api.auth = web.bearer_from_secret(copy api.post_json<Session>("/login", login).token, url)
+  api
+}
+
+fn hire(supervisor: web.Client, role: Str) -> web.Client {
+  member = json.object().put("name", role).put("password", "a long password").put("role", role)
+  _ = supervisor.post("/members", :json(member.finish()))
+  log_in(role)
+}
+
+fn propose(surveyor: web.Client, column: Int, take line: List<Point>) -> Text {
+  addition = Addition { drawing: Drawing { geometry: Geometry { line } } }
+  surveyor.post_json<Proposal>("/sheets/{column}-0/proposals", json.encode(addition)).id
+}
+
+// The streams run from west to east, right across the grid's one row.
+fn propose_stream(surveyor: web.Client, number: Int) -> Text {
+  (column, y) = (number % columns, number / columns * 10)
+  propose(surveyor, column, [Point { x: column * side, y }, Point { x: (column + 1) * side, y }])
+}
+
+fn merge_all(editor: web.Client, ids: [Text]) {
+  _ = tasks.map(ids, max_tasks: 64, id => editor.post("/proposals/{id}/merge", :empty))
+}
+
+fn set_grid(supervisor: web.Client) {
+  layout = json.object()
+    .put("columns", columns)
+    .put("rows", 1)
+    .put("sheet_width", side)
+    .put("sheet_height", side)
+    .put("tolerance", 3)
+  _ = supervisor.request("/grid", web.Request { method: "PUT", body: :json(layout.finish()) })
+}
+
+fn is_queue_full(surveyor: web.Client) -> Bool {
+  well = `{"action":"add","drawing":{"type":"well","geometry":{"point":{"x":1,"y":1}}}}`
+  request = web.Request { method: "POST", body: :json(well) }
+  surveyor.send("/sheets/0-0/proposals", request).status() == 409
+}
+
+fn draw_streams(surveyor: web.Client, editor: web.Client, count: Int) {
+  for first in 0..count by max_pending {
+    ids = tasks.map_index(max_pending, max_tasks: 64, i => propose_stream(surveyor, first + i))
+    if not is_queue_full(surveyor) { panic("the queue took too many proposals") }
+    merge_all(editor, ids)
+  }
+}
+
+fn read_edition(api: web.Client) -> List<Feature> {
+  var features = List<Feature>(), from = ""
+  loop {
+    page = api.get_json<Features>("/editions/1/features?limit=1000&from={from}")
+    features.extend(page.items)
+    from = page.next else return features
+  }
+}
+
+fn main() {
+  lines = (Env.get("LINE_COUNT")?.to_int() else 1).round_up(max_pending)
+  var server = start()
+  supervisor = log_in("supervisor")
+  set_grid(supervisor)
+  (surveyor, editor) = (hire(supervisor, "surveyor"), hire(supervisor, "editor"))
+  for column in 0..columns {
+    _ = editor.request("/sheets/{column}-0/lock", web.Request { method: "PUT" })
+  }
+
+  draw_streams(surveyor, editor, lines)
+  longest = List.filled_by(longest_line, i => Point { x: 500_000 + i, y: 500_000 + i % 2 })
+  merge_all(editor, [propose(surveyor, 0, longest)])
+
+  began = Clock.monotonic()
+  if supervisor.get_json<Report>("/mismatches").total != 0 { panic("the streams don't match") }
+  _ = supervisor.post("/editions", :json(`{"title":"First"}`))
+  Console.print("checked and closed {lines} lines in {Clock.monotonic() - began}")
+
+  // The edition is really on the disk.
+  _ = exec.stop(server, :kill, 0s)
+  server = start()
+  features = read_edition(surveyor)
+  if features.size != lines + 1 { panic("the edition has lost features") }
+  if not features.any(feature => feature.drawing.geometry.line == longest) {
+    panic("the longest line is lost")
+  }
+
+  // On Windows, :term is a kill.
+  stopped = exec.stop(server, :term, 10s)
+  if stopped is not :exited(0) and Process.system() is not :windows {
+    panic("the server didn't stop cleanly")
+  }
+}
