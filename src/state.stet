@@ -1,4 +1,6 @@
-// The stored data, and the rules that every change to it has to follow.
+// The stored data. state_rules.stet has the rules that every change to it has to follow.
+part state_rules
+
 import error
 import json { Json }
 import server/saved_state { Tx }
@@ -148,6 +150,8 @@ pub fn State.decide(edit self, tx: Tx, id: Str, is_merged: Bool, take reason: Re
 }
 
 pub fn State.close_edition(edit self, tx: Tx, cleared: Clearance, take title: Title) -> Edition {
+  require cleared.merge_count <= @merge_count  // It was made from an earlier State.
+
   access.permit(tx.role, :supervisor)
   if @editions.has(cleared.edition) or @grid != cleared.grid {
     fail error.conflict(
@@ -177,129 +181,4 @@ pub fn State.is_in_edition(self, edition: Edition, sheet: SheetId, id: Str, merg
         .limit(1)
         .count()
       == 0
-}
-
-pub State is saved_state.Stored {
-  keeps_members = true
-
-  // This runs after every change, whichever route made it. If a rule is broken, nothing is saved.
-  fn rules(before: State, after: State, edit tx: Tx) {
-    // A new table won't compile until it's listed here.
-    State { grid: layout, locks, proposals, features, history, merge_count, editions } = after
-    is_editor = tx.role == Role.editor.level
-    is_supervisor = tx.role == Role.supervisor.level
-
-    tx.guard_rule("only a supervisor sets the grid", layout == before.grid or is_supervisor)
-
-    sheets_stay = layout == before.grid or (layout is some(wanted) and before.allows_grid(wanted))
-    tx.guard_rule("sheets that are in use never move", sheets_stay)
-
-    locks_are_respected = locks.all_changes(before.locks, (_, old_lock, new_lock) => {
-      is_another_editors =
-        old_lock is some(held) and held.holder != tx.user_id and tx.now < held.expires_at
-      match new_lock {
-        some(lock) => is_editor and lock.holder == tx.user_id and not is_another_editors
-        none => is_supervisor or not is_another_editors
-      }
-    })
-
-    tx.guard_rule("an editor can't take or end another's lock", locks_are_respected)
-
-    proposed_by_surveyor = proposals.all_changes(before.proposals, (_, was, now) => {
-      if was is none and now is some(proposal) {
-        tx.role == Role.surveyor.level
-          and proposal.author == tx.user_id
-          and proposal.decision is none
-      } else {
-        true
-      }
-    })
-
-    tx.guard_rule("a proposal starts out pending, in its surveyor's name", proposed_by_surveyor)
-
-    decided_once = proposals.all_changes(before.proposals, (_, was, now) => match (was, now) {
-      (none, _) => true
-      (some(pending), some(decided)) => Proposal { ..decided, decision: none } == pending
-      (some(_), none) => false
-    })
-
-    tx.guard_rule("a proposal is decided once, and never rewritten or removed", decided_once)
-
-    decided_by_holder = proposals.all_changes(before.proposals, (_, _, now) => {
-      if now is some(proposal) and proposal.decision is some(decision) {
-        is_editor
-          and decision.editor == tx.user_id
-          and before.locks.get(proposal.sheet) is some(lock)
-          and lock.holder == tx.user_id
-          and tx.now < lock.expires_at
-      } else {
-        true
-      }
-    })
-
-    tx.guard_rule(
-      "only the current holder of a sheet's lock decides its proposals",
-      decided_by_holder,
-    )
-
-    made_by_merging = features.all_changes(before.features, ((sheet, id), _, now) => {
-      now is some(feature)
-        and before.proposals.get(feature.proposal_id) is some(proposal)
-        and proposal.decision is none
-        and proposals.get(feature.proposal_id)?.decision?.is_merged == true
-        and proposal.sheet == sheet
-        and proposal.feature_id == id
-        and proposal.drawing == feature.drawing
-    })
-
-    tx.guard_rule("the map changes only by merging a proposal, as it was proposed", made_by_merging)
-
-    nothing_overwritten = features.all_changes(before.features, (_, was, now) => {
-      version = was?.version else 0
-      now is some(feature)
-        and feature.version > version
-        and proposals.get(feature.proposal_id)?.base_version == version
-    })
-
-    tx.guard_rule("a proposal replaces only the version that it's based on", nothing_overwritten)
-
-    merges_are_applied = proposals.all_changes(before.proposals, (id, _, now) => {
-      if now is some(proposal) and proposal.decision?.is_merged == true {
-        features.get((proposal.sheet, proposal.feature_id))?.proposal_id == id
-      } else {
-        true
-      }
-    })
-
-    tx.guard_rule("a merged proposal reaches the map", merges_are_applied)
-
-    is_recorded = features.all_changes(before.features, ((sheet, id), _, now) => {
-      merge_count > before.merge_count and history.get((sheet, id, merge_count)) == now
-    })
-
-    tx.guard_rule("each change to the map is recorded in its history", is_recorded)
-
-    // An edition reads only the rows up to its own merge, so these two keep it the same forever.
-    past_is_fixed = merge_count >= before.merge_count
-      and history.all_changes(before.history, ((sheet, id, merge), was, now) => {
-        was is none
-          and merge > before.merge_count
-          and merge == merge_count
-          and features.get((sheet, id)) == now
-      })
-
-    tx.guard_rule("history grows only by the merge that's being made", past_is_fixed)
-
-    editions_are_fixed = editions.all_changes(before.editions, (_, was, now) => {
-      was is none
-        and now is some(edition)
-        and edition.merge_count <= before.merge_count
-        and is_supervisor
-    })
-
-    tx.guard_rule(
-      "a supervisor closes an edition of the past, and it never changes",
-      editions_are_fixed,
-    )
-  }
 }

@@ -1,0 +1,136 @@
+// These break each rule on purpose. The routes never do, so nothing else would notice if a rule
+// were weakened or removed.
+import ./grid { Point }
+
+const sheet = SheetId { column: 0, row: 0 }
+const one_sheet = Grid { columns: 1, rows: 1, sheet_width: 9, sheet_height: 9, tolerance: 0 }
+
+fn well(name: Str) -> Drawing {
+  Drawing { kind: "well", name, geometry: :point(Point { x: 1, y: 1 }) }
+}
+
+fn proposal_on(base_version: Size) -> Proposal {
+  Proposal {
+    sheet,
+    feature_id: "f",
+    base_version,
+    drawing: well("On {base_version}"),
+    note: "",
+    author: "sam",
+    proposed_at: Moment.epoch(),
+  }
+}
+
+fn edition_at(merge_count: Size) -> Edition {
+  Edition {
+    title: "Spring",
+    merge_count,
+    grid: one_sheet,
+    closed_by: "sue",
+    closed_at: Moment.epoch(),
+  }
+}
+
+// Saves the rows that a merge does, with none of its checks.
+fn force_merge(edit state: State, editor: Str, id: Str) {
+  var proposal = state.proposals.get(id) else panic("the test has this proposal")
+  feature = Feature { version: state.merge_count + 1, drawing: proposal.drawing, proposal_id: id }
+  proposal.decision = Decision { is_merged: true, editor, decided_at: Moment.epoch() }
+  state.proposals.put(id, proposal)
+  state.merge_count += 1
+  state.features.put((sheet, "f"), feature)
+  state.history.put((sheet, "f", state.merge_count), feature)
+}
+
+// Returns the first rule that the edit breaks. Beforehand, Ed holds the lock for an hour, the one
+// feature is at version 1 and in edition 1, and proposals "fresh" and "stale" are pending.
+fn broken(user: Str, role: Role, make_edit: fn(edit State), elapsed: Duration = 0s) -> Text? {
+  var before = State { grid: one_sheet }
+  before.locks.put(sheet, Lock { holder: "ed", expires_at: Moment.epoch() + 1h })
+  before.proposals.put("first", proposal_on(0))
+  before.proposals.put("stale", proposal_on(0))
+  before.proposals.put("fresh", proposal_on(1))
+  force_merge(edit before, "ed", "first")
+  before.editions.put(1, edition_at(1))
+
+  var after = copy before, tx = saved_state.fake_tx(user, Moment.epoch() + elapsed, role.level)
+  make_edit(edit after)
+  saved_state.run_rules(before, after, edit tx)
+  tx.broken_rule.map(failure => "{failure.text()}")
+}
+
+test "the rules about the grid" {
+  looser = Grid { ..one_sheet, tolerance: 1 }
+  expect broken("sue", :supervisor, state => state.grid = looser) is none
+  expect broken("ed", :editor, state => state.grid = looser) == "only a supervisor sets the grid"
+  expect broken("sue", :supervisor, state => state.grid = Grid { ..one_sheet, sheet_width: 8 })
+    == "sheets that are in use never move"
+}
+
+test "the rule about locks" {
+  rule = "an editor can't take or end another's lock"
+  eves = Lock { holder: "eve", expires_at: Moment.epoch() + 2h }
+  expect broken("eve", :editor, state => state.locks.put(sheet, eves), 1h) is none
+  expect broken("eve", :surveyor, state => state.locks.put(sheet, eves), 1h) == rule
+  expect broken("eve", :editor, state => state.locks.put(sheet, eves), 1h - 1ms) == rule
+  expect broken("ed", :editor, state => state.locks.put(sheet, eves)) == rule
+  expect broken("eve", :editor, state => state.locks.remove(sheet)) == rule
+}
+
+test "the rule about a proposal's life" {
+  rule = "a surveyor's proposal is decided once, and never rewritten"
+  expect broken("sam", :surveyor, state => state.proposals.put("new", proposal_on(1))) is none
+  expect broken("sam", :editor, state => state.proposals.put("new", proposal_on(1))) == rule
+  expect broken("sid", :surveyor, state => state.proposals.put("new", proposal_on(1))) == rule
+  expect broken("sam", :surveyor, state => state.proposals.put("stale", proposal_on(1))) == rule
+  expect broken("ed", :editor, state => state.proposals.put("first", proposal_on(0))) == rule
+  expect broken("ed", :editor, state => state.proposals.remove("stale")) == rule
+}
+
+test "the rule about who merges" {
+  rule = "only the holder of a sheet's lock decides its proposals"
+  expect broken("ed", :editor, state => force_merge(edit state, "ed", "fresh")) is none
+  expect broken("eve", :editor, state => force_merge(edit state, "eve", "fresh")) == rule
+  expect broken("ed", :surveyor, state => force_merge(edit state, "ed", "fresh")) == rule
+  expect broken("ed", :editor, state => force_merge(edit state, "ed", "fresh"), 1h) == rule
+}
+
+// Like `broken`, for a good merge by Ed that `spoil` then edits.
+fn broken_by_merge(spoil: fn(edit State)) -> Text? {
+  broken("ed", :editor, state => {
+    force_merge(edit state, "ed", "fresh")
+    spoil(edit state)
+  })
+}
+
+test "the rules about the map" {
+  expect broken("ed", :editor, state => force_merge(edit state, "ed", "stale"))
+    == "a proposal replaces only the version it's based on"
+
+  rule = "the map changes only by merging a proposal"
+  expect broken("ed", :editor, state => state.features.remove((sheet, "f"))) == rule
+  retouched = Feature { version: 2, drawing: well("Retouched"), proposal_id: "fresh" }
+  expect broken_by_merge(state => state.features.put((sheet, "f"), retouched)) == rule
+
+  unchanged = Feature { version: 1, drawing: well("On 0"), proposal_id: "first" }
+  expect broken_by_merge(state => state.features.put((sheet, "f"), unchanged))
+    == "a merged proposal reaches the map"
+}
+
+test "the rules about editions" {
+  expect broken_by_merge(state => state.history.remove((sheet, "f", 2)))
+    == "each change to the map is recorded in its history"
+
+  fixed_past = "history grows only by the merge that's being made"
+  late = Feature { version: 1, drawing: well("Late"), proposal_id: "first" }
+  expect broken_by_merge(state => state.history.remove((sheet, "f", 1))) == fixed_past
+  expect broken_by_merge(state => state.history.put((sheet, each("f", "g"), 1), late)) == fixed_past
+  expect broken("sue", :supervisor, state => state.merge_count = 0) == fixed_past
+
+  permanent = "a supervisor closes an edition, which never changes"
+  expect broken("sue", :supervisor, state => state.editions.put(2, edition_at(1))) is none
+  expect broken("ed", :editor, state => state.editions.put(2, edition_at(1))) == permanent
+  expect broken("sue", :supervisor, state => state.editions.put(2, edition_at(2))) == permanent
+  expect broken("sue", :supervisor, state => state.editions.put(1, edition_at(0))) == permanent
+  expect broken("sue", :supervisor, state => state.editions.remove(1)) == permanent
+}

@@ -1,0 +1,175 @@
+// These run after every change, whichever route made it, and nothing is saved if one is broken.
+// Each is also proved for every route. They read the rows directly, and not through the helpers
+// that the routes use, so that one slip can't fool both.
+part of state
+
+pub State is saved_state.Stored {
+  keeps_members = true
+
+  fn rules(before: State, after: State, edit tx: Tx) {
+    // A new table won't compile until it's listed here. Give it a rule too.
+    State {
+      grid: _,
+      locks: _,
+      proposals: _,
+      features: _,
+      history: _,
+      merge_count: _,
+      editions: _,
+    } = after
+
+    kept_grid_role =
+      tx.keeps_rule("only a supervisor sets the grid", is_grid_set_by_supervisor(before, after, tx))
+    proved require kept_grid_role
+
+    kept_sheets = tx.keeps_rule("sheets that are in use never move", do_sheets_stay(before, after))
+    proved require kept_sheets
+
+    kept_locks = tx.keeps_rule(
+      "an editor can't take or end another's lock",
+      are_locks_respected(before, after, tx),
+    )
+    proved require kept_locks
+
+    kept_proposals = tx.keeps_rule(
+      "a surveyor's proposal is decided once, and never rewritten",
+      are_proposals_in_order(before, after, tx),
+    )
+    proved require kept_proposals
+
+    kept_holder = tx.keeps_rule(
+      "only the holder of a sheet's lock decides its proposals",
+      is_decided_by_holder(before, after, tx),
+    )
+    proved require kept_holder
+
+    kept_merging = tx.keeps_rule(
+      "the map changes only by merging a proposal",
+      is_map_changed_by_merging(before, after),
+    )
+    proved require kept_merging
+
+    kept_version = tx.keeps_rule(
+      "a proposal replaces only the version it's based on",
+      is_based_on_latest(before, after),
+    )
+    proved require kept_version
+
+    kept_applied =
+      tx.keeps_rule("a merged proposal reaches the map", are_merges_applied(before, after))
+    proved require kept_applied
+
+    kept_recorded = tx.keeps_rule(
+      "each change to the map is recorded in its history",
+      is_map_recorded(before, after),
+    )
+    proved require kept_recorded
+
+    kept_past = tx.keeps_rule(
+      "history grows only by the merge that's being made",
+      is_past_fixed(before, after),
+    )
+    proved require kept_past
+
+    kept_editions = tx.keeps_rule(
+      "a supervisor closes an edition, which never changes",
+      are_editions_permanent(before, after, tx),
+    )
+    proved require kept_editions
+  }
+}
+
+fn is_grid_set_by_supervisor(before: State, after: State, tx: Tx) -> Bool {
+  after.grid == before.grid or tx.role == Role.supervisor.level
+}
+
+fn do_sheets_stay(before: State, after: State) -> Bool {
+  if before.proposals.size() == 0 or after.grid == before.grid { return true }
+  before.grid is some(was)
+    and after.grid is some(now)
+    and Grid { ..now, tolerance: was.tolerance } == was
+}
+
+fn are_locks_respected(before: State, after: State, tx: Tx) -> Bool {
+  after.locks.all_changes(before.locks, (_, was, now) => {
+    is_taken = was is some(held) and held.holder != tx.user_id and tx.now < held.expires_at
+    match now {
+      some(lock) => tx.role == Role.editor.level and lock.holder == tx.user_id and not is_taken
+      none => tx.role == Role.supervisor.level or not is_taken
+    }
+  })
+}
+
+fn are_proposals_in_order(before: State, after: State, tx: Tx) -> Bool {
+  after.proposals.all_changes(before.proposals, (_, was, now) => match (was, now) {
+    (none, some(new)) =>
+      tx.role == Role.surveyor.level and new.author == tx.user_id and new.decision is none
+    (some(pending), some(decided)) => Proposal { ..decided, decision: none } == pending
+    (_, none) => false
+  })
+}
+
+fn is_decided_by_holder(before: State, after: State, tx: Tx) -> Bool {
+  after.proposals.all_changes(before.proposals, (_, _, now) => {
+    proposal = now else return true
+    decision = proposal.decision else return true
+    lock = before.locks.get(proposal.sheet) else return false
+    tx.role == Role.editor.level
+      and decision.editor == tx.user_id
+      and lock.holder == tx.user_id
+      and tx.now < lock.expires_at
+  })
+}
+
+fn is_map_changed_by_merging(before: State, after: State) -> Bool {
+  after.features.all_changes(before.features, (key, _, now) => {
+    feature = now else return false
+    proposal = before.proposals.get(feature.proposal_id) else return false
+    proposal.decision is none
+      and after.proposals.get(feature.proposal_id)?.decision?.is_merged == true
+      and (proposal.sheet, proposal.feature_id) == key
+      and proposal.drawing == feature.drawing
+  })
+}
+
+fn is_based_on_latest(before: State, after: State) -> Bool {
+  after.features.all_changes(before.features, (_, was, now) => {
+    feature = now else return false
+    version = was?.version else 0
+    feature.version > version and before.proposals.get(feature.proposal_id)?.base_version == version
+  })
+}
+
+fn are_merges_applied(before: State, after: State) -> Bool {
+  after.proposals.all_changes(before.proposals, (id, _, now) => {
+    proposal = now else return true
+    proposal.decision?.is_merged != true
+      or after.features.get((proposal.sheet, proposal.feature_id))?.proposal_id == id
+  })
+}
+
+fn is_map_recorded(before: State, after: State) -> Bool {
+  after.features.all_changes(before.features, ((sheet, id), _, now) => {
+    after.merge_count > before.merge_count
+      and after.history.get((sheet, id, after.merge_count)) == now
+  })
+}
+
+// An edition reads only the history up to its own merge, so this rule and the next keep it the same
+// forever.
+fn is_past_fixed(before: State, after: State) -> Bool {
+  after.merge_count >= before.merge_count
+    and after.history.all_changes(before.history, ((sheet, id, merge), was, now) => {
+      was is none
+        and merge > before.merge_count
+        and merge == after.merge_count
+        and after.features.get((sheet, id)) == now
+    })
+}
+
+fn are_editions_permanent(before: State, after: State, tx: Tx) -> Bool {
+  after.editions.all_changes(before.editions, (_, was, now) => {
+    edition = now else return false
+    was is none and edition.merge_count <= before.merge_count and tx.role == Role.supervisor.level
+  })
+}
