@@ -1,7 +1,8 @@
 // The check that an edition has to pass. Only this module can make a Clearance, and closing an
 // edition takes one.
 import ./grid { Grid }
-import ./matching
+import ./matching { LineEnd }
+import ./matching_spec { is_mismatch }
 import ./state { State }
 
 // Says that the map had no mismatches on this grid, as it was after `merge_count` merges.
@@ -14,6 +15,15 @@ pub type Clearance {
 pub type Verdict = cleared(Clearance) | blocked(mismatch_count: Int)
 
 pub fn inspect(state: State) -> Verdict {
+  claim fails == (state.grid is none)
+  claim if succeeds and state.grid is some(current) {
+    (result is :cleared(_)) == every end: LineEnd { not is_mismatch(current, state.features, end) }
+  }
+
+  claim if succeeds and result is :cleared(cleared) {
+    state.grid == cleared.grid and cleared.merge_count == state.merge_count
+  }
+
   layout = state.required_grid()
   unmatched = matching.unmatched_crossings(layout, state.features)
   if not unmatched.is_empty() { return :blocked(mismatch_count: unmatched.size) }

@@ -1,6 +1,7 @@
 // The grid of sheets. Lengths are whole numbers in a unit of the office's choosing, so that whether
 // a point is on an edge is never a matter of rounding.
 import json { Json }
+import ./matching_spec { lies_on, meet }
 
 pub type SheetCount = Int where 1 <= it <= 10_000
 pub type SheetSide = Int where 1 <= it <= 1_000_000_000
@@ -58,6 +59,8 @@ pub data Point { x: Coordinate, y: Coordinate }
 pub Point is Json
 
 pub fn Grid.covers(self, sheet: SheetId, point: Point) -> Bool {
+  claim result == lies_on(self, sheet, point)
+
   Bounds { west, south, east, north } = @bounds(sheet)
   @has_sheet(sheet) and west <= point.x <= east and south <= point.y <= north
 }
@@ -70,11 +73,32 @@ pub fn Grid.has_same_sheets(self, other: Grid) -> Bool {
 // Returns the other sheets that share this point of `sheet`. There's one along an edge and up to
 // three at a corner, but none inside the sheet or beyond the grid's outer border.
 pub fn Grid.neighbors_at(self, sheet: SheetId, point: Point) -> List<SheetId> {
+  require @covers(sheet, point)
+  claim every other: SheetId {
+    result.has(other) == (other != sheet and lies_on(self, other, point))
+  }
+
+  prove every other: SheetId {
+    if lies_on(self, other, point) {
+      -1 <= other.column - sheet.column <= 1 and -1 <= other.row - sheet.row <= 1
+    }
+  }
+
   var neighbors = List<SheetId>()
   for column in max(sheet.column - 1, 0)..min(sheet.column + 2, @columns) {
+    invariant every other: SheetId {
+      neighbors.has(other)
+        == (other != sheet and lies_on(self, other, point) and other.column < column)
+    }
+
     for row in max(sheet.row - 1, 0)..min(sheet.row + 2, @rows) {
-      other = SheetId { column, row }
-      if other != sheet and @covers(other, point) { neighbors.push(other) }
+      invariant every other: SheetId {
+        is_done = other.column < column or (other.column == column and other.row < row)
+        neighbors.has(other) == (other != sheet and lies_on(self, other, point) and is_done)
+      }
+
+      nearby = SheetId { column, row }
+      if nearby != sheet and @covers(nearby, point) { neighbors.push(nearby) }
     }
   }
 
@@ -93,5 +117,7 @@ pub fn Point.squared_distance(self, other: Point) -> i128 {
 }
 
 pub fn Grid.is_within_tolerance(self, first: Point, second: Point) -> Bool {
+  claim result == meet(self, first, second)
+
   first.squared_distance(second) <= @tolerance * @tolerance
 }

@@ -151,6 +151,11 @@ pub fn State.decide(edit self, tx: Tx, id: Str, is_merged: Bool, take reason: Re
 
 pub fn State.close_edition(edit self, tx: Tx, cleared: Clearance, take title: Title) -> Edition {
   require cleared.merge_count <= @merge_count  // It was made from an earlier State.
+  claim if succeeds {
+    @editions.row(cleared.edition) is some(saved)
+      and saved.merge_count == cleared.merge_count
+      and saved.grid == cleared.grid
+  }
 
   access.permit(tx.role, :supervisor)
   if @editions.has(cleared.edition) or @grid != cleared.grid {

@@ -1,0 +1,52 @@
+// What a mismatch is, in the spec's words. Only claims use this, and it calls none of the code that
+// they judge.
+import server/store
+import ./grid { Grid, Point, SheetId }
+import ./matching { LineEnd }
+import ./state { Feature }
+
+pub spec fn lies_on(layout: Grid, sheet: SheetId, at: Point) -> Bool {
+  sheet.column < layout.columns
+    and sheet.row < layout.rows
+    and 0 <= at.x - sheet.column * layout.sheet_width <= layout.sheet_width
+    and 0 <= at.y - sheet.row * layout.sheet_height <= layout.sheet_height
+}
+
+pub spec fn meet(layout: Grid, a: Point, b: Point) -> Bool {
+  (a.x - b.x) * (a.x - b.x) + (a.y - b.y) * (a.y - b.y) <= layout.tolerance * layout.tolerance
+}
+
+pub spec fn is_end_of(feature: Feature, end: LineEnd) -> Bool {
+  feature.drawing is some(drawing)
+    and drawing.geometry is :line(points)
+    and (points.first() == end.at or points.last() == end.at)
+    and drawing.kind == end.kind
+    and drawing.name == end.name
+}
+
+pub spec fn is_on_map(features: store.Table<(SheetId, Text), Feature>, end: LineEnd) -> Bool {
+  features.row((end.sheet, end.feature_id)) is some(feature) and is_end_of(feature, end)
+}
+
+pub spec fn crosses_to(layout: Grid, end: LineEnd, neighbor: SheetId) -> Bool {
+  neighbor != end.sheet and lies_on(layout, end.sheet, end.at) and lies_on(layout, neighbor, end.at)
+}
+
+pub spec fn is_partner(layout: Grid, end: LineEnd, other: LineEnd) -> Bool {
+  crosses_to(layout, end, other.sheet)
+    and meet(layout, end.at, other.at)
+    and other.kind == end.kind
+    and other.name == end.name
+}
+
+pub spec fn is_mismatch(
+  layout: Grid,
+  features: store.Table<(SheetId, Text), Feature>,
+  end: LineEnd,
+) -> Bool {
+  is_on_map(features, end)
+    and (any neighbor: SheetId { crosses_to(layout, end, neighbor) })
+    and not (any other: LineEnd {
+      is_on_map(features, other) and is_partner(layout, end, other)
+    })
+}
