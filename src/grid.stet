@@ -78,19 +78,8 @@ pub fn Grid.neighbors_at(self, sheet: SheetId, point: Point) -> List<SheetId> {
     result.has(other) == (other != sheet and lies_on(self, other, point))
   }
 
-  prove every other: SheetId {
-    if lies_on(self, other, point) {
-      -1 <= other.column - sheet.column <= 1 and -1 <= other.row - sheet.row <= 1
-    }
-  }
-
   var neighbors = List<SheetId>()
   for column in max(sheet.column - 1, 0)..min(sheet.column + 2, @columns) {
-    invariant every other: SheetId {
-      neighbors.has(other)
-        == (other != sheet and lies_on(self, other, point) and other.column < column)
-    }
-
     for row in max(sheet.row - 1, 0)..min(sheet.row + 2, @rows) {
       invariant every other: SheetId {
         is_done = other.column < column or (other.column == column and other.row < row)

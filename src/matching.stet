@@ -24,14 +24,6 @@ pub fn unmatched_crossings(
     partner_is_close(layout, end, other)
   }
 
-  prove every end: LineEnd {
-    every neighbor: SheetId {
-      if crosses_to(layout, end, neighbor) { layout.is_near_edge(end.sheet, end.at) }
-    }
-  } by {
-    crossing_is_near_edge(layout, end, neighbor)
-  }
-
   without_partners(layout, ends_near_edges(layout, features))
 }
 
@@ -119,7 +111,6 @@ fn without_partners(layout: Grid, ends: [LineEnd]) -> List<LineEnd> {
       prove neighbors.has(other.sheet)
       prove is_in(squares, square_of(layout, other.sheet, other.at), other)
       prove continues(layout, end, other)
-      prove has_partner_on(layout, squares, end, other.sheet)
     }
 
     prove is_unmatched == lacks_partner(layout, ends, end)
@@ -151,10 +142,6 @@ proof fn partner_is_close(layout: Grid, end: LineEnd, other: LineEnd) {
     prove -layout.tolerance <= end.at.x - other.at.x <= layout.tolerance
     prove -layout.tolerance <= end.at.y - other.at.y <= layout.tolerance
   }
-}
-
-proof fn crossing_is_near_edge(layout: Grid, end: LineEnd, neighbor: SheetId) {
-  claim if crosses_to(layout, end, neighbor) { layout.is_near_edge(end.sheet, end.at) }
 }
 
 fn has_partner_on(
