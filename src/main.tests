@@ -1,0 +1,82 @@
+// Tests of the whole server: faults, access, and long runs of requests.
+import tasks
+import server/access_test { Customer }
+import server/request_search
+import server/scenarios { Reply, TestClient, move_clock }
+import ./office {
+  Office, close_edition, draw, grid_json, hire, line, lock, merge, propose_addition, propose_change,
+  propose_removal, reject, road, signed_in, with_office, with_server,
+}
+
+with scenarios
+
+fn keyed(client: TestClient, key: Str) -> TestClient { client.with_header("idempotency-key", key) }
+
+// This runs many times, with a crash, a power loss, a full disk or a failed sync at each write.
+test "whatever fails, what was acknowledged is kept and a retry does nothing twice" {
+  set_time_limit(120s)
+  with_office(office => {
+    Office { sue, sam, ed, .. } = office
+    id = draw(office, "0-0", road("Old"))
+    change = propose_change(sam, "0-0", id, 1, road("New"))
+    replies = simulate(() => work(office, change))
+    if replies[0].end is :status(201) {
+      expect sam.get("/proposals/{replies[0].text_at("id")}").body == replies[0].body
+    }
+
+    if replies[1].end is :status(200) {
+      expect sam.get("/sheets/0-0/features/{id}").int_at("version") == 2
+    }
+
+    if replies[2].end is :status(201) { expect sam.get("/editions/1").body == replies[2].body }
+
+    expect lock(ed, "0-0").status() == 200
+    expect work(office, change).map(reply => reply.status()) == [201, 200, 201]
+    expect sue.get("/proposals").int_at("items.size") == 1
+    expect sue.get("/sheets/0-0/features/{id}").int_at("version") == 2
+    expect sue.get("/editions").int_at("items.size") == 1
+  })
+}
+
+fn work(office: Office, change: Reply) -> List<Reply> {
+  [
+    propose_addition(keyed(office.sam, "propose"), "0-0", road("Other")),
+    merge(keyed(office.ed, "merge"), change),
+    close_edition(keyed(office.sue, "close")),
+  ]
+}
+
+// The whole office shares one map, so each "customer" is just a team with every role.
+fn set_up_team(name: Str) -> Customer {
+  sue = signed_in("sue")
+  expect sue.put("/grid", grid_json()).status() == 200
+  (sam, ed) = (hire(sue, "{name}-sam", "surveyor"), hire(sue, "{name}-ed", "editor"))
+  team = Office { sue, sam, ed, eve: ed }
+  id = draw(team, "0-0", road(name))
+  expect merge(ed, propose_change(sam, "0-0", id, 1, road("{name} renamed"))).status() == 200
+  expect reject(ed, propose_removal(sam, "0-0", id, 2)).status() == 200
+  _ = (propose_removal(sam, "0-0", id, 2), propose_change(sam, "0-0", id, 2, road("{name} again")))
+  _ = propose_addition(sam, "0-0", line("stream", name, [(500, 400), (1_000, 400)]))
+  _ = propose_addition(sam, "0-0", `{"type":"well","geometry":{"point":{"x":5,"y":5}}}`)
+  expect close_edition(sue).status() == 201
+  expect ed.delete("/sheets/0-0/lock").status() == 204
+
+  Customer {
+    people: [sue, ed, sam],
+    refused: [
+      (sam, "POST PUT DELETE /* except /login /logout /password /sheets/:sheet/proposals"),
+      (ed, "POST PUT DELETE /* except /login /logout /password /sheets/:sheet/lock /proposals/*"),
+    ],
+  }
+}
+
+test "each route needs a token, and refuses the wrong roles" {
+  set_time_limit(5m)
+  access_test.run(with_server, set_up_team, [:shared("/*")])
+}
+
+// This sends thousands of generated requests, and fails if one causes a panic or gets a 500.
+test "no sequence of requests breaks a rule" (seed: request_search.Seed) {
+  set_time_limit(5m)
+  request_search.run(with_server, seed, set_up_team)
+}
