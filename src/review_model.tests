@@ -1,0 +1,133 @@
+// Compares the server with a plain model over generated runs of the review process. The model keeps
+// a whole copy of the map for each edition, where the server reads its history.
+import json
+import server/scenarios { Reply, TestClient, kill, move_clock, start }
+import ./office {
+  Office, close_edition, lock, merge, propose_addition, propose_change, propose_removal, reject,
+  road, with_office,
+}
+
+with scenarios
+
+// A step picks among the features or the pending proposals by a `u8`, so that it seldom misses.
+type Step =
+  | add
+  | change(u8)
+  | remove(u8)
+  | merge(u8)
+  | reject(u8)
+  | hand_over
+  | abandon
+  | close
+  | crash
+
+data Road { id: Text, version: Int, name: Text }
+data Pending { reply: Reply, base: Road?, name: Text? }
+
+data Model {
+  roads: List<Road> = [],
+  queue: List<Pending> = [],
+  editions: List<List<Road>> = [],
+  is_eds: Bool = true,  // Whether Ed holds the lock.
+}
+
+fn roads_at(client: TestClient, path: Str) -> List<Road> {
+  var roads = List<Road>()
+  page = json.parse(client.get(path).body)
+  for item in page.at("items").items() {
+    roads.push(Road {
+      id: item.at("id").text(),
+      version: item.at("version").int(),
+      name: item.at("drawing").at("name").text(),
+    })
+  }
+
+  roads
+}
+
+fn Model.merge_at(edit self, editor: TestClient, at: Int) {
+  Pending { reply, base, name } = @queue[at]
+  is_current = if base is some(seen) { @roads.has(seen) } else { true }
+  expect merge(editor, reply).status() == if @is_eds and is_current { 200 } else { 409 }
+  if not (@is_eds and is_current) { return }
+
+  id = reply.text_at("feature_id")
+  @roads.retain(kept => kept.id != id)
+  if name is some(new) {
+    @roads.push(Road { id, version: (base?.version else 0) + 1, name: new })
+  }
+
+  @roads.sort_by(kept => kept.id)
+  _ = @queue.remove(at)
+}
+
+fn Model.take_step(edit self, office: Office, step: Step, name: Str) {
+  Office { sue, sam, ed, eve } = office
+  match step {
+    :add =>
+      @queue.push(Pending { reply: propose_addition(sam, "0-0", road(name)), base: none, name })
+    :change(pick) | :remove(pick) => if not @roads.is_empty() {
+      base = @roads[Int(pick) % @roads.size]
+      @queue.push(
+        if step is :change(_) {
+          Pending {
+            reply: propose_change(sam, "0-0", base.id, base.version, road(name)),
+            base,
+            name,
+          }
+        } else {
+          Pending { reply: propose_removal(sam, "0-0", base.id, base.version), base, name: none }
+        }
+      )
+    }
+    :merge(pick) => if not @queue.is_empty() { @merge_at(ed, Int(pick) % @queue.size) }
+    :reject(pick) => if not @queue.is_empty() {
+      at = Int(pick) % @queue.size
+      expect reject(ed, @queue[at].reply).status() == if @is_eds { 200 } else { 409 }
+      if @is_eds { _ = @queue.remove(at) }
+    }
+    :hand_over => {
+      expect sue.delete("/sheets/0-0/lock").status() == 204
+      @is_eds = not @is_eds
+      expect lock(if @is_eds { ed } else { eve }, "0-0").status() == 200
+    }
+    :abandon => {
+      move_clock(30m)
+      @is_eds = false
+    }
+    :close => {
+      expect close_edition(sue).status() == 201
+      @editions.push(@roads)
+    }
+    :crash => {
+      kill()
+      start([])
+    }
+  }
+}
+
+test "the map and every edition agree with the model" (steps: List<Step>) {
+  set_time_limit(120s)
+  with_office(office => {
+    expect lock(office.ed, "0-0").status() == 200
+
+    // Every run begins with an edition, and rival proposals that are waiting.
+    opening: List<Step> = [
+      :add,
+      :add,
+      :merge(0),
+      :merge(0),
+      :close,
+      :change(0),
+      :change(0),
+      :remove(0),
+    ]
+    var model = Model {}
+    for number, step in opening + steps { model.take_step(office, step, "Road {number}") }
+
+    expect roads_at(office.sam, "/sheets/0-0/features") == model.roads
+    for i, edition in model.editions {
+      expect roads_at(office.sam, "/editions/{i + 1}/features") == edition
+    }
+  })
+}
