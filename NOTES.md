@@ -20,3 +20,24 @@
 5. The map changes only by merging a proposal, exactly as it was proposed, and a proposal is decided
    only once.
 6. What the service has acknowledged survives a crash.
+
+## Other rules that a user would notice
+
+- Once there's a proposal, only the grid's tolerance can change. A grid has at most 10,000 columns
+  and 10,000 rows, and a sheet's side and the tolerance are at most 1,000,000,000.
+- A proposal that's already stale is refused when it's sent. One that goes stale later stays in the
+  queue until an editor rejects it.
+- A feature can't move to another sheet or come back once it's removed. It's added anew.
+- A name is saved without the spaces around it, and in Unicode's composed form (NFC).
+- A line that ends where it began still has ends, so a ring that only touches an edge should start
+  somewhere else.
+- A surveyor may have 10,000 proposals pending. A name or a title may have 400 bytes, and a note or
+  a reason 2,000.
+- Merging doesn't renew a lock, and disabling an editor doesn't release theirs.
+- Pending proposals and held locks don't stand in an edition's way.
+- An edition is the map as it was when its check began, so a merge during the check goes in the next
+  one. If the grid changes or another edition closes during the check, the close gets 409
+  `overtaken`, and can be sent again.
+- A supervisor chooses a member's first password, and can sign in as them until they change it.
+  Roles can't be changed, passwords can't be reset and disabling is final, so each of those takes a
+  new account.

@@ -2,3 +2,108 @@
 
 An HTTP service where surveyors propose map corrections, editors merge them under sheet locks, and
 an edition closes only when features match across sheet edges.
+
+## Running it
+
+    stet build
+    SUPERVISOR_NAME=sue SUPERVISOR_PASSWORD='sue password' tmp/main
+
+Those two settings add the first supervisor, who adds everyone else. It listens on `HOST` and `PORT`
+(127.0.0.1:8080) and saves its data in the folder `DATA` (data/). The data has to fit in memory.
+
+This takes one road from a proposal to an edition:
+
+```sh
+call() { curl -s "127.0.0.1:8080$3" -X "$2" -H "Authorization: Bearer $1" -H 'Content-Type: application/json' -d "$4"; echo; }
+field() { sed -E "s/.*\"$1\":\"([^\"]*)\".*/\1/"; }
+log_in() { curl -s 127.0.0.1:8080/login -d "name=$1&password=$1+password" | field token; }
+
+sue=$(log_in sue)
+call $sue PUT /grid '{"columns":3,"rows":2,"sheet_width":1000,"sheet_height":800,"tolerance":5}'
+call $sue POST /members '{"name":"sam","password":"sam password","role":"surveyor"}'
+call $sue POST /members '{"name":"ed","password":"ed password","role":"editor"}'
+sam=$(log_in sam) ed=$(log_in ed)
+
+draw() {
+  id=$(call $sam POST /sheets/$1/proposals \
+    '{"action":"add","drawing":{"type":"road","name":"Mill Road","geometry":{"line":'$2'}}}' | field id)
+  call $ed PUT /sheets/$1/lock
+  call $ed POST /proposals/$id/merge
+}
+
+draw 0-0 '[{"x":500,"y":400},{"x":1000,"y":400}]'
+call $sue GET /mismatches                       # The road has no partner on sheet 1-0,
+call $sue POST /editions '{"title":"Spring"}'   # so this is refused.
+draw 1-0 '[{"x":1000,"y":403},{"x":1500,"y":400}]'
+call $sue POST /editions '{"title":"Spring"}'
+call $sam GET /editions/1/features
+```
+
+## The map
+
+- **Coordinates** are whole numbers in a unit of the office's choosing, such as millimeters, east
+  (`x`) and north (`y`) of the grid's south-west corner. Sheet `2-0` is the third from the west in
+  the southernmost row.
+- **A drawing** has a `type` (any lower-case word), an optional `name`, and a `geometry`, which is
+  `{"point":{"x":1,"y":2}}` or a `line` of up to 10,000 points. It has to stay within its sheet,
+  edges included, so a road over two sheets is two features.
+- **A line crosses an edge** where it ends exactly on it. Its partner is a line of the same type and
+  name on the neighboring sheet, with an end no further away than the tolerance. Points cross
+  nothing, and nor does a line that touches an edge and turns back, or stops short of it.
+- **At a corner,** a partner on any of the other sheets that meet there will do.
+- **The outer border** needs no partners, except at the points where two sheets meet on it.
+- **A lock** runs out 30 minutes after it was taken or last renewed.
+
+## Routes
+
+Send the token from `/login` as `Authorization: Bearer TOKEN`. "Member" means any role.
+
+| Route | Who | What |
+|-|-|-|
+| `POST /login` | anyone | `{name, password}` gives a `token` |
+| `POST /logout` | member | Ends the token |
+| `PUT /password` | member | `{old_password, new_password}` ends their tokens and gives a new one |
+| `GET /members` | member | Ids, names and roles |
+| `POST /members` | supervisor | `{name, password, role}`: a `surveyor`, an `editor` or a `supervisor` |
+| `POST /members/:id/disable` | supervisor | Shuts out another member |
+| `PUT /grid` | supervisor | `{columns, rows, sheet_width, sheet_height, tolerance}` |
+| `GET /grid`, `GET /sheets/:sheet` | member | The grid, or a sheet's bounds and lock |
+| `GET /sheets/:sheet/features`, `…/features/:id` | member | The working map, with each feature's `version` |
+| `POST /sheets/:sheet/proposals` | surveyor | `{action: "add", drawing}`, `{action: "change", feature_id, base_version, drawing}` or `{action: "remove", feature_id, base_version}`, and an optional `note` |
+| `GET /proposals`, `GET /proposals/:id` | member | The queue, oldest first. Takes `sheet`, and `status`: `pending` (the default), `merged` or `rejected` |
+| `PUT /sheets/:sheet/lock` | editor | Takes or renews the lock |
+| `DELETE /sheets/:sheet/lock` | holder, supervisor | Releases or breaks it |
+| `POST /proposals/:id/merge` | holder | Puts it on the map, unless it `is_stale` |
+| `POST /proposals/:id/reject` | holder | `{reason}` |
+| `GET /mismatches` | supervisor | `{total, items}`, paged by `skip` and `limit`. Each has a `problem` (`no_partner`, `too_far`, `type_differs` or `name_differs`), and a `candidate` if some line was probably meant as its partner |
+| `POST /editions` | supervisor | `{title}` closes the next edition |
+| `GET /editions`, `GET /editions/:number` | member | Closed editions, each with its grid and tolerance |
+| `GET /editions/:number/features` | member | Its features, or with `sheet` those of one sheet |
+| `GET /healthz` | anyone | Whether the server is up |
+
+Other lists are `{items, next}`, and take `limit` (up to 1,000) and `from`, which is the last page's
+`next`. A page of long lines may be short, so read on until `next` is null.
+
+A refusal is `{error, message}`, as in 409 `locked`, `lock_not_held`, `stale`,
+`already_decided` or `mismatches`, or 422 `off_sheet`. To retry a write to the map safely, send it
+with an `Idempotency-Key` header.
+
+## What's proved, and what's tested
+
+Proved, taking the storage library on trust:
+
+- The check before an edition finds exactly the crossings that lack a partner, and clears a map if
+  and only if there are none. Closing saves the point in the map's history and the tolerance that
+  were cleared.
+- Only the editor whose lock on a sheet hasn't run out merges or rejects its proposals, and no editor
+  takes or ends another's lock before it runs out.
+- The map changes only by merging a proposal, exactly as it was saved, and only if the feature is
+  still at the version that it was based on. A proposal is decided once.
+- No route alters a closed edition's record, or the part of the map's history that it reads.
+
+The last three are also checked on every write.
+
+Only tested: picking an edition's features out of that history, the mismatch report's paging and
+guesses, saving a proposal as it was sent, that allowed requests succeed, that a lock lasts 30
+minutes, sign-in and accounts, and surviving crashes, power failures and a full disk. The built
+server has closed an edition of 500,000 lines that all cross edges, in a couple of seconds.

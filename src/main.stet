@@ -1,5 +1,5 @@
 // A review queue for map corrections. NOTES.md lists the rules that must always hold, and
-// `State.rules` in state.stet holds every change to them.
+// `State.rules` in state_rules.stet holds every change to them.
 
 import cores
 import settings
