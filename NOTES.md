@@ -29,8 +29,8 @@
   queue until an editor rejects it.
 - A feature can't move to another sheet or come back once it's removed. It's added anew.
 - A name is saved without the spaces around it, and in Unicode's composed form (NFC).
-- A line that ends where it began still has ends, so a ring that only touches an edge should start
-  somewhere else.
+- A line that ends where it began has one end there, which is one crossing if it's on an edge. So a
+  ring that only touches an edge should start somewhere else.
 - A surveyor may have 10,000 proposals pending. A name or a title may have 400 bytes, and a note or
   a reason 2,000.
 - Merging doesn't renew a lock, and disabling an editor doesn't release theirs.

@@ -9,12 +9,13 @@ import ./state { Feature }
 
 pub data LineEnd { sheet: SheetId, feature_id: Text, kind: Text, name: Text, at: Point }
 
-// Returns the crossings that have no partner, in order of their sheets and features.
+// Returns the crossings that have no partner, once each, in order of their sheets and features.
 pub fn unmatched_crossings(
   layout: Grid,
   features: store.Table<(SheetId, Text), Feature>,
 ) -> List<LineEnd> {
   claim every end: LineEnd { result.has(end) == is_mismatch(layout, features, end) }
+  claim every end: LineEnd { result.count_of(end) <= 1 }
 
   prove every end: LineEnd {
     every other: LineEnd {
@@ -33,8 +34,11 @@ fn ends_near_edges(layout: Grid, features: store.Table<(SheetId, Text), Feature>
     result.has(end) == (is_on_map(features, end) and layout.is_near_edge(end.sheet, end.at))
   }
 
+  claim every end: LineEnd { result.count_of(end) <= 1 }
+
   var ends = List<LineEnd>()
   for row in features.all() {
+    invariant every end: LineEnd { ends.count_of(end) <= 1 }
     invariant every end: LineEnd {
       is_done = not _rest.rows_left().has((end.sheet, end.feature_id))
       ends.has(end)
@@ -56,10 +60,13 @@ fn ends_of(sheet: SheetId, feature_id: Str, feature: Feature) -> List<LineEnd> {
       == (end.sheet == sheet and end.feature_id == feature_id and is_end_of(feature, end))
   }
 
+  claim every end: LineEnd { result.count_of(end) <= 1 }
+
   Drawing { kind, name, geometry } = feature.drawing else return []
   :line(points) = geometry else return []
   first = LineEnd { sheet, feature_id, kind, name, at: points[0] }
-  [first, LineEnd { ..first, at: points[points.size - 1] }]
+  last = LineEnd { ..first, at: points[points.size - 1] }
+  if last.at == first.at { [first] } else { [first, last] }  // A ring's two ends are one.
 }
 
 // Ends are grouped in squares that are wider than the tolerance, so a partner is in the crossing's
@@ -80,6 +87,8 @@ fn without_partners(layout: Grid, ends: [LineEnd]) -> List<LineEnd> {
     result.has(end) == (ends.has(end) and lacks_partner(layout, ends, end))
   }
 
+  claim every end: LineEnd { result.count_of(end) <= ends.count_of(end) }
+
   squares = ends.group_by(end => square_of(layout, end.sheet, end.at))
   prove every end: LineEnd {
     every square: Square {
@@ -90,6 +99,7 @@ fn without_partners(layout: Grid, ends: [LineEnd]) -> List<LineEnd> {
 
   var unmatched = List<LineEnd>()
   for done, end in ends {
+    invariant every seen: LineEnd { unmatched.count_of(seen) <= ends[..done].count_of(seen) }
     invariant every seen: LineEnd {
       unmatched.has(seen) == (ends[..done].has(seen) and lacks_partner(layout, ends, seen))
     }

@@ -99,6 +99,7 @@ data Sketch {
   is_north: Bool,
   from: (Across, Up),
   to: (Across, Up),
+  is_ring: Bool,  // It comes back to `from`.
   is_road: Bool,
   is_named: Bool,
 }
@@ -107,10 +108,12 @@ fn is_on(sheet: (Int, Int), point: (Int, Int)) -> Bool {
   0 <= point.0 - sheet.0 * 4 <= 4 and 0 <= point.1 - sheet.1 * 3 <= 3
 }
 
+fn Stroke.ends(self) -> List<(Int, Int)> { Set.of([@points[0], @points[@points.size - 1]]).keys() }
+
 fn model(tolerance: Int, strokes: [Stroke]) -> List<Int> {
   var found = List<Int>()
   for i, stroke in strokes {
-    for end in stroke.points {
+    for end in stroke.ends() {
       across = [(0, 0), (1, 0), (2, 0), (0, 1), (1, 1), (2, 1)].filter(
         sheet => sheet != stroke.sheet and is_on(sheet, end)
       )
@@ -118,9 +121,8 @@ fn model(tolerance: Int, strokes: [Stroke]) -> List<Int> {
         across.has(other.sheet)
           and other.kind == stroke.kind
           and other.name == stroke.name
-          and other.points.any(
-            ((x, y)) => (x - end.0).pow(2) + (y - end.1).pow(2) <= tolerance.pow(2)
-          )
+          and other.ends()
+            .any(((x, y)) => (x - end.0).pow(2) + (y - end.1).pow(2) <= tolerance.pow(2))
       })
 
       if across.size > 0 and not has_partner { found.push(i) }
@@ -133,9 +135,11 @@ fn model(tolerance: Int, strokes: [Stroke]) -> List<Int> {
 test "matching agrees with a search of every pair" (tolerance: Reach, sketches: List<Sketch>) {
   strokes = sketches.filter(sketch => sketch.from != sketch.to).map(sketch => {
     row = if sketch.is_north { 1 } else { 0 }
+    var points: List<(Across, Up)> = [sketch.from, sketch.to]
+    if sketch.is_ring { points.push(sketch.from) }
     Stroke {
       sheet: (sketch.column, row),
-      points: [sketch.from, sketch.to].map(((x, y)) => (sketch.column * 4 + x, row * 3 + y)),
+      points: points.map(((x, y)) => (sketch.column * 4 + x, row * 3 + y)),
       kind: if sketch.is_road { "road" } else { "stream" },
       name: if sketch.is_named { "A" } else { "" },
     }

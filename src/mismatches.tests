@@ -1,6 +1,7 @@
 import server/scenarios
 import ./office {
-  Office, draw, grid_json, line, propose_addition, refusal, signed_in, with_office, with_server,
+  Office, close_edition, draw, grid_json, line, propose_addition, refusal, signed_in, with_office,
+  with_server,
 }
 
 with scenarios
@@ -20,6 +21,15 @@ test "a lone crossing is reported, whatever is waiting in the queue" {
     expect report.json_at("items.0").replace(id, "ID")
       == `{"crossing":{"sheet":"0-0","feature_id":"ID","type":"road","name":"Mill Road",`
         + `"at":{"x":1000,"y":400}},"neighbors":["1-0"],"problem":"no_partner"}`
+  })
+}
+
+test "a ring that begins and ends on an edge is reported once" {
+  with_office(office => {
+    _ = draw(office, "0-0", line("road", "", [(1_000, 400), (900, 300), (900, 500), (1_000, 400)]))
+    report = office.sue.get("/mismatches")
+    expect report.int_at("total") == 1 and report.int_at("items.size") == 1
+    expect close_edition(office.sue).text_at("message").contains("without a partner: 1.")
   })
 }
 
