@@ -13,7 +13,8 @@ pub type Line = List<Point>
   where 2 <= it.size <= 10_000 and it.any(point => point != it[0]),
     "must have 2 to 10,000 points, which aren't all the same"
 
-pub type Geometry = point(Point) | line(Line)
+// `line` comes first for the access test's sake, as main.tests explains.
+pub type Geometry = line(Line) | point(Point)
 
 // A feature that has no name has "".
 pub data Drawing { kind: Kind, name: Name = "", geometry: Geometry }

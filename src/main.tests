@@ -47,6 +47,10 @@ fn work(office: Office, change: Reply) -> List<Reply> {
 }
 
 // The whole office shares one map, so each "customer" is just a team with every role.
+//
+// The access test can't make up a line, since it repeats one point and `Line` refuses that. It
+// copies a request from here only if it can't make the first case of `Geometry` work, so that case
+// is `line`. The copy has no note, so one is sent here too.
 fn set_up_team(name: Str) -> Customer {
   sue = signed_in("sue")
   expect sue.put("/grid", grid_json()).status() == 200
@@ -56,8 +60,14 @@ fn set_up_team(name: Str) -> Customer {
   expect merge(ed, propose_change(sam, "0-0", id, 1, road("{name} renamed"))).status() == 200
   expect reject(ed, propose_removal(sam, "0-0", id, 2)).status() == 200
   _ = (propose_removal(sam, "0-0", id, 2), propose_change(sam, "0-0", id, 2, road("{name} again")))
-  _ = propose_addition(sam, "0-0", line("stream", name, [(500, 400), (1_000, 400)]))
-  _ = propose_addition(sam, "0-0", `{"type":"well","geometry":{"point":{"x":5,"y":5}}}`)
+  for drawing in [
+    line("stream", name, [(500, 400), (1_000, 400)]),
+    `{"type":"well","geometry":{"point":{"x":5,"y":5}}}`,
+  ] {
+    noted = "\{\"action\":\"add\",\"drawing\":{drawing},\"note\":\"seen by {name}\"}"
+    expect sam.post("/sheets/0-0/proposals", noted).status() == 201
+  }
+
   expect close_edition(sue).status() == 201
   expect ed.delete("/sheets/0-0/lock").status() == 204
 
