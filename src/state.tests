@@ -69,12 +69,25 @@ test "the rules about the grid" {
 
 test "the rule about locks" {
   rule = "an editor can't take or end another's lock"
-  eves = Lock { holder: "eve", expires_at: Moment.epoch() + 2h }
+  eves = Lock { holder: "eve", expires_at: Moment.epoch() + 1h + 30m }
   expect broken("eve", :editor, state => state.locks.put(sheet, eves), 1h) is none
   expect broken("eve", :surveyor, state => state.locks.put(sheet, eves), 1h) == rule
   expect broken("eve", :editor, state => state.locks.put(sheet, eves), 1h - 1ms) == rule
   expect broken("ed", :editor, state => state.locks.put(sheet, eves)) == rule
   expect broken("eve", :editor, state => state.locks.remove(sheet)) == rule
+}
+
+test "the rule about when a lock runs out" {
+  // Ed renews his lock, or Eve takes it once it has run out.
+  (holder, elapsed) = each(("ed", 10m), ("eve", 2h))
+  lifetime = each(30m, 30m + 1ms, 30m - 1ms, 0s, 24h)
+  lock = Lock { holder, expires_at: Moment.epoch() + elapsed + lifetime }
+  verdict = broken(holder, :editor, state => state.locks.put(sheet, lock), elapsed)
+  if lifetime == 30m {
+    expect verdict is none
+  } else {
+    expect verdict == "a lock runs out 30 minutes after it's taken or renewed"
+  }
 }
 
 test "the rule about a proposal's life" {

@@ -31,6 +31,12 @@ pub State is saved_state.Stored {
     )
     proved require kept_locks
 
+    kept_expiry = tx.keeps_rule(
+      "a lock runs out 30 minutes after it's taken or renewed",
+      do_locks_run_out(before, after, tx),
+    )
+    proved require kept_expiry
+
     kept_proposals = tx.keeps_rule(
       "a surveyor's proposal is decided once, and never rewritten",
       are_proposals_in_order(before, after, tx),
@@ -97,6 +103,13 @@ fn are_locks_respected(before: State, after: State, tx: Tx) -> Bool {
       some(lock) => tx.role == Role.editor.level and lock.holder == tx.user_id and not is_taken
       none => tx.role == Role.supervisor.level or not is_taken
     }
+  })
+}
+
+fn do_locks_run_out(before: State, after: State, tx: Tx) -> Bool {
+  after.locks.all_changes(before.locks, (_, _, now) => {
+    lock = now else return true
+    lock.expires_at == tx.now + 30m
   })
 }
 
