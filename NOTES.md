@@ -12,7 +12,8 @@
 ## Rules that must always hold
 
 1. An edition never closes while a feature that crosses a sheet edge lacks a partner on the
-   neighboring sheet, within the tolerance and of the same type and name.
+   neighboring sheet, within the tolerance and of the same type and name. No drawing leaves its own
+   sheet, so a line can only cross an edge by ending on it.
 2. Only the editor who holds a sheet's lock right now can merge or reject its proposals, and nobody
    can take over a lock before it's released or has run out. It runs out 30 minutes after it was
    taken or last renewed.

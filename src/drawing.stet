@@ -2,6 +2,7 @@
 import json { Json }
 import unicode
 import ./grid { Grid, Point, SheetId }
+import ./matching_spec { stays_on }
 
 pub type Kind = Text
   where 1 <= it.size <= 40 and it.bytes.all(byte => byte is 'a'..='z' | '0'..='9' | '_'),
@@ -22,6 +23,8 @@ pub Drawing is Json { kind as "type" }
 
 // A sheet is a rectangle, so a line is inside it if all of its points are.
 pub fn Drawing.fits(self, layout: Grid, sheet: SheetId) -> Bool {
+  claim result == stays_on(layout, sheet, self)
+
   match @geometry {
     :point(point) => layout.covers(sheet, point)
     :line(points) => points.all(point => layout.covers(sheet, point))

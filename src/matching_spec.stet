@@ -1,6 +1,7 @@
 // What a mismatch is, in the spec's words. Only claims use this, and it calls none of the code that
 // they judge.
 import server/store
+import ./drawing { Drawing }
 import ./grid { Grid, Point, SheetId }
 import ./matching { LineEnd }
 import ./state { Feature }
@@ -10,6 +11,13 @@ pub spec fn lies_on(layout: Grid, sheet: SheetId, at: Point) -> Bool {
     and sheet.row < layout.rows
     and 0 <= at.x - sheet.column * layout.sheet_width <= layout.sheet_width
     and 0 <= at.y - sheet.row * layout.sheet_height <= layout.sheet_height
+}
+
+pub spec fn stays_on(layout: Grid, sheet: SheetId, drawn: Drawing) -> Bool {
+  match drawn.geometry {
+    :point(at) => lies_on(layout, sheet, at)
+    :line(points) => every at in points { lies_on(layout, sheet, at) }
+  }
 }
 
 pub spec fn meet(layout: Grid, a: Point, b: Point) -> Bool {

@@ -1,5 +1,5 @@
 // The stored data. state_rules.stet has the rules that every change to it has to follow.
-part state_rules
+part state_rules, state_spec
 
 import error
 import json { Json }
@@ -9,6 +9,7 @@ import ./access { Role }
 import ./clearance { Clearance }
 import ./drawing { Drawing }
 import ./grid { Grid, SheetId }
+import ./matching_spec { stays_on }
 
 // How long a lock lasts unless its holder renews it.
 pub const lock_lifetime = 30m

@@ -1,5 +1,6 @@
 // These break each rule on purpose. The routes never do, so nothing else would notice if a rule
 // were weakened or removed.
+import ./drawing { Geometry }
 import ./grid { Point }
 
 const sheet = SheetId { column: 0, row: 0 }
@@ -98,6 +99,22 @@ test "the rule about a proposal's life" {
   expect broken("sam", :surveyor, state => state.proposals.put("stale", proposal_on(1))) == rule
   expect broken("ed", :editor, state => state.proposals.put("first", proposal_on(0))) == rule
   expect broken("ed", :editor, state => state.proposals.remove("stale")) == rule
+}
+
+test "the rule about where a drawing lies" {
+  rule = "a drawing stays within its sheet"
+  (origin, corner) = (Point { x: 0, y: 0 }, Point { x: 9, y: 9 })
+  beyond = each(Point { x: 10, y: 9 }, Point { x: 9, y: 10 })
+  expect broken_by_drawing(sheet, :line([origin, corner])) is none
+  expect broken_by_drawing(sheet, :point(beyond)) == rule
+  expect broken_by_drawing(sheet, :line([origin, beyond])) == rule
+  expect broken_by_drawing(sheet, :line([origin, beyond, corner])) == rule
+  expect broken_by_drawing(SheetId { column: 1, row: 0 }, :point(corner)) == rule
+}
+
+fn broken_by_drawing(on: SheetId, geometry: Geometry) -> Text? {
+  proposal = Proposal { ..proposal_on(0), sheet: on, drawing: Drawing { ..well(""), geometry } }
+  broken("sam", :surveyor, state => state.proposals.put("new", proposal))
 }
 
 test "the rule about who merges" {

@@ -1,6 +1,6 @@
 // These run after every change, whichever route made it, and nothing is saved if one is broken.
 // Each is also proved for every route. They read the rows directly, and not through the helpers
-// that the routes use, so that one slip can't fool both.
+// that the routes use, so that one slip can't fool both. `Drawing.fits` is shared, and has a claim.
 part of state
 
 pub State is saved_state.Stored {
@@ -43,6 +43,10 @@ pub State is saved_state.Stored {
     )
     proved require kept_proposals
 
+    kept_drawings =
+      tx.keeps_rule("a drawing stays within its sheet", do_drawings_fit(before, after))
+    proved require kept_drawings
+
     kept_holder = tx.keeps_rule(
       "only the holder of a sheet's lock decides its proposals",
       is_decided_by_holder(before, after, tx),
@@ -82,6 +86,11 @@ pub State is saved_state.Stored {
       are_editions_permanent(before, after, tx),
     )
     proved require kept_editions
+
+    // Only the tests that break a rule on purpose skip these.
+    if not tx.skips_proof {
+      proved require if before.is_valid() { after.is_valid() }
+    }
   }
 }
 
@@ -119,6 +128,15 @@ fn are_proposals_in_order(before: State, after: State, tx: Tx) -> Bool {
       tx.role == Role.surveyor.level and new.author == tx.user_id and new.decision is none
     (some(pending), some(decided)) => Proposal { ..decided, decision: none } == pending
     (_, none) => false
+  })
+}
+
+// The map only takes proposals' drawings, and sheets never move, so this covers the map too.
+fn do_drawings_fit(before: State, after: State) -> Bool {
+  after.proposals.all_changes(before.proposals, (_, was, now) => {
+    (none, some(new)) = (was, now) else return true
+    drawn = new.drawing else return true
+    after.grid is some(layout) and drawn.fits(layout, new.sheet)
   })
 }
 
