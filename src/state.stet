@@ -180,11 +180,34 @@ pub fn State.close_edition(edit self, tx: Tx, cleared: Clearance, take title: Ti
 
 // Returns whether the version that this merge made was the feature's latest as the edition closed.
 pub fn State.is_in_edition(self, edition: Edition, sheet: SheetId, id: Str, merge: Int) -> Bool {
-  merge <= edition.merge_count
-    and @history.all()
-        .after((sheet, id, merge))
-        .through((sheet, id, edition.merge_count))
-        .limit(1)
-        .count()
-      == 0
+  claim result == @is_latest(edition.merge_count, sheet, id, merge)
+
+  last = edition.merge_count
+  if merge > last { return false }
+  newer = @history.all().under((sheet, id)).after((sheet, id, merge)).through((sheet, id, last))
+  spec rows = newer.plan.rows
+  prove every key: HistoryKey {
+    rows.has(key)
+      == (@history.row(key) is not none
+        and key.0 == sheet
+        and key.1 == id
+        and merge < key.2 <= last)
+  } by {
+    versions_are_in_order(sheet, id, merge, key)
+    versions_are_in_order(sheet, id, last, key)
+    prove rows.has(key)
+      == (@history.row(key) is not none
+        and key.0 == sheet
+        and key.1 == id
+        and not is_up_to((sheet, id, merge), key)
+        and is_up_to((sheet, id, last), key))
+  }
+
+  prove every later: Int {
+    rows.has((sheet, id, later))
+      == (merge < later <= last and @history.row((sheet, id, later)) is not none)
+  }
+
+  prove if rows.size() > 0 { rows.has(rows.keys()[0]) }
+  newer.limit(1).count() == 0
 }

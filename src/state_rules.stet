@@ -90,6 +90,7 @@ pub State is saved_state.Stored {
     // Only the tests that break a rule on purpose skip these.
     if not tx.skips_proof {
       proved require if before.is_valid() { after.is_valid() }
+      proved require after.follows(before)
     }
   }
 }

@@ -2,7 +2,11 @@
 // proved of a new server and after every change, and never runs.
 part of state
 
-pub spec fn State.is_valid(self) -> Bool { @proposals_stay_on_sheets() and @map_was_proposed() }
+type HistoryKey = (SheetId, Text, Int)
+
+pub spec fn State.is_valid(self) -> Bool {
+  @proposals_stay_on_sheets() and @map_was_proposed() and @history_ends_in_map()
+}
 
 pub proof fn new_state_is_valid() { claim State {}.is_valid() }
 
@@ -30,4 +34,68 @@ pub proof fn map_stays_on_sheets(state: State, sheet: SheetId, id: Text) {
   claim if state.features.row((sheet, id))?.drawing is some(drawn) {
     state.grid is some(layout) and stays_on(layout, sheet, drawn)
   }
+}
+
+// Whether nothing replaced the version that this merge made, in the first `merge_count` merges.
+pub spec fn State.is_latest(self, merge_count: Int, sheet: SheetId, id: Text, merge: Int) -> Bool {
+  merge <= merge_count and every later: Int {
+    if merge < later <= merge_count { @history.row((sheet, id, later)) is none }
+  }
+}
+
+// Whether the history says that the map had this feature, after `merge_count` merges.
+pub spec fn State.had(self, merge_count: Int, sheet: SheetId, id: Text, feature: Feature) -> Bool {
+  any merge: Int {
+    @history.row((sheet, id, merge)) == feature and @is_latest(merge_count, sheet, id, merge)
+  }
+}
+
+// The working map is the history's last word on each feature.
+spec fn State.history_ends_in_map(self) -> Bool {
+  (every key: HistoryKey {
+    if @history.row(key) is not none {
+      key.2 <= @merge_count and @features.row((key.0, key.1)) is not none
+    }
+  })
+    and every key: (SheetId, Text) {
+      if @features.row(key) is some(feature) { @had(@merge_count, key.0, key.1, feature) }
+    }
+}
+
+// Whether it has all of an earlier State's editions and history, and has only added later merges.
+// Every change is proved to give a State that follows the one before.
+pub spec fn State.follows(self, earlier: State) -> Bool {
+  @merge_count >= earlier.merge_count
+    and (every key: HistoryKey {
+      if key.2 <= earlier.merge_count { @history.row(key) == earlier.history.row(key) }
+    })
+    and every number: Int {
+      if earlier.editions.row(number) is some(edition) { @editions.row(number) == edition }
+    }
+}
+
+// So a State follows every one before it, however many changes lie between them.
+pub proof fn following_carries_on(first: State, second: State, third: State) {
+  claim first.follows(first)
+  claim if second.follows(first) and third.follows(second) { third.follows(first) }
+}
+
+// Whatever is merged later, the history gives back exactly the working map of an earlier time.
+pub proof fn history_replays_map(
+  then: State,
+  now: State,
+  sheet: SheetId,
+  id: Text,
+  feature: Feature,
+) {
+  require then.is_valid(), now.follows(then)
+  claim now.had(then.merge_count, sheet, id, feature) == (then.features.row((sheet, id)) == feature)
+}
+
+spec fn is_up_to(last: store.Prefix<HistoryKey>, key: HistoryKey) -> Bool {
+  last.follows(key) or last.covers(key)
+}
+
+proof fn versions_are_in_order(sheet: SheetId, id: Text, merge: Int, key: HistoryKey) {
+  claim if key.0 == sheet and key.1 == id { is_up_to((sheet, id, merge), key) == (key.2 <= merge) }
 }
