@@ -10,7 +10,10 @@ pub type Clearance {
   pub readonly edition: Int,
   pub readonly merge_count: Size,
   pub readonly grid: Grid,
+  pub readonly inspected: ProofOnly<State>,
 }
+  claim @inspected.merge_count == @merge_count and @inspected.grid == @grid
+  claim every end: LineEnd { not is_mismatch(@grid, @inspected.features, end) }
 
 pub type Verdict = cleared(Clearance) | blocked(mismatch_count: Int)
 
@@ -21,7 +24,9 @@ pub fn inspect(state: State) -> Verdict {
   }
 
   claim if succeeds and result is :cleared(cleared) {
-    state.grid == cleared.grid and cleared.merge_count == state.merge_count
+    state.grid == cleared.grid
+      and cleared.merge_count == state.merge_count
+      and identical(cleared.inspected, state)
   }
 
   layout = state.required_grid()
@@ -31,5 +36,6 @@ pub fn inspect(state: State) -> Verdict {
     edition: state.editions.size() + 1,
     merge_count: state.merge_count,
     grid: layout,
+    inspected: proof_only(state),
   })
 }

@@ -1,14 +1,21 @@
 // The routes that close editions and read them.
+part editions_spec
+
 import error
 import json { Json }
 import server/http { Request, Response, SignedIn, Staff }
+import server/store
 import server/verbs { Verbs }
-import ./clearance
+import ./clearance { Clearance }
 import ./features { FeatureView }
 import ./grid { Grid, SheetId }
+import ./matching { LineEnd }
+import ./matching_spec {
+  is_end_of, is_partner, is_on_map, is_mismatch, crosses_to, lies_on, stays_on,
+}
 import ./mismatches
 import ./paging { Cursor, Listing, PageSize }
-import ./state { Edition, Title, database }
+import ./state { Edition, Feature, State, Title, database }
 
 pub fn add_routes(edit router: http.Router<Text>) {
   router.with(mismatches.whole_map, group => group.write("POST /editions", close))
@@ -71,20 +78,83 @@ fn list_features(
   number: Int,
   filter: Filter,
 ) -> Listing<FeatureView> {
-  database.read(request, state => {
-    edition = error.found(state.editions.get(number))
-    rows = match filter.sheet {
-      none => state.history.all()
-      some(sheet) if edition.grid.has_sheet(sheet) => state.history.all().under(sheet)
-      some(_) => fail error.not_found()
-    }
+  database.read(request, state => paging.listing(page_of(state, number, filter)))
+}
 
-    paging.listing(rows.page(filter.from, filter.limit, ((sheet, id, merge), feature) => {
-      if state.is_in_edition(edition, sheet, id, merge) {
-        features.view_of(sheet, id, feature)
-      } else {
-        none
-      }
-    }))
-  })
+// The store says that each row is on exactly one page, but a proof can't tell which.
+fn page_of(state: State, number: Int, filter: Filter) -> store.Page<FeatureView> {
+  claim succeeds
+    == (state.editions.row(number) is some(edition)
+      and (if filter.sheet is some(sheet) { edition.grid.has_sheet(sheet) } else { true }))
+  claim if succeeds and state.editions.row(number) is some(edition) {
+    every item in result.items {
+      gives(state, edition, item) and (filter.sheet is none or filter.sheet == item.sheet)
+    }
+  }
+
+  edition = error.found(state.editions.get(number))
+  rows = match filter.sheet {
+    none => state.history.all()
+    some(sheet) if edition.grid.has_sheet(sheet) => state.history.all().under(sheet)
+    some(_) => fail error.not_found()
+  }
+
+  // No row that was asked for is left out of the walk.
+  prove rows.plan.is_exact and not rows.plan.is_limited and every key: (SheetId, Text, Int) {
+    if filter.sheet is none or filter.sheet == key.0 {
+      rows.plan.rows.has(key) == (state.history.row(key) is not none)
+    }
+  }
+
+  spec walked = rows.plan.rows
+  prove every key: (SheetId, Text, Int) {
+    if walked.get(key) is some(feature) {
+      state.history.row(key) == feature and (filter.sheet is none or filter.sheet == key.0)
+    }
+  }
+
+  page = rows.page(
+    filter.from,
+    filter.limit,
+    ((sheet, id, merge), feature) => item_for(state, edition, sheet, id, merge, feature),
+  )
+  prove every item in page.items {
+    any key: (SheetId, Text, Int) {
+      walked.get(key) is some(feature)
+        and item_for(state, edition, key.0, key.1, key.2, feature) == item
+    }
+  }
+
+  prove every item in page.items {
+    any key: (SheetId, Text, Int) {
+      walked.get(key) == feature_of(item)
+        and key.0 == item.sheet
+        and key.1 == item.id
+        and state.is_latest(edition.merge_count, key.0, key.1, key.2)
+    }
+  }
+
+  page
+}
+
+// Returns what the edition shows for a row of the history, if anything.
+fn item_for(
+  state: State,
+  edition: Edition,
+  sheet: SheetId,
+  id: Str,
+  merge: Int,
+  feature: Feature,
+) -> FeatureView? {
+  claim (result is not none)
+    == (state.is_latest(edition.merge_count, sheet, id, merge) and feature.drawing is not none)
+  claim if result is some(item) {
+    item.sheet == sheet and item.id == id and feature_of(item) == feature
+  }
+
+  if state.is_in_edition(edition, sheet, id, merge) {
+    features.view_of(sheet, id, feature)
+  } else {
+    none
+  }
 }

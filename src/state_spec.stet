@@ -5,7 +5,10 @@ part of state
 type HistoryKey = (SheetId, Text, Int)
 
 pub spec fn State.is_valid(self) -> Bool {
-  @proposals_stay_on_sheets() and @map_was_proposed() and @history_ends_in_map()
+  @proposals_stay_on_sheets()
+    and @map_was_proposed()
+    and @history_ends_in_map()
+    and @editions_are_past()
 }
 
 pub proof fn new_state_is_valid() { claim State {}.is_valid() }
@@ -60,6 +63,12 @@ spec fn State.history_ends_in_map(self) -> Bool {
     and every key: (SheetId, Text) {
       if @features.row(key) is some(feature) { @had(@merge_count, key.0, key.1, feature) }
     }
+}
+
+spec fn State.editions_are_past(self) -> Bool {
+  every number: Int {
+    if @editions.row(number) is some(edition) { edition.merge_count <= @merge_count }
+  }
 }
 
 // Whether it has all of an earlier State's editions and history, and has only added later merges.
