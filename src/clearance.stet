@@ -1,5 +1,6 @@
-// The check that an edition has to pass. Only this module can make a Clearance, and closing an
-// edition takes one.
+// The check that an edition has to pass. Only this module can make a Clearance, and an Edition can
+// only be made from one.
+import server/store
 import ./grid { Grid }
 import ./matching { LineEnd }
 import ./matching_spec { is_mismatch }
@@ -14,6 +15,23 @@ pub type Clearance {
 }
   claim @inspected.merge_count == @merge_count and @inspected.grid == @grid
   claim every end: LineEnd { not is_mismatch(@grid, @inspected.features, end) }
+
+pub type Title = Text where not it.is_blank() and it.size <= 400
+
+// An edition is the map as it was after `merge_count` merges, so closing one copies no features.
+pub type Edition {
+  pub readonly title: Title,
+  pub readonly merge_count: Size,
+  pub readonly grid: Grid,
+  pub readonly closed_by: Text,
+  pub readonly closed_at: Moment,
+}
+
+pub Edition is store.Row
+
+pub fn Clearance.to_edition(self, take title: Title, closed_by: Str, closed_at: Moment) -> Edition {
+  Edition { title, merge_count: @merge_count, grid: @grid, closed_by, closed_at }
+}
 
 pub type Verdict = cleared(Clearance) | blocked(mismatch_count: Int)
 

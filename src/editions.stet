@@ -6,7 +6,7 @@ import json { Json }
 import server/http { Request, Response, SignedIn, Staff }
 import server/store
 import server/verbs { Verbs }
-import ./clearance { Clearance }
+import ./clearance { Clearance, Edition, Title }
 import ./features { FeatureView }
 import ./grid { Grid, SheetId }
 import ./matching { LineEnd }
@@ -15,7 +15,7 @@ import ./matching_spec {
 }
 import ./mismatches
 import ./paging { Cursor, Listing, PageSize }
-import ./state { Edition, Feature, State, Title, database }
+import ./state { Feature, State, database }
 
 pub fn add_routes(edit router: http.Router<Text>) {
   router.with(mismatches.whole_map, group => group.write("POST /editions", close))

@@ -41,11 +41,11 @@ pub proof fn edition_has_one_version(
   first: Int,
   second: Int,
 ) {
-  require first != second
   claim if now.history.row((sheet, id, first)) is some(a)
-      and now.history.row((sheet, id, second)) is some(b) {
-    item_for(now, edition, sheet, id, first, a) is none
-      or item_for(now, edition, sheet, id, second, b) is none
+      and now.history.row((sheet, id, second)) is some(b)
+      and item_for(now, edition, sheet, id, first, a) returns some(_)
+      and item_for(now, edition, sheet, id, second, b) returns some(_) {
+    first == second
   }
 }
 

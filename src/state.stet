@@ -6,7 +6,7 @@ import json { Json }
 import server/saved_state { Tx }
 import server/store
 import ./access { Role }
-import ./clearance { Clearance }
+import ./clearance { Clearance, Edition, Title }
 import ./drawing { Drawing }
 import ./grid { Grid, SheetId }
 import ./matching_spec { stays_on }
@@ -56,11 +56,6 @@ pub ProposalIndexes is store.Indexes<Text, Proposal> {
 
 // A removed feature keeps its row, with no drawing, so that its version never starts again.
 pub data Feature { version: Int, drawing: Drawing?, proposal_id: Text }
-
-pub type Title = Text where not it.is_blank() and it.size <= 400
-
-// An edition is the map as it was after `merge_count` merges, so closing one copies no features.
-pub data Edition { title: Title, merge_count: Size, grid: Grid, closed_by: Text, closed_at: Moment }
 
 pub type State {
   pub grid: Grid? = none,
@@ -152,6 +147,10 @@ pub fn State.decide(edit self, tx: Tx, id: Str, is_merged: Bool, take reason: Re
 
 pub fn State.close_edition(edit self, tx: Tx, cleared: Clearance, take title: Title) -> Edition {
   require cleared.merge_count <= @merge_count  // It was made from an earlier State.
+  claim succeeds
+    == (tx.role == Role.supervisor.level
+      and (old @editions).row(cleared.edition) is none
+      and old @grid == cleared.grid)
   claim if succeeds {
     @editions.row(cleared.edition) is some(saved)
       and saved.merge_count == cleared.merge_count
@@ -166,14 +165,7 @@ pub fn State.close_edition(edit self, tx: Tx, cleared: Clearance, take title: Ti
     )
   }
 
-  edition = Edition {
-    title,
-    merge_count: cleared.merge_count,
-    grid: cleared.grid,
-    closed_by: tx.user_id,
-    closed_at: tx.now,
-  }
-
+  edition = cleared.to_edition(title, tx.user_id, tx.now)
   @editions.insert(cleared.edition, edition)
   edition
 }

@@ -22,14 +22,10 @@ fn proposal_on(base_version: Size) -> Proposal {
   }
 }
 
-fn edition_at(merge_count: Size) -> Edition {
-  Edition {
-    title: "Spring",
-    merge_count,
-    grid: one_sheet,
-    closed_by: "sue",
-    closed_at: Moment.epoch(),
-  }
+fn edition_at(merge_count: Size, layout: Grid = one_sheet) -> Edition {
+  :cleared(cleared) =
+    clearance.inspect(State { grid: layout, merge_count }) else panic("an empty map matches")
+  cleared.to_edition("Spring", "sue", Moment.epoch())
 }
 
 // Saves the rows that a merge does, with none of its checks.
@@ -163,4 +159,8 @@ test "the rules about editions" {
   expect broken("sue", :supervisor, state => state.editions.put(2, edition_at(2))) == permanent
   expect broken("sue", :supervisor, state => state.editions.put(1, edition_at(0))) == permanent
   expect broken("sue", :supervisor, state => state.editions.remove(1)) == permanent
+
+  lax = edition_at(1, Grid { ..one_sheet, tolerance: 1 })
+  expect broken("sue", :supervisor, state => state.editions.put(2, lax))
+    == "an edition closes on the office's current grid and tolerance"
 }

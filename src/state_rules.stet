@@ -87,6 +87,12 @@ pub State is saved_state.Stored {
     )
     proved require kept_editions
 
+    kept_tolerance = tx.keeps_rule(
+      "an edition closes on the office's current grid and tolerance",
+      is_closed_on_current_grid(before, after),
+    )
+    proved require kept_tolerance
+
     // Only the tests that break a rule on purpose skip these.
     if not tx.skips_proof {
       proved require if before.is_valid() { after.is_valid() }
@@ -204,4 +210,12 @@ fn are_editions_permanent(before: State, after: State, tx: Tx) -> Bool {
     edition = now else return false
     was is none and edition.merge_count <= before.merge_count and tx.role == Role.supervisor.level
   })
+}
+
+fn is_closed_on_current_grid(before: State, after: State) -> Bool {
+  after.editions.all_new_values(
+    before.editions,
+    edition => edition.grid,
+    layout => before.grid == layout,
+  )
 }
