@@ -17,7 +17,8 @@
 2. Only the editor who holds a sheet's lock right now can merge or reject its proposals, and nobody
    can take over a lock before it's released or has run out. It runs out 30 minutes after it was
    taken or last renewed.
-3. A proposal that's based on an older version of a feature never overwrites newer work.
+3. A proposal that's based on an older version of a feature never overwrites newer work. Its base is
+   the version that the surveyor named, and never a later one.
 4. A closed edition reads the same forever.
 5. The map changes only by merging a proposal, exactly as it was proposed, and a proposal is decided
    only once.

@@ -1,7 +1,9 @@
 // The routes for the review queue.
 import error
 import json { Json }
+import unicode
 import server/http { Request, Response, SignedIn }
+import server/saved_state { Tx }
 import server/verbs { Verbs }
 import ./access
 import ./drawing { Drawing }
@@ -136,34 +138,81 @@ fn checked_drawing(sent: Drawing, layout: Grid, sheet: SheetId) -> Drawing {
 }
 
 fn propose(caller: SignedIn<Text>, request: Request, sheet: SheetId, new: NewProposal) -> Response {
+  claim before submit(_, _, to, sent) { to == sheet and sent == new }
+
   database.write(request, caller, (state, tx) => {
-    access.permit(tx.role, :surveyor)
-    layout = state.grid_with(sheet)
-    target = new.target()
-    if target is some((target_id, _)) and state.features.get((sheet, target_id))?.drawing is none {
-      fail error.new(404, "this sheet has no such feature", code: "no_such_feature")
-    }
-
-    if state.proposals.count_by(it => it.pending_author, tx.user_id) >= max_pending_per_surveyor {
-      fail error.conflict("too many of your proposals are waiting for review", code: "queue_full")
-    }
-
-    (feature_id, base_version) = target else (tx.new_id(), 0)
-    proposal = Proposal {
-      sheet,
-      feature_id,
-      base_version,
-      drawing: if new.drawing is some(sent) { checked_drawing(sent, layout, sheet) } else { none },
-      note: new.note,
-      author: tx.user_id,
-      proposed_at: tx.now,
-    }
-
-    state.refuse_if_stale(proposal)
-    id = tx.new_id()
-    state.proposals.insert(id, proposal)
+    (id, proposal) = submit(edit state, edit tx, sheet, new)
     http.json_of(201, view_of(state, id, proposal))
   })
+}
+
+// Adds a proposal to the queue, and returns it with its id.
+fn submit(edit state: State, edit tx: Tx, sheet: SheetId, new: NewProposal) -> (Text, Proposal) {
+  claim if succeeds {
+    (id, saved) = result
+    state.proposals.row(id) == saved
+      and saved.sheet == sheet
+      and is_as_sent(saved, new)
+      and (old state).proposals.row(id) is none
+      and state.proposals.differs_only_at(old state.proposals, id)
+  }
+
+  // It's based on the feature's current version, which is 0 for a new one. Only an addition may be
+  // about a feature that isn't on the map.
+  claim if succeeds {
+    target = state.features.row((sheet, result.1.feature_id))
+    if new.action is :add {
+      (target?.version else 0) == 0
+    } else {
+      target?.drawing is not none and target?.version == result.1.base_version
+    }
+  }
+
+  access.permit(tx.role, :surveyor)
+  layout = state.grid_with(sheet)
+  target = new.target()
+  if target is some((target_id, _)) and state.features.get((sheet, target_id))?.drawing is none {
+    fail error.new(404, "this sheet has no such feature", code: "no_such_feature")
+  }
+
+  if state.proposals.count_by(it => it.pending_author, tx.user_id) >= max_pending_per_surveyor {
+    fail error.conflict("too many of your proposals are waiting for review", code: "queue_full")
+  }
+
+  (feature_id, base_version) = target else (tx.new_id(), 0)
+  proposal = Proposal {
+    sheet,
+    feature_id,
+    base_version,
+    drawing: if new.drawing is some(sent) { checked_drawing(sent, layout, sheet) } else { none },
+    note: new.note,
+    author: tx.user_id,
+    proposed_at: tx.now,
+  }
+
+  state.refuse_if_stale(proposal)
+  id = tx.new_id()
+  state.proposals.insert(id, proposal)
+  (id, proposal)
+}
+
+spec fn is_as_sent(saved: Proposal, new: NewProposal) -> Bool {
+  has_same_target = match new.action {
+    :add => saved.base_version == 0
+    :change | :remove =>
+      new.feature_id == saved.feature_id and new.base_version == saved.base_version
+  }
+
+  has_same_drawing = match (saved.drawing, new.drawing) {
+    (none, none) => new.action is :remove
+    (some(kept), some(sent)) => new.action is not :remove
+      and kept.kind == sent.kind
+      and kept.geometry == sent.geometry
+      and kept.name == unicode.nfc(unicode.trim(sent.name))
+    else => false
+  }
+
+  has_same_target and has_same_drawing and saved.note == new.note
 }
 
 fn merge(caller: SignedIn<Text>, request: Request, id: Str) -> Response {
