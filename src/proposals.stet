@@ -216,6 +216,8 @@ spec fn is_as_sent(saved: Proposal, new: NewProposal) -> Bool {
 }
 
 fn merge(caller: SignedIn<Text>, request: Request, id: Str) -> Response {
+  claim before State.decide(_, _, decided, is_merged, _) { decided == id and is_merged }
+
   database.write(request, caller, (state, tx) => {
     merged = state.decide(tx, id, is_merged: true, reason: "")
     http.json_of(200, view_of(state, id, merged))
@@ -225,6 +227,8 @@ fn merge(caller: SignedIn<Text>, request: Request, id: Str) -> Response {
 data Rejection is Json { reason: Remark }
 
 fn reject(caller: SignedIn<Text>, request: Request, id: Str, sent: Rejection) -> Response {
+  claim before State.decide(_, _, decided, is_merged, _) { decided == id and not is_merged }
+
   database.write(request, caller, (state, tx) => {
     rejected = state.decide(tx, id, is_merged: false, reason: sent.reason)
     http.json_of(200, view_of(state, id, rejected))

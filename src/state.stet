@@ -117,6 +117,13 @@ pub fn State.refuse_if_stale(self, proposal: Proposal) {
 
 // Merges or rejects a proposal as the user of `tx`, and returns it.
 pub fn State.decide(edit self, tx: Tx, id: Str, is_merged: Bool, take reason: Remark) -> Proposal {
+  claim succeeds == (old self).may_decide(tx, id, is_merged)
+  claim if succeeds {
+    @proposals.row(id) == result
+      and result.decision?.is_merged == is_merged
+      and @proposals.differs_only_at(old @proposals, id)
+  }
+
   access.permit(tx.role, :editor)
   var proposal = error.found(@proposals.get(id))
   if proposal.decision is not none {
@@ -143,6 +150,17 @@ pub fn State.decide(edit self, tx: Tx, id: Str, is_merged: Bool, take reason: Re
   proposal.decision = Decision { is_merged, editor: tx.user_id, decided_at: tx.now, reason }
   @proposals.put(id, proposal)
   proposal
+}
+
+spec fn State.may_decide(self, tx: Tx, id: Text, is_merged: Bool) -> Bool {
+  proposal = @proposals.row(id) else return false
+  lock = @locks.row(proposal.sheet) else return false
+  version = @features.row((proposal.sheet, proposal.feature_id))?.version else 0
+  tx.role == Role.editor.level
+    and lock.holder == tx.user_id
+    and tx.now < lock.expires_at
+    and proposal.decision is none
+    and (not is_merged or proposal.base_version == version)
 }
 
 pub fn State.close_edition(edit self, tx: Tx, cleared: Clearance, take title: Title) -> Edition {
