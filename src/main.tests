@@ -28,7 +28,12 @@ test "whatever fails, what was acknowledged is kept and a retry does nothing twi
       expect sam.get("/sheets/0-0/features/{id}").int_at("version") == 2
     }
 
-    if replies[2].end is :status(201) { expect sam.get("/editions/1").body == replies[2].body }
+    if replies[2].end is :status(201) {
+      expect sam.get("/editions/1").body == replies[2].body
+      edition = sam.get("/editions/1/features")
+      expect edition.int_at("items.size") == 1
+      if replies[1].end is :status(200) { expect edition.json_at("items.0.drawing") == road("New") }
+    }
 
     expect lock(ed, "0-0").status() == 200
     expect work(office, change).map(reply => reply.status()) == [201, 200, 201]
@@ -44,6 +49,32 @@ fn work(office: Office, change: Reply) -> List<Reply> {
     merge(keyed(office.ed, "merge"), change),
     close_edition(keyed(office.sue, "close")),
   ]
+}
+
+test "whatever fails, an acknowledged lock, rejection, tolerance or disabling is kept" {
+  set_time_limit(120s)
+  with_office(Office { sue, sam, ed, eve } => {
+    proposal = propose_addition(sam, "0-0", road("Wrong"))
+    leaver = lock(eve, "2-0").text_at("holder")
+    expect lock(ed, "0-0").status() == 200
+    (locked, rejected, loosened, disabled) = simulate(
+      () => (
+        lock(ed, "1-0"),
+        reject(ed, proposal),
+        sue.put("/grid", grid_json(tolerance: 9)),
+        sue.post("/members/{leaver}/disable", ""),
+      )
+    )
+
+    if locked.end is :status(200) { expect sam.get("/sheets/1-0").json_at("lock") == locked.body }
+    if rejected.end is :status(200) {
+      expect sam.get("/proposals/{proposal.text_at("id")}").body == rejected.body
+    }
+
+    if loosened.end is :status(200) { expect sam.get("/grid").body == loosened.body }
+    if disabled.end is :status(204) { expect eve.get("/grid").status() == 401 }
+    expect sam.get("/sheets/0-0/features").json_at("items") == "[]"
+  })
 }
 
 // The whole office shares one map, so each "customer" is just a team with every role.
