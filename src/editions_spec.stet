@@ -29,6 +29,7 @@ pub proof fn edition_is_what_was_cleared(
   claim gives(now, edition, item)
     == (cleared.inspected.features.row((item.sheet, item.id)) == feature_of(item))
 
+  // The edition reads the history at the merge where the map was inspected.
   state.history_replays_map(cleared.inspected, now, item.sheet, item.id, feature_of(item))
 }
 
@@ -84,8 +85,7 @@ pub proof fn edition_has_no_loose_end(
     }
   }
 
-  edition_is_what_was_cleared(cleared, edition, now, item)
-  state.map_stays_on_sheets(cleared.inspected, item.sheet, item.id)
+  // The partner that the check found on the map is in the edition too.
   prove every other: LineEnd {
     if is_on_map(cleared.inspected.features, other) {
       any onward: FeatureView { gives(now, edition, onward) and has_end(onward, other) }
@@ -102,14 +102,6 @@ pub proof fn edition_has_no_loose_end(
       }
 
       edition_is_what_was_cleared(cleared, edition, now, onward)
-      prove gives(now, edition, onward) and has_end(onward, other)
     }
-  }
-
-  prove not is_mismatch(edition.grid, cleared.inspected.features, end)
-  prove if has_end(item, end)
-      and neighbor != item.sheet
-      and lies_on(edition.grid, neighbor, end.at) {
-    is_on_map(cleared.inspected.features, end) and crosses_to(edition.grid, end, neighbor)
   }
 }

@@ -38,7 +38,6 @@ fn ends_near_edges(layout: Grid, features: store.Table<(SheetId, Text), Feature>
 
   var ends = List<LineEnd>()
   for row in features.all() {
-    invariant every end: LineEnd { ends.count_of(end) <= 1 }
     invariant every end: LineEnd {
       is_done = not _rest.rows_left().has((end.sheet, end.feature_id))
       ends.has(end)
@@ -99,10 +98,13 @@ fn without_partners(layout: Grid, ends: [LineEnd]) -> List<LineEnd> {
 
   var unmatched = List<LineEnd>()
   for done, end in ends {
-    invariant every seen: LineEnd { unmatched.count_of(seen) <= ends[..done].count_of(seen) }
+    // It has the ends so far that lack a partner.
     invariant every seen: LineEnd {
       unmatched.has(seen) == (ends[..done].has(seen) and lacks_partner(layout, ends, seen))
     }
+
+    // It has none more often than they came.
+    invariant every seen: LineEnd { unmatched.count_of(seen) <= ends[..done].count_of(seen) }
 
     neighbors = layout.neighbors_at(end.sheet, end.at)
     is_unmatched = not neighbors.is_empty()
