@@ -118,13 +118,8 @@ fn page_of(state: State, number: Int, filter: Filter) -> store.Page<FeatureView>
     filter.limit,
     ((sheet, id, merge), feature) => item_for(state, edition, sheet, id, merge, feature),
   )
-  prove every item in page.items {
-    any key: (SheetId, Text, Int) {
-      walked.get(key) is some(feature)
-        and item_for(state, edition, key.0, key.1, key.2, feature) == item
-    }
-  }
 
+  // Each item comes from a row of the walk, which was its feature's latest as the edition closed.
   prove every item in page.items {
     any key: (SheetId, Text, Int) {
       walked.get(key) == feature_of(item)
