@@ -19,7 +19,7 @@
    taken or last renewed.
 3. A proposal that's based on an older version of a feature never overwrites newer work. Its base is
    the version that the surveyor named, and never a later one.
-4. A closed edition reads the same forever.
+4. A closed edition has exactly the features that passed its check, and reads the same forever.
 5. The map changes only by merging a proposal, exactly as it was proposed, and a proposal is decided
    only once.
 6. What the service has acknowledged survives a crash.

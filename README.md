@@ -90,20 +90,39 @@ with an `Idempotency-Key` header.
 
 ## What's proved, and what's tested
 
-Proved, taking the storage library on trust:
+The proofs take the storage library on trust, including that it runs the rules on every change and
+that a read sees data that really was saved. They begin once a request has been read and its caller
+signed in, and end before the reply is written.
 
-- The check before an edition finds exactly the crossings that lack a partner, and clears a map if
-  and only if there are none. Closing saves the point in the map's history and the tolerance that
-  were cleared.
+**Proved for every route, and also checked on every write** (src/state_rules.stet):
+
 - Only the editor whose lock on a sheet hasn't run out merges or rejects its proposals, and no editor
-  takes or ends another's lock before it runs out.
+  takes or ends another's lock before it runs out. A lock is saved to run out exactly 30 minutes
+  after it's taken or renewed, by the server's clock.
+- A proposed drawing stays within its sheet, and sheets never move once there's a proposal.
 - The map changes only by merging a proposal, exactly as it was saved, and only if the feature is
   still at the version that it was based on. A proposal is decided once.
-- No route alters a closed edition's record, or the part of the map's history that it reads.
+- An edition closes on the current grid and tolerance. No route alters its record, or the part of
+  the map's history that it reads.
 
-The last three are also checked on every write.
+**Proved, and not checked as the server runs:**
 
-Only tested: picking an edition's features out of that history, the mismatch report's paging and
-guesses, saving a proposal as it was sent, that allowed requests succeed, that a lock lasts 30
-minutes, sign-in and accounts, and surviving crashes, power failures and a full disk. The built
-server has closed an edition of 500,000 lines that all cross edges, in a couple of seconds.
+- The check before an edition finds exactly the crossings that lack a partner, each once, and clears
+  a map if and only if there are none. An edition can only be made from a check that passed.
+- An edition has exactly the features of the map that was cleared, in one version each, whatever is
+  merged later. So nothing in it leaves its sheet, and each crossing in it has its partner in it.
+  This is about data that only this server's routes have written (src/editions_spec.stet).
+- Each feature on a page of an edition is one of those, and is on the sheet that was asked for. That
+  the pages together leave none out and repeat none, and keep their order, is only tested.
+- The route that proposes saves the sheet, feature, base version, drawing and note that were sent,
+  with the name trimmed and in NFC.
+- Merging or rejecting decides the proposal that was named, in the way that was asked. The lock's
+  holder is refused only if it's already decided or, for a merge, stale. A supervisor's close of a
+  cleared map is refused only if it was overtaken. Either can still fail to be saved, as on a full
+  disk.
+
+**Only tested:** reading requests and writing replies; that a close checks the saved map, and a read
+looks up the edition that was named; that valid proposals, locks and grids are accepted; the other
+lists, and the mismatch report's paging and guesses; sign-in and accounts; and surviving crashes,
+power failures and a full disk. The built server has closed an edition of 500,000 lines that all
+cross edges, in a couple of seconds.

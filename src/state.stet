@@ -1,4 +1,5 @@
-// The stored data. state_rules.stet has the rules that every change to it has to follow.
+// The stored data. state_rules.stet has the rules that every change to it has to follow, and
+// state_spec.stet has what they keep true.
 part state_rules, state_spec
 
 import error
