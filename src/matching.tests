@@ -1,3 +1,4 @@
+import tasks
 import ./drawing { Drawing }
 
 data Stroke { sheet: (Int, Int), points: List<(Int, Int)>, kind: Text = "road", name: Text = "A" }
@@ -85,6 +86,26 @@ test "the far corner of the largest grid is matched exactly" {
   east = Stroke { sheet: (9_999, 9_999), points: [(edge + side - 2, top), (top, top)] }
   expect unmatched(layout, [west, east]) == []
   expect unmatched(Grid { ..layout, tolerance: side - 3 }, [west, east]) == [0]
+}
+
+// Checks thousands of lines on two large sheets, with far too little time to try every pair. A test
+// counts that time in steps, so it's the same on every machine.
+fn count_unmatched_quickly(tolerance: Int, strokes: [Stroke]) -> Int {
+  side = 1_000_000_000
+  layout = Grid { columns: 2, rows: 1, sheet_width: side, sheet_height: side, tolerance }
+  tasks.isolated(limits: tasks.Limits { cpu: :total(200ms) }, () => unmatched(layout, strokes).size)
+}
+
+const crowd_size = 5_000
+
+test "a wide tolerance doesn't stall the check" {
+  edge = 1_000_000_000
+  strokes = List.filled_by(2 * crowd_size, i => {
+    (column, y) = (i % 2, i / 2 * 100)
+    Stroke { sheet: (column, 0), points: [(column * 2 * edge, y), (edge, y)], name: "Road {y}" }
+  })
+
+  expect count_unmatched_quickly(10_000_000, strokes) == 0
 }
 
 // The model is written from the spec's words, for a grid of 3 by 2 sheets that are 4 by 3. They're
