@@ -108,6 +108,30 @@ test "a wide tolerance doesn't stall the check" {
   expect count_unmatched_quickly(10_000_000, strokes) == 0
 }
 
+test "the check is quick and right however the lines crowd together" {
+  (tolerance, spacing) = each((5, 0), (10_000, 1), (100_000, 100), (400_000_000, 1))
+  are_named = each(true, false)
+
+  // The eastern lines face the western ones, or all just miss them. They end on the edge, or as
+  // far short of it as a partner may.
+  (shift, gap, expected) = each(
+    (0, 0, 0),
+    (0, tolerance, 0),
+    (crowd_size * spacing + tolerance + 1, 0, 2 * crowd_size),
+    (crowd_size * spacing + 1, tolerance, crowd_size),
+  )
+
+  edge = 1_000_000_000
+  var strokes = List<Stroke>()
+  for i in 0..crowd_size {
+    (y, name) = (i * spacing, if are_named { "Road {i}" } else { "" })
+    strokes.push(Stroke { sheet: (0, 0), points: [(0, y), (edge, y)], name })
+    strokes.push(Stroke { sheet: (1, 0), points: [(2 * edge, y), (edge + gap, y + shift)], name })
+  }
+
+  expect count_unmatched_quickly(tolerance, strokes) == expected
+}
+
 // The model is written from the spec's words, for a grid of 3 by 2 sheets that are 4 by 3. They're
 // that small so that random lines often meet.
 type Column = Int where 0 <= it <= 2
