@@ -2,6 +2,7 @@
 // a point is on an edge is never a matter of rounding.
 import json { Json }
 import ./matching_spec { lies_on, meet }
+import ./spans { Span }
 
 pub type SheetCount = Int where 1 <= it <= 10_000
 pub type SheetSide = Int where 1 <= it <= 1_000_000_000
@@ -98,6 +99,50 @@ pub fn Grid.neighbors_at(self, sheet: SheetId, point: Point) -> List<SheetId> {
 pub fn Grid.is_near_edge(self, sheet: SheetId, point: Point) -> Bool {
   Bounds { west, south, east, north } = @bounds(sheet)
   min(min(point.x - west, east - point.x), min(point.y - south, north - point.y)) <= @tolerance
+}
+
+pub type Side = west | east | south | north
+
+// Returns where a point is along this side, or any that's parallel to it.
+pub fn Side.position_of(self, point: Point) -> Int {
+  if self is :west | :east { point.y } else { point.x }
+}
+
+// Returns how far inside one side of the sheet a point is, which is 0 if it's on that side.
+pub fn Grid.inset(self, sheet: SheetId, side: Side, point: Point) -> Int {
+  Bounds { west, south, east, north } = @bounds(sheet)
+  match side {
+    :west => point.x - west
+    :east => east - point.x
+    :south => point.y - south
+    :north => north - point.y
+  }
+}
+
+// Returns the positions along one side of the sheet that are within the tolerance of a point.
+pub fn Grid.reach(self, sheet: SheetId, side: Side, point: Point) -> Span? {
+  claim every on_side: Point {
+    if @inset(sheet, side, on_side) == 0 {
+      meet(self, on_side, point)
+        == (result is some(span) and span.low <= side.position_of(on_side) <= span.high)
+    }
+  }
+
+  inset = @inset(sheet, side, point)
+  prove every on_side: Point {
+    if @inset(sheet, side, on_side) == 0 {
+      along = side.position_of(on_side) - side.position_of(point)
+      meet(self, on_side, point) == (along * along <= @tolerance * @tolerance - inset * inset)
+    }
+  }
+
+  if inset.abs() > @tolerance { return none }
+  half = (@tolerance * @tolerance - inset * inset).isqrt()
+  prove every along: Int {
+    (along * along <= @tolerance * @tolerance - inset * inset) == (-half <= along <= half)
+  }
+
+  Span { low: side.position_of(point) - half, high: side.position_of(point) + half }
 }
 
 pub fn Point.squared_distance(self, other: Point) -> i128 {

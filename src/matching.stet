@@ -3,8 +3,9 @@
 // name.
 import server/store
 import ./drawing { Drawing }
-import ./grid { Grid, Point, SheetId }
+import ./grid { Grid, Point, SheetId, Side }
 import ./matching_spec { crosses_to, is_end_of, is_mismatch, is_on_map, is_partner, lies_on, meet }
+import ./spans { Span, are_tidy, is_covered }
 import ./state { Feature }
 
 pub data LineEnd { sheet: SheetId, feature_id: Text, kind: Text, name: Text, at: Point }
@@ -68,18 +69,12 @@ fn ends_of(sheet: SheetId, feature_id: Str, feature: Feature) -> List<LineEnd> {
   if last.at == first.at { [first] } else { [first, last] }  // A ring's two ends are one.
 }
 
-// Ends are grouped in squares that are wider than the tolerance, so a partner is in the crossing's
-// own square or one of the eight around it.
-data Square { sheet: SheetId, column: Int, row: Int }
+// One side of a sheet, for the lines of one type and name.
+data Lane { sheet: SheetId, side: Side, kind: Text, name: Text }
 
-fn square_of(layout: Grid, sheet: SheetId, at: Point) -> Square {
-  side = layout.tolerance + 1
-  Square { sheet, column: at.x / side, row: at.y / side }
-}
-
-spec fn is_beside(a: Square, b: Square) -> Bool {
-  -1 <= a.column - b.column <= 1 and -1 <= a.row - b.row <= 1
-}
+// For each lane, the positions along it where a crossing would find a partner on its sheet. Looking
+// one up takes a binary search, however many lines end nearby.
+type Reaches = Map<Lane, List<Span>>
 
 fn without_partners(layout: Grid, ends: [LineEnd]) -> List<LineEnd> {
   claim every end: LineEnd {
@@ -88,14 +83,7 @@ fn without_partners(layout: Grid, ends: [LineEnd]) -> List<LineEnd> {
 
   claim every end: LineEnd { result.count_of(end) <= ends.count_of(end) }
 
-  squares = ends.group_by(end => square_of(layout, end.sheet, end.at))
-  prove every end: LineEnd {
-    every square: Square {
-      is_in(squares, square, end)
-        == (ends.has(end) and square == square_of(layout, end.sheet, end.at))
-    }
-  }
-
+  reaches = reaches_of(layout, ends)
   var unmatched = List<LineEnd>()
   for done, end in ends {
     // It has the ends so far that lack a partner.
@@ -108,21 +96,15 @@ fn without_partners(layout: Grid, ends: [LineEnd]) -> List<LineEnd> {
 
     neighbors = layout.neighbors_at(end.sheet, end.at)
     is_unmatched = not neighbors.is_empty()
-      and not neighbors.any(sheet => has_partner_on(layout, squares, end, sheet))
-    prove every other: LineEnd {
-      if is_partner(layout, end, other) {
-        is_beside(square_of(layout, other.sheet, other.at), square_of(layout, other.sheet, end.at))
-      }
-    } by {
-      partner_is_close(layout, end, other)
-    }
-
+      and not neighbors.any(sheet => has_partner_on(layout, reaches, end, sheet))
     prove every other in ends {
       if is_partner(layout, end, other) { not is_unmatched }
     } by {
+      side = side_of_crossing(layout, end, other.sheet)
+      lane = Lane { sheet: other.sheet, side, kind: end.kind, name: end.name }
       prove neighbors.has(other.sheet)
-      prove is_in(squares, square_of(layout, other.sheet, other.at), other)
-      prove continues(layout, end, other)
+      prove gets_to(layout, other, lane, side.position_of(end.at))
+      prove holds(reaches, lane, side.position_of(end.at))
     }
 
     prove is_unmatched == lacks_partner(layout, ends, end)
@@ -132,23 +114,22 @@ fn without_partners(layout: Grid, ends: [LineEnd]) -> List<LineEnd> {
   unmatched
 }
 
-spec fn is_in(squares: Map<Square, List<LineEnd>>, square: Square, end: LineEnd) -> Bool {
-  squares.get(square) is some(group) and group.has(end)
-}
-
 spec fn lacks_partner(layout: Grid, ends: [LineEnd], end: LineEnd) -> Bool {
   (any neighbor: SheetId { crosses_to(layout, end, neighbor) })
     and not ends.any(other => is_partner(layout, end, other))
 }
 
+// A point that two sheets share is on a side of each.
+spec fn side_of_crossing(layout: Grid, end: LineEnd, neighbor: SheetId) -> Side {
+  claim if crosses_to(layout, end, neighbor) { layout.inset(neighbor, result, end.at) == 0 }
+
+  if end.sheet.column < neighbor.column { return :west }
+  if end.sheet.column > neighbor.column { return :east }
+  if end.sheet.row < neighbor.row { :south } else { :north }
+}
+
 proof fn partner_is_close(layout: Grid, end: LineEnd, other: LineEnd) {
-  claim if is_partner(layout, end, other) {
-    layout.is_near_edge(other.sheet, other.at)
-      and is_beside(
-        square_of(layout, other.sheet, other.at),
-        square_of(layout, other.sheet, end.at),
-      )
-  }
+  claim if is_partner(layout, end, other) { layout.is_near_edge(other.sheet, other.at) }
 
   if is_partner(layout, end, other) {
     prove -layout.tolerance <= end.at.x - other.at.x <= layout.tolerance
@@ -156,34 +137,67 @@ proof fn partner_is_close(layout: Grid, end: LineEnd, other: LineEnd) {
   }
 }
 
-fn has_partner_on(
-  layout: Grid,
-  squares: Map<Square, List<LineEnd>>,
-  crossing: LineEnd,
-  sheet: SheetId,
-) -> Bool {
-  claim result == any square: Square {
-    any other: LineEnd {
-      square.sheet == sheet
-        and is_beside(square, square_of(layout, sheet, crossing.at))
-        and is_in(squares, square, other)
-        and continues(layout, crossing, other)
+fn reaches_of(layout: Grid, ends: [LineEnd]) -> Reaches {
+  claim every _, found in result { are_tidy(found) }
+  claim every lane: Lane {
+    every at: Int {
+      holds(result, lane, at) == any end in ends { gets_to(layout, end, lane, at) }
     }
   }
 
-  center = square_of(layout, sheet, crossing.at)
-  for column in center.column - 1..center.column + 2 {
-    for row in center.row - 1..center.row + 2 {
-      nearby = squares.get(Square { sheet, column, row }) else continue
-      if nearby.any(other => continues(layout, crossing, other)) { return true }
+  var reaches = Reaches()
+  for done, end in ends {
+    invariant every lane: Lane {
+      every at: Int {
+        holds(reaches, lane, at) == any seen in ends[..done] { gets_to(layout, seen, lane, at) }
+      }
     }
+
+    add_reaches(edit reaches, layout, end)
   }
 
-  false
+  for _, edit found in reaches { spans.tidy(edit found) }
+  reaches
 }
 
-fn continues(layout: Grid, crossing: LineEnd, other: LineEnd) -> Bool {
-  layout.is_within_tolerance(crossing.at, other.at)
-    and other.kind == crossing.kind
-    and other.name == crossing.name
+fn add_reaches(edit reaches: Reaches, layout: Grid, end: LineEnd) {
+  claim every lane: Lane {
+    every at: Int {
+      holds(reaches, lane, at) == (holds(old reaches, lane, at) or gets_to(layout, end, lane, at))
+    }
+  }
+
+  for side in Side.all {
+    span = layout.reach(end.sheet, side, end.at) else continue
+    lane = Lane { sheet: end.sheet, side, kind: end.kind, name: end.name }
+    reaches.get_or_insert(lane, []).push(span)
+  }
+}
+
+spec fn holds(reaches: Reaches, lane: Lane, at: Int) -> Bool {
+  reaches.get(lane) is some(found) and is_covered(found, at)
+}
+
+spec fn gets_to(layout: Grid, end: LineEnd, lane: Lane, at: Int) -> Bool {
+  lane.sheet == end.sheet
+    and lane.kind == end.kind
+    and lane.name == end.name
+    and layout.reach(end.sheet, lane.side, end.at) is some(span)
+    and span.low <= at <= span.high
+}
+
+fn has_partner_on(layout: Grid, reaches: Reaches, crossing: LineEnd, sheet: SheetId) -> Bool {
+  claim if (every _, found in reaches { are_tidy(found) }) {
+    result == any side: Side {
+      lane = Lane { sheet, side, kind: crossing.kind, name: crossing.name }
+      layout.inset(sheet, side, crossing.at) == 0
+        and holds(reaches, lane, side.position_of(crossing.at))
+    }
+  }
+
+  Side.all.any(side => {
+    layout.inset(sheet, side, crossing.at) == 0
+      and reaches.get(Lane { sheet, side, kind: crossing.kind, name: crossing.name }) is some(found)
+      and spans.covers(found, side.position_of(crossing.at))
+  })
 }
