@@ -57,6 +57,23 @@ test "a near miss is reported from both sides, with what's wrong" {
   })
 }
 
+test "a near miss that stops just short of the edge is reported with what's wrong" {
+  with_office(office => {
+    (kind, name, y, problem) = each(
+      ("road", "Mill Lane", 400, "name_differs"),
+      ("track", "Mill Road", 400, "type_differs"),
+      ("road", "Mill Road", 405, "too_far"),
+    )
+
+    _ = draw_west_half(office)
+    east = draw(office, "1-0", line(kind, name, [(1_002, y), (1_500, 400)]))
+    report = office.sue.get("/mismatches")
+    expect report.int_at("total") == 1
+    expect report.text_at("items.0.problem") == problem
+    expect report.text_at("items.0.candidate.feature_id") == east
+  })
+}
+
 test "the report goes by the office's current tolerance" {
   with_office(office => {
     _ = draw_west_half(office)
