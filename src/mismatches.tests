@@ -1,7 +1,7 @@
 import server/scenarios
 import ./office {
-  Office, close_edition, draw, grid_json, line, propose_addition, refusal, signed_in, with_office,
-  with_server,
+  Office, accept, close_edition, draw, grid_json, line, propose_addition, propose_change, refusal,
+  signed_in, with_office, with_server,
 }
 
 with scenarios
@@ -71,6 +71,58 @@ test "a near miss that stops just short of the edge is reported with what's wron
     expect report.int_at("total") == 1
     expect report.text_at("items.0.problem") == problem
     expect report.text_at("items.0.candidate.feature_id") == east
+  })
+}
+
+// A line from the middle of one of the four sheets that meet at (1000, 800), to near that corner.
+data Approach { is_east: Bool, is_north: Bool, across: Int, up: Int }
+
+fn Approach.sheet(self) -> Text {
+  "{if @is_east { 1 } else { 0 }}-{if @is_north { 1 } else { 0 }}"
+}
+
+fn Approach.drawing(self, kind: Str, name: Str) -> Text {
+  (east, north) = (if @is_east { 1 } else { -1 }, if @is_north { 1 } else { -1 })
+  middle = (1_000 + east * 500, 800 + north * 400)
+  line(kind, name, [middle, (1_000 + east * @across, 800 + north * @up)])
+}
+
+test "any partner that the check accepts is the candidate once it's misnamed or mistyped" {
+  // The first ends on the corner or one of the four edges, and the second is on another sheet.
+  (is_far, (across, up)) = (each(false, true), each((0, 0), (0, 3), (3, 0)))
+  first = Approach { is_east: is_far, is_north: is_far, across, up }
+  (is_east, is_north) = each((true, false), (false, true), (not is_far, not is_far))
+  second = Approach { is_east, is_north, across: each(0, 2), up: each(0, 4) }
+  is_misnamed = each(true, false)
+  with_office(office => {
+    ids = [first, second].map(half => draw(office, half.sheet(), half.drawing("road", "Mill")))
+    if office.sue.get("/mismatches").int_at("total") > 0 { return }
+
+    spoiled = if is_misnamed {
+      second.drawing("road", "Mil")
+    } else {
+      second.drawing("lane", "Mill")
+    }
+
+    accept(office, propose_change(office.sam, second.sheet(), ids[1], 1, spoiled))
+    report = office.sue.get("/mismatches")
+    for i in 0..report.int_at("total") {
+      expect report.text_at("items.{i}.problem")
+        == if is_misnamed { "name_differs" } else { "type_differs" }
+      pair = ["crossing", "candidate"].map(role => report.text_at("items.{i}.{role}.feature_id"))
+      expect pair.sorted() == ids.sorted()
+    }
+  })
+}
+
+test "a line that's already another's partner is no candidate" {
+  with_office(office => {
+    _ = draw_west_half(office)
+    onward = [(each(1_000, 1_003), each(396, 400, 404)), (1_500, 400)]
+    _ = draw(office, "1-0", line("road", "Mill Road", onward))
+    _ = draw(office, "0-0", line("stream", "Mill Race", [(500, 300), (1_000, 400)]))
+    report = office.sue.get("/mismatches")
+    expect report.int_at("total") == 1 and report.text_at("items.0.problem") == "no_partner"
   })
 }
 
