@@ -75,7 +75,7 @@ Send the token from `/login` as `Authorization: Bearer TOKEN`. "Member" means an
 | `DELETE /sheets/:sheet/lock` | holder, supervisor | Releases or breaks it |
 | `POST /proposals/:id/merge` | holder | Puts it on the map, unless it `is_stale` |
 | `POST /proposals/:id/reject` | holder | `{reason}` |
-| `GET /mismatches` | supervisor | `{total, items}`, paged by `skip` and `limit`. Each has a `problem` (`no_partner`, `too_far`, `type_differs` or `name_differs`), and a `candidate` if some line was probably meant as its partner |
+| `GET /mismatches` | supervisor | `{total, items}`, paged by `skip` and `limit`. Each has a `problem` (`no_partner`, `too_far`, `type_differs` or `name_differs`), and a `candidate` if some line was probably meant as its partner. That line has to end within the tolerance of the edge |
 | `POST /editions` | supervisor | `{title}` closes the next edition |
 | `GET /editions`, `GET /editions/:number` | member | Closed editions, each with its grid and tolerance |
 | `GET /editions/:number/features` | member | Its features, or with `sheet` those of one sheet |

@@ -72,6 +72,10 @@ fn ends_of(sheet: SheetId, feature_id: Str, feature: Feature) -> List<LineEnd> {
 // One side of a sheet, for the lines of one type and name.
 data Lane { sheet: SheetId, side: Side, kind: Text, name: Text }
 
+fn LineEnd.lane_on(self, sheet: SheetId, side: Side) -> Lane {
+  Lane { sheet, side, kind: @kind, name: @name }
+}
+
 // For each lane, the positions along it where a crossing would find a partner on its sheet. Looking
 // one up takes a binary search, however many lines end nearby.
 type Reaches = Map<Lane, List<Span>>
@@ -101,7 +105,7 @@ fn without_partners(layout: Grid, ends: [LineEnd]) -> List<LineEnd> {
       if is_partner(layout, end, other) { not is_unmatched }
     } by {
       side = side_of_crossing(layout, end, other.sheet)
-      lane = Lane { sheet: other.sheet, side, kind: end.kind, name: end.name }
+      lane = end.lane_on(other.sheet, side)
       prove neighbors.has(other.sheet)
       prove gets_to(layout, other, lane, side.position_of(end.at))
       prove holds(reaches, lane, side.position_of(end.at))
@@ -169,8 +173,7 @@ fn add_reaches(edit reaches: Reaches, layout: Grid, end: LineEnd) {
 
   for side in Side.all {
     span = layout.reach(end.sheet, side, end.at) else continue
-    lane = Lane { sheet: end.sheet, side, kind: end.kind, name: end.name }
-    reaches.get_or_insert(lane, []).push(span)
+    reaches.get_or_insert(end.lane_on(end.sheet, side), []).push(span)
   }
 }
 
@@ -189,15 +192,40 @@ spec fn gets_to(layout: Grid, end: LineEnd, lane: Lane, at: Int) -> Bool {
 fn has_partner_on(layout: Grid, reaches: Reaches, crossing: LineEnd, sheet: SheetId) -> Bool {
   claim if (every _, found in reaches { are_tidy(found) }) {
     result == any side: Side {
-      lane = Lane { sheet, side, kind: crossing.kind, name: crossing.name }
       layout.inset(sheet, side, crossing.at) == 0
-        and holds(reaches, lane, side.position_of(crossing.at))
+        and holds(reaches, crossing.lane_on(sheet, side), side.position_of(crossing.at))
     }
   }
 
   Side.all.any(side => {
     layout.inset(sheet, side, crossing.at) == 0
-      and reaches.get(Lane { sheet, side, kind: crossing.kind, name: crossing.name }) is some(found)
+      and reaches.get(crossing.lane_on(sheet, side)) is some(found)
       and spans.covers(found, side.position_of(crossing.at))
   })
+}
+
+// Returns the ends that come within the tolerance of an edge without crossing it, and that no
+// crossing has as its partner. They stand in no edition's way, but may have been meant as partners.
+pub fn spare_ends(layout: Grid, features: store.Table<(SheetId, Text), Feature>) -> List<LineEnd> {
+  var arrivals = Map<Lane, List<Span>>(), spare = List<LineEnd>()
+  for end in take ends_near_edges(layout, features) {
+    neighbors = layout.neighbors_at(end.sheet, end.at)
+    for sheet in neighbors {
+      for side in Side.all.filter(side => layout.inset(sheet, side, end.at) == 0) {
+        at = side.position_of(end.at)
+        arrivals.get_or_insert(end.lane_on(sheet, side), []).push(Span { low: at, high: at })
+      }
+    }
+
+    if neighbors.is_empty() { spare.push(end) }
+  }
+
+  for _, edit found in arrivals { spans.tidy(edit found) }
+  spare.retain(end => not Side.all.any(side => {
+    layout.reach(end.sheet, side, end.at) is some(span)
+      and arrivals.get(end.lane_on(end.sheet, side)) is some(found)
+      and spans.overlaps(found, span)
+  }))
+
+  spare
 }

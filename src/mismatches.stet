@@ -2,7 +2,7 @@
 import json { Json }
 import server/http { Request, Staff }
 import server/verbs { Verbs }
-import ./grid { Grid, Point, SheetId }
+import ./grid { Grid, Point, SheetId, Side }
 import ./matching { LineEnd }
 import ./paging { PageSize }
 import ./state { database }
@@ -27,22 +27,29 @@ fn list(_: Staff<Text>, request: Request, window: Window) -> Report {
   database.read(request, state => {
     layout = state.required_grid()
     unmatched = matching.unmatched_crossings(layout, state.features)
-    by_sheet = unmatched.group_by(end => end.sheet)
     shown = unmatched[min(window.skip, unmatched.size)..].first_items(window.limit)
-    Report { total: unmatched.size, items: shown.map(end => explain(layout, by_sheet, end)) }
+    if shown.is_empty() { return Report { total: unmatched.size, items: [] } }
+
+    var loose = unmatched.group_by(end => end.sheet)
+    for end in matching.spare_ends(layout, state.features) {
+      loose.get_or_insert(end.sheet, []).push(end)
+    }
+
+    Report { total: unmatched.size, items: shown.map(end => explain(layout, loose, end)) }
   })
 }
 
-// The candidate is a guess at the line that was meant to be the partner. It's the nearest unmatched
-// crossing from the other side that's either in the right place or of the right type and name.
-fn explain(layout: Grid, unmatched: Map<SheetId, List<LineEnd>>, crossing: LineEnd) -> Mismatch {
+// The candidate is a guess at the line that was meant to be the partner. It's the nearest loose end
+// on the other side that's either in the right place, or of the right type and name and within the
+// tolerance of the crossing's sheet.
+fn explain(layout: Grid, loose: Map<SheetId, List<LineEnd>>, crossing: LineEnd) -> Mismatch {
   neighbors = layout.neighbors_at(crossing.sheet, crossing.at)
   var candidates = List<read LineEnd>()
   for sheet in neighbors {
-    for other in unmatched.get(sheet) else continue {
+    for other in loose.get(sheet) else continue {
       is_alike = other.kind == crossing.kind and other.name == crossing.name
-      if layout.covers(crossing.sheet, other.at)
-          and (is_alike or layout.is_within_tolerance(crossing.at, other.at)) {
+      if layout.is_within_tolerance(crossing.at, other.at)
+          or (is_alike and is_beside(layout, crossing.sheet, other.at)) {
         candidates.push(other)
       }
     }
@@ -62,6 +69,10 @@ fn explain(layout: Grid, unmatched: Map<SheetId, List<LineEnd>>, crossing: LineE
     problem,
     candidate: nearest.map(end => view_of(end)),
   }
+}
+
+fn is_beside(layout: Grid, sheet: SheetId, at: Point) -> Bool {
+  Side.all.all(side => layout.inset(sheet, side, at) >= -layout.tolerance)
 }
 
 fn view_of(end: LineEnd) -> EndView {

@@ -1,4 +1,4 @@
-// Stretches of a straight line, and a quick way to ask whether any of them covers a position.
+// Stretches of a straight line, and a quick way to ask whether any of them covers some part of it.
 
 // It includes both of its ends.
 pub data Span { low: Int, high: Int }
@@ -41,6 +41,14 @@ pub fn tidy(edit spans: List<Span>) {
 pub fn covers(spans: [Span], at: Int) -> Bool {
   claim if are_tidy(spans) { result == is_covered(spans, at) }
 
-  started = spans.partition_point(span => span.low <= at)
-  started > 0 and at <= spans[started - 1].high
+  overlaps(spans, Span { low: at, high: at })
+}
+
+pub fn overlaps(spans: [Span], wanted: Span) -> Bool {
+  claim if are_tidy(spans) {
+    result == any span in spans { span.low <= wanted.high and wanted.low <= span.high }
+  }
+
+  started = spans.partition_point(span => span.low <= wanted.high)
+  started > 0 and wanted.low <= spans[started - 1].high
 }
