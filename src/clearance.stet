@@ -14,6 +14,7 @@ pub type Clearance {
   pub readonly inspected: ProofOnly<State>,
 }
   claim @inspected.merge_count == @merge_count and @inspected.grid == @grid
+  claim @edition == @inspected.editions.size() + 1
   claim every end: LineEnd { not is_mismatch(@grid, @inspected.features, end) }
 
 pub type Title = Text where not it.is_blank() and it.size <= 400

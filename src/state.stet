@@ -168,7 +168,7 @@ pub fn State.close_edition(edit self, tx: Tx, cleared: Clearance, take title: Ti
   require cleared.merge_count <= @merge_count  // It was made from an earlier State.
   claim succeeds
     == (tx.role == Role.supervisor.level
-      and (old @editions).row(cleared.edition) is none
+      and (old @editions).size() == cleared.inspected.editions.size()
       and old @grid == cleared.grid)
   claim if succeeds {
     @editions.row(cleared.edition) is some(saved)
@@ -177,7 +177,7 @@ pub fn State.close_edition(edit self, tx: Tx, cleared: Clearance, take title: Ti
   }
 
   access.permit(tx.role, :supervisor)
-  if @editions.has(cleared.edition) or @grid != cleared.grid {
+  if cleared.edition != @editions.size() + 1 or @grid != cleared.grid {
     fail error.conflict(
       "another edition closed or the grid changed during the check",
       code: "overtaken",

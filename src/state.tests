@@ -160,6 +160,9 @@ test "the rules about editions" {
   expect broken("sue", :supervisor, state => state.editions.put(1, edition_at(0))) == permanent
   expect broken("sue", :supervisor, state => state.editions.remove(1)) == permanent
 
+  expect broken("sue", :supervisor, state => state.editions.put(each(0, 3), edition_at(1)))
+    == "an edition takes the next number"
+
   lax = edition_at(1, Grid { ..one_sheet, tolerance: 1 })
   expect broken("sue", :supervisor, state => state.editions.put(2, lax))
     == "an edition closes on the office's current grid and tolerance"

@@ -87,6 +87,10 @@ pub State is saved_state.Stored {
     )
     proved require kept_editions
 
+    kept_numbers =
+      tx.keeps_rule("an edition takes the next number", are_editions_numbered(before, after))
+    proved require kept_numbers
+
     kept_tolerance = tx.keeps_rule(
       "an edition closes on the office's current grid and tolerance",
       is_closed_on_current_grid(before, after),
@@ -210,6 +214,13 @@ fn are_editions_permanent(before: State, after: State, tx: Tx) -> Bool {
     edition = now else return false
     was is none and edition.merge_count <= before.merge_count and tx.role == Role.supervisor.level
   })
+}
+
+fn are_editions_numbered(before: State, after: State) -> Bool {
+  after.editions.all_changes(
+    before.editions,
+    (number, _, _) => number == before.editions.size() + 1,
+  )
 }
 
 fn is_closed_on_current_grid(before: State, after: State) -> Bool {
