@@ -109,8 +109,19 @@ test "the rule about where a drawing lies" {
 }
 
 fn broken_by_drawing(on: SheetId, geometry: Geometry) -> Text? {
-  proposal = Proposal { ..proposal_on(0), sheet: on, drawing: Drawing { ..well(""), geometry } }
+  proposal = Proposal { ..proposal_on(1), sheet: on, drawing: Drawing { ..well(""), geometry } }
   broken("sam", :surveyor, state => state.proposals.put("new", proposal))
+}
+
+test "the rule about a new proposal's base" {
+  rule = "a new proposal is based on the feature's current version"
+  expect broken("sam", :surveyor, state => state.proposals.put("new", proposal_on(each(0, 2))))
+    == rule
+
+  addition = Proposal { ..proposal_on(0), feature_id: "g" }
+  unseen = Proposal { ..addition, base_version: 1 }
+  expect broken("sam", :surveyor, state => state.proposals.put("new", addition)) is none
+  expect broken("sam", :surveyor, state => state.proposals.put("new", unseen)) == rule
 }
 
 test "the rule about who merges" {

@@ -47,6 +47,12 @@ pub State is saved_state.Stored {
       tx.keeps_rule("a drawing stays within its sheet", do_drawings_fit(before, after))
     proved require kept_drawings
 
+    kept_base = tx.keeps_rule(
+      "a new proposal is based on the feature's current version",
+      are_bases_current(before, after),
+    )
+    proved require kept_base
+
     kept_holder = tx.keeps_rule(
       "only the holder of a sheet's lock decides its proposals",
       is_decided_by_holder(before, after, tx),
@@ -148,6 +154,15 @@ fn do_drawings_fit(before: State, after: State) -> Bool {
     (none, some(new)) = (was, now) else return true
     drawn = new.drawing else return true
     after.grid is some(layout) and drawn.fits(layout, new.sheet)
+  })
+}
+
+// A proposal that named a version still to come would later overwrite work that its author never
+// saw, and `is_based_on_latest` would let it.
+fn are_bases_current(before: State, after: State) -> Bool {
+  after.proposals.all_changes(before.proposals, (_, was, now) => {
+    (none, some(new)) = (was, now) else return true
+    new.base_version == (before.features.get((new.sheet, new.feature_id))?.version else 0)
   })
 }
 
