@@ -1,10 +1,8 @@
 import tasks
 import server/scenarios { anonymous, as_user }
-import ./office { hire, signed_in, member_json, refusal, try_login, with_server }
+import ./office { hire, id_of, signed_in, member_json, refusal, try_login, with_server }
 
 with scenarios
-
-fn id_of(name: Str) -> Text { try_login(name, "{name} password").text_at("id") }
 
 test "only a supervisor adds members, each with a role" {
   with_server(() => {

@@ -42,6 +42,8 @@ data NewEdition is Json { title: Title }
 // A large map takes too long to inspect inside a change, where every other writer would wait. The
 // edition is the map that was inspected, so a merge that lands meanwhile belongs to the next one.
 fn close(caller: Staff<Text>, request: Request, new: NewEdition) -> Response {
+  claim before State.close_edition(_, _, _, title) { title == new.title }
+
   verdict = database.read(request, state => clearance.inspect(state))
 
   // Refusing inside the write lets a repeat of a request that succeeded get its first reply.

@@ -1,7 +1,7 @@
 import tasks
-import server/scenarios { TestClient, power_loss, start }
+import server/scenarios { TestClient, move_clock, power_loss, start }
 import ./office {
-  Office, accept, close_edition, draw, grid_json, line, lock, merge, propose_addition,
+  Office, accept, close_edition, draw, grid_json, id_of, line, lock, merge, propose_addition,
   propose_change, propose_removal, refusal, road, with_office,
 }
 
@@ -68,6 +68,29 @@ test "a closed edition reads the same after later work and a power failure" {
     expect paths.map(path => sam.get(path).body) == first_reads
     expect names_in(sam, 1) == ["Kept", "Renamed", "Removed", "Far"]
     expect names_in(sam, 2) == ["Kept", "Name 2", "Added", "Far"]
+  })
+}
+
+test "an edition and the proposals in it say who did what, and when" {
+  with_office(office => {
+    Office { sue, sam, .. } = office
+    proposal = propose_addition(sam, "0-0", road("A"))
+    move_clock(1h)
+    accept(office, proposal)
+    move_clock(1h)
+    expect sue.post("/editions", `{"title":"Autumn"}`).status() == 201
+
+    // The simulated clock starts just after 09:00.
+    merged = sam.get("/proposals/{proposal.text_at("id")}")
+    expect merged.text_at("author") == id_of("sam")
+    expect merged.text_at("proposed_at").starts_with("2027-03-01T09:00")
+    expect merged.text_at("decision.editor") == id_of("ed")
+    expect merged.text_at("decision.decided_at").starts_with("2027-03-01T10:00")
+
+    edition = sam.get("/editions/1")
+    expect edition.text_at("title") == "Autumn" and edition.text_at("closed_by") == id_of("sue")
+    expect edition.text_at("closed_at").starts_with("2027-03-01T11:00")
+    expect sam.get("/editions/1/features").text_at("items.0.proposal_id") == merged.text_at("id")
   })
 }
 

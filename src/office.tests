@@ -16,6 +16,8 @@ pub fn signed_in(name: Str) -> TestClient {
   as_user(name).with_login(try_login(name, "{name} password"))
 }
 
+pub fn id_of(name: Str) -> Text { try_login(name, "{name} password").text_at("id") }
+
 // Returns a request for a grid whose sheets are 1,000 wide and 800 high.
 pub fn grid_json(columns: Int = 3, rows: Int = 2, tolerance: Int = 5) -> Text {
   json.object()

@@ -153,6 +153,7 @@ fn submit(edit state: State, edit tx: Tx, sheet: SheetId, new: NewProposal) -> (
     state.proposals.row(id) == saved
       and saved.sheet == sheet
       and is_as_sent(saved, new)
+      and saved.proposed_at == tx.now
       and (old state).proposals.row(id) is none
       and state.proposals.differs_only_at(old state.proposals, id)
   }
@@ -227,7 +228,9 @@ fn merge(caller: SignedIn<Text>, request: Request, id: Str) -> Response {
 data Rejection is Json { reason: Remark }
 
 fn reject(caller: SignedIn<Text>, request: Request, id: Str, sent: Rejection) -> Response {
-  claim before State.decide(_, _, decided, is_merged, _) { decided == id and not is_merged }
+  claim before State.decide(_, _, decided, is_merged, reason) {
+    decided == id and not is_merged and reason == sent.reason
+  }
 
   database.write(request, caller, (state, tx) => {
     rejected = state.decide(tx, id, is_merged: false, reason: sent.reason)

@@ -121,7 +121,8 @@ pub fn State.decide(edit self, tx: Tx, id: Str, is_merged: Bool, take reason: Re
   claim succeeds == (old self).may_decide(tx, id, is_merged)
   claim if succeeds {
     @proposals.row(id) == result
-      and result.decision?.is_merged == is_merged
+      and result.decision
+        == Decision { is_merged, editor: tx.user_id, decided_at: tx.now, reason: old reason }
       and @proposals.differs_only_at(old @proposals, id)
   }
 
@@ -174,6 +175,9 @@ pub fn State.close_edition(edit self, tx: Tx, cleared: Clearance, take title: Ti
     @editions.row(cleared.edition) is some(saved)
       and saved.merge_count == cleared.merge_count
       and saved.grid == cleared.grid
+      and saved.title == old title
+      and saved.closed_by == tx.user_id
+      and saved.closed_at == tx.now
   }
 
   access.permit(tx.role, :supervisor)
