@@ -9,7 +9,12 @@ an edition closes only when features match across sheet edges.
     SUPERVISOR_NAME=sue SUPERVISOR_PASSWORD='sue password' tmp/main
 
 Those two settings add the first supervisor, who adds everyone else. It listens on `HOST` and `PORT`
-(127.0.0.1:8080) and saves its data in the folder `DATA` (data/). The data has to fit in memory.
+(127.0.0.1:8080) and saves its data in the folder `DATA` (data/). If no supervisor can sign in,
+start it with a name that's never been used, which adds another.
+
+The data has to fit in memory, and so does the check before an edition, which takes about as much
+again if every line crosses an edge. So keep the data under a third of `STET_MEMORY`, which is the
+machine's memory unless you set it.
 
 This takes one road from a proposal to an edition:
 
@@ -86,7 +91,7 @@ Other lists are `{items, next}`, and take `limit` (up to 1,000) and `from`, whic
 
 A refusal is `{error, message}`, as in 409 `locked`, `lock_not_held`, `stale`,
 `already_decided` or `mismatches`, or 422 `off_sheet`. To retry a write to the map safely, send it
-with an `Idempotency-Key` header.
+with an `Idempotency-Key` header. A key lasts a day, and a member may use 100,000 in that time.
 
 ## What's proved, and what's tested
 
@@ -101,9 +106,10 @@ signed in, and end before the reply is written.
   after it's taken or renewed, by the server's clock.
 - A proposed drawing stays within its sheet, and sheets never move once there's a proposal.
 - The map changes only by merging a proposal, exactly as it was saved, and only if the feature is
-  still at the version that it was based on. A proposal is decided once.
-- An edition closes on the current grid and tolerance. No route alters its record, or the part of
-  the map's history that it reads.
+  still at the version that it was based on. That was the current version when it was proposed. A
+  proposal is decided once.
+- An edition takes the next number, and closes on the current grid and tolerance. No route alters
+  its record, or the part of the map's history that it reads.
 
 **Proved, and not checked as the server runs:**
 
@@ -114,15 +120,23 @@ signed in, and end before the reply is written.
   This is about data that only this server's routes have written (src/editions_spec.stet).
 - Each feature on a page of an edition is one of those, and is on the sheet that was asked for. That
   the pages together leave none out and repeat none, and keep their order, is only tested.
-- The route that proposes saves the sheet, feature, base version, drawing and note that were sent,
+
+**Proved of the step that does a route's work,** and of what the route passes to it. That the route
+takes that step, and neither refuses nor changes anything else, is only tested.
+
+- Proposing saves the time, and the sheet, feature, base version, drawing and note that were sent,
   with the name trimmed and in NFC.
-- Merging or rejecting decides the proposal that was named, in the way that was asked. The lock's
-  holder is refused only if it's already decided or, for a merge, stale. A supervisor's close of a
-  cleared map is refused only if it was overtaken. Either can still fail to be saved, as on a full
-  disk.
+- Merging or rejecting decides the proposal that was named, in the way that was asked, and records
+  the editor, the time and the reason. The lock's holder is refused only if it's already decided or,
+  for a merge, stale.
+- Closing records the title, the supervisor and the time. A supervisor's close of a cleared map is
+  refused only if another edition closed or the grid changed since the check.
+
+Any of those can still fail to be saved, as on a full disk.
 
 **Only tested:** reading requests and writing replies; that a close checks the saved map, and a read
 looks up the edition that was named; that valid proposals, locks and grids are accepted; the other
-lists, and the mismatch report's paging and guesses; sign-in and accounts; and surviving crashes,
-power failures and a full disk. The built server has closed an edition of 500,000 lines that all
-cross edges, in a couple of seconds.
+lists, and the mismatch report's paging and guesses; that the check stays quick however the lines
+crowd together; sign-in and accounts; and surviving crashes, power failures and a full disk. The
+built server has checked 500,000 lines that all cross edges in under two seconds, even with a
+tolerance as wide as a sheet.

@@ -31,8 +31,8 @@ pub fn Drawing.fits(self, layout: Grid, sheet: SheetId) -> Bool {
   }
 }
 
-// Gives names that print the same one spelling, so that they can be compared with `==`. Returns
-// none if that spelling is too long.
+// Trims the name and gives its accents one spelling, so that names can be compared with `==`.
+// Returns none if that spelling is too long.
 pub fn Drawing.with_normalized_name(self) -> Drawing? {
   Drawing { ..self, name: try Name.of(unicode.nfc(unicode.trim(@name))) }
 }
