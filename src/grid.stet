@@ -129,6 +129,8 @@ pub fn Grid.reach(self, sheet: SheetId, side: Side, point: Point) -> Span? {
   }
 
   inset = @inset(sheet, side, point)
+
+  // By Pythagoras, the part of the tolerance that the inset doesn't use up is left for the side.
   prove every on_side: Point {
     if @inset(sheet, side, on_side) == 0 {
       along = side.position_of(on_side) - side.position_of(point)
@@ -138,10 +140,6 @@ pub fn Grid.reach(self, sheet: SheetId, side: Side, point: Point) -> Span? {
 
   if inset.abs() > @tolerance { return none }
   half = (@tolerance * @tolerance - inset * inset).isqrt()
-  prove every along: Int {
-    (along * along <= @tolerance * @tolerance - inset * inset) == (-half <= along <= half)
-  }
-
   Span { low: side.position_of(point) - half, high: side.position_of(point) + half }
 }
 

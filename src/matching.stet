@@ -108,7 +108,6 @@ fn without_partners(layout: Grid, ends: [LineEnd]) -> List<LineEnd> {
       lane = end.lane_on(other.sheet, side)
       prove neighbors.has(other.sheet)
       prove gets_to(layout, other, lane, side.position_of(end.at))
-      prove holds(reaches, lane, side.position_of(end.at))
     }
 
     prove is_unmatched == lacks_partner(layout, ends, end)

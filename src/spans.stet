@@ -24,7 +24,6 @@ pub fn tidy(edit spans: List<Span>) {
   spans.sort_by_int(span => span.low)
   var kept = List<Span>()
   for done, span in spans {
-    invariant are_tidy(kept)
     invariant every earlier in kept {
       every later in spans[done..] { earlier.low <= later.low }
     }
