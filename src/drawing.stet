@@ -31,6 +31,13 @@ pub fn Drawing.fits(self, layout: Grid, sheet: SheetId) -> Bool {
   }
 }
 
+pub fn Drawing.point_count(self) -> Size {
+  match @geometry {
+    :point(_) => 1
+    :line(points) => points.size
+  }
+}
+
 // Trims the name and gives its accents one spelling, so that names can be compared with `==`.
 // Returns none if that spelling is too long.
 pub fn Drawing.with_normalized_name(self) -> Drawing? {

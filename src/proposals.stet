@@ -12,6 +12,7 @@ import ./paging { Listing, PageSize }
 import ./state { Proposal, Remark, State, Status, database }
 
 const max_pending_per_surveyor = 10_000
+const max_pending_points = 1_000_000
 
 pub fn add_routes(edit router: http.Router<Text>) {
   router.read("GET /proposals", list)
@@ -178,6 +179,14 @@ fn submit(edit state: State, edit tx: Tx, sheet: SheetId, new: NewProposal) -> (
 
   if state.proposals.count_by(it => it.pending_author, tx.user_id) >= max_pending_per_surveyor {
     fail error.conflict("too many of your proposals are waiting for review", code: "queue_full")
+  }
+
+  pending_points = state.proposals.sum_by(it => it.pending_author, tx.user_id)
+  if new.drawing is some(sent) and pending_points + sent.point_count() > max_pending_points {
+    fail error.conflict(
+      "your pending proposals may hold {max_pending_points} points in all",
+      code: "queue_full",
+    )
   }
 
   (feature_id, base_version) = target else (tx.new_id(), 0)

@@ -1,7 +1,11 @@
-import server/scenarios
+import tasks
+import server/saved_state
+import server/scenarios { TestClient, kill, start }
+import ./access { Role }
+import ./grid { Point }
 import ./office {
-  Office, accept, draw, grid_json, line, propose_addition, propose_change, refusal, road,
-  with_office,
+  Office, accept, draw, grid_json, hire, line, lock, propose_addition, propose_change,
+  propose_removal, refusal, road, with_office,
 }
 
 with scenarios
@@ -107,4 +111,80 @@ test "each action takes just its own fields" {
       expect office.sam.post("/sheets/0-0/proposals", "\{{fields}}").status() == 400
     }
   })
+}
+
+const one_point = `{"type":"well","geometry":{"point":{"x":5,"y":5}}}`
+
+fn zigzag(points: Int, x: Int = 100) -> Text {
+  line("road", "", List.filled_by(points, i => (x, i % 2)))
+}
+
+// Leaves the surveyor with room for 10,000 more points.
+fn nearly_fill_queue(surveyor: TestClient) {
+  longest = zigzag(10_000, x: 1_100)
+  for _ in 0..99 {
+    expect propose_addition(surveyor, "1-0", longest).status() == 201
+  }
+}
+
+test "a surveyor may have 1,000,000 points pending over all sheets" {
+  set_time_limit(120s)
+  with_office(office => {
+    Office { sue, sam, ed, .. } = office
+    id = draw(office, "0-0", road("A"))
+    nearly_fill_queue(sam)
+    expect propose_addition(sam, "0-0", zigzag(9_999)).status() == 201
+
+    // Three race for the last point.
+    statuses = tasks.map_index(3, _ => propose_addition(sam, "0-0", one_point).status())
+    expect statuses.sorted() == [201, 409, 409]
+
+    kill()
+    start([])
+    refused = propose_addition(sam, "0-0", one_point)
+    expect refusal(refused) == "409 queue_full"
+    expect refused.text_at("message") == "your pending proposals may hold 1000000 points in all"
+    expect refusal(propose_change(sam, "0-0", id, 1, one_point)) == "409 queue_full"
+    expect ed.get("/proposals?sheet=0-0").int_at("items.size") == 2
+    expect propose_removal(sam, "0-0", id, 1).status() == 201
+    expect propose_addition(hire(sue, "sid", "surveyor"), "0-0", road("B")).status() == 201
+
+    longest = ed.get("/proposals?sheet=1-0&limit=1")
+    expect lock(ed, "1-0").status() == 200
+    path = "/proposals/{longest.text_at("items.0.id")}"
+    expect ed.post("{path}/reject", `{"reason":""}`).status() == 200
+    expect ed.get(path).json_at("drawing") == longest.json_at("items.0.drawing")
+    expect propose_addition(sam, "0-0", zigzag(10_000)).status() == 201
+    expect refusal(propose_addition(sam, "0-0", one_point)) == "409 queue_full"
+  })
+}
+
+test "merging frees a proposal's points, and a stale one's count until it's rejected" {
+  set_time_limit(120s)
+  with_office(office => {
+    Office { sam, ed, .. } = office
+    id = draw(office, "0-0", road("A"))
+    nearly_fill_queue(sam)
+    rivals = [4_000, 6_000].map(points => propose_change(sam, "0-0", id, 1, zigzag(points)))
+    accept(office, rivals[0])
+    expect refusal(propose_addition(sam, "0-0", zigzag(4_001))) == "409 queue_full"
+    expect propose_addition(sam, "0-0", zigzag(4_000)).status() == 201
+
+    expect ed.post("/proposals/{rivals[1].text_at("id")}/reject", `{"reason":""}`).status() == 200
+    expect propose_addition(sam, "0-0", zigzag(6_000)).status() == 201
+  })
+}
+
+test "a surveyor who was already over the limit may still propose removals" {
+  (sheet, now) = (SheetId { column: 0, row: 0 }, Moment.epoch())
+  var saved = state.with_backlog(1_020_000)
+  saved.locks.put(sheet, state.Lock { holder: "ed", expires_at: now + 1h })
+  ed = saved_state.fake_tx("ed", now, Role.editor.level)
+  Proposal { feature_id, drawing, .. } = saved.decide(ed, "0", is_merged: true, reason: "")
+
+  var sam = saved_state.fake_tx("sam", now, Role.surveyor.level)
+  change = NewProposal { action: :change, feature_id, base_version: 1, drawing }
+  expect submit(edit saved, edit sam, sheet, change) fails error.Error { code: "queue_full", .. }
+  _ = submit(edit saved, edit sam, sheet, NewProposal { ..change, action: :remove, drawing: none })
+  expect saved.proposals.count_by(it => it.pending_author, "sam") == 102
 }

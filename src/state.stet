@@ -44,14 +44,16 @@ pub fn Proposal.status(self) -> Status {
 pub data ProposalIndexes {
   status: store.Index<Text>,
   sheet_and_status: store.Index<(SheetId, Text)>,
-  pending_author: store.Index<Text>,
+  pending_author: store.Index<Text>,  // Its amounts are the points that are drawn.
 }
 
 pub ProposalIndexes is store.Indexes<Text, Proposal> {
   fn add_keys(edit self, _id: Text, proposal: Proposal) {
     @status.add(proposal.status().name)
     @sheet_and_status.add((proposal.sheet, proposal.status().name))
-    if proposal.decision is none { @pending_author.add(proposal.author) }
+    if proposal.decision is none {
+      @pending_author.add_amount(proposal.author, proposal.drawing?.point_count() else 0)
+    }
   }
 }
 

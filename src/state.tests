@@ -124,6 +124,34 @@ test "the rule about a new proposal's base" {
   expect broken("sam", :surveyor, state => state.proposals.put("new", unseen)) == rule
 }
 
+test "the rule about pending points" {
+  rule = "a new drawing leaves its surveyor with at most 1,000,000 pending points"
+  expect broken_with_backlog(999_999, proposal_on(0)) is none
+  expect broken_with_backlog(1_000_000, proposal_on(0)) == rule
+  expect broken_with_backlog(1_000_002, Proposal { ..proposal_on(0), drawing: none }) is none
+  expect broken_with_backlog(1_000_002, Proposal { ..proposal_on(0), author: "sid" }) is none
+}
+
+// Returns an empty map of one sheet, on which Sam has this many points pending.
+pub fn with_backlog(points: Int) -> State {
+  var saved = State { grid: one_sheet }
+  for done in 0..points by 10_000 {
+    line = List.filled_by(min(points - done, 10_000), i => Point { x: i % 2, y: 0 })
+    drawing = Drawing { kind: "road", geometry: :line(line) }
+    saved.proposals.put("{done}", Proposal { ..proposal_on(0), drawing })
+  }
+
+  saved
+}
+
+fn broken_with_backlog(points: Int, new: Proposal) -> Text? {
+  before = with_backlog(points)
+  var after = copy before, tx = saved_state.fake_tx(new.author, Moment.epoch(), Role.surveyor.level)
+  after.proposals.put("new", new)
+  saved_state.run_rules(before, after, edit tx)
+  tx.broken_rule.map(failure => "{failure.text()}")
+}
+
 test "the rule about who merges" {
   rule = "only the holder of a sheet's lock decides its proposals"
   expect broken("ed", :editor, state => force_merge(edit state, "ed", "fresh")) is none

@@ -53,6 +53,12 @@ pub State is saved_state.Stored {
     )
     proved require kept_base
 
+    kept_points = tx.keeps_rule(
+      "a new drawing leaves its surveyor with at most 1,000,000 pending points",
+      are_points_limited(before, after),
+    )
+    proved require kept_points
+
     kept_holder = tx.keeps_rule(
       "only the holder of a sheet's lock decides its proposals",
       is_decided_by_holder(before, after, tx),
@@ -163,6 +169,14 @@ fn are_bases_current(before: State, after: State) -> Bool {
   after.proposals.all_changes(before.proposals, (_, was, now) => {
     (none, some(new)) = (was, now) else return true
     new.base_version == (before.features.get((new.sheet, new.feature_id))?.version else 0)
+  })
+}
+
+// It's only about new drawings, since proposals that were saved before the limit may be over it.
+fn are_points_limited(before: State, after: State) -> Bool {
+  after.proposals.all_changes(before.proposals, (_, was, now) => {
+    (none, some(new)) = (was, now) else return true
+    new.drawing is none or after.proposals.sum_by(it => it.pending_author, new.author) <= 1_000_000
   })
 }
 
