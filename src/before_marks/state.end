@@ -1,0 +1,2 @@
+
+559898963 8916 21 2 4410

@@ -1,0 +1,43 @@
+// Editions have to read as they did before there were marks. The expected values here came from
+// that release, and before_marks/ is a data folder that it wrote, so never bring them up to date.
+import server/scenarios
+import ./main
+import ./office { close_edition, draw, line, signed_in, with_office }
+
+with scenarios
+
+const saved_files = embed "before_marks/"
+
+const edition = `{"number":1,"title":"Spring","grid":{"columns":3,"rows":2,"sheet_width":1000,`
+  + `"sheet_height":800,"tolerance":5},"closed_by":"m0664651c02387040de7015644fe9a988",`
+  + `"closed_at":"2027-01-06T11:34:44.738Z"}`
+
+const features = `{"items":[{"id":"0664651c038478df0406e55fbba8420a","sheet":"0-0","version":1,`
+  + `"drawing":{"type":"road","name":"Mill Road","geometry":{"line":[{"x":500,"y":400},`
+  + `{"x":999,"y":400}]}},"proposal_id":"0664651c038479f6d121bb846f6c2605"},`
+  + `{"id":"0664651c0394186885d543217dafda09","sheet":"1-0","version":1,`
+  + `"drawing":{"type":"road","name":"Mill Rd","geometry":{"line":[{"x":1001,"y":400},`
+  + `{"x":1500,"y":400}]}},"proposal_id":"0664651c0394197038ddf7d716155d22"}],"next":null}`
+
+test "an edition that the earlier release closed reads the same" {
+  files = saved_files.map(((name, contents)) => ("data/{name}", contents))
+  disk = files.map(((path, contents)) => (path[..], contents))
+
+  // A scene doesn't hash passwords as the built server does, so this adds a supervisor of its own.
+  settings: List<Text> = ["SUPERVISOR_NAME=sal", "SUPERVISOR_PASSWORD=sal password"]
+  scenarios.run(main.main, settings: settings, files: disk, () => {
+    sal = signed_in("sal")
+    expect sal.get("/editions/1").body == edition
+    expect sal.get("/editions/1/features").body == features
+  })
+}
+
+test "a page of long lines ends where it did in the earlier release" {
+  set_time_limit(120s)
+  with_office(office => {
+    zigzag = line("road", "", List.filled_by(60, i => (100, i % 2)))
+    for _ in 0..850 { _ = draw(office, "0-0", zigzag) }
+    expect close_edition(office.sue).status() == 201
+    expect office.sam.get("/editions/1/features?limit=1000").int_at("items.size") == 830
+  })
+}
