@@ -17,8 +17,16 @@ pub type Line = List<Point>
 // `line` comes first for the access test's sake, as main.tests explains.
 pub type Geometry = line(Line) | point(Point)
 
+pub type End = first | last
+
+// The ends at which a line really stops, and which therefore cross no edge.
+pub type TrueEnds = List<End>
+  where it.size <= 1 or (it.size == 2 and it[0] != it[1]), "must not repeat a word"
+
 // A feature that has no name has "".
-pub data Drawing { kind: Kind, name: Name = "", geometry: Geometry }
+pub data Drawing { kind: Kind, name: Name = "", geometry: Geometry, true_ends: TrueEnds? = none }
+  where geometry is :line(_) or (true_ends?.size else 0) == 0, "can't have true_ends on a point"
+
 pub Drawing is Json { kind as "type" }
 
 // A sheet is a rectangle, so a line is inside it if all of its points are.
@@ -38,8 +46,17 @@ pub fn Drawing.point_count(self) -> Size {
   }
 }
 
-// Trims the name and gives its accents one spelling, so that names can be compared with `==`.
-// Returns none if that spelling is too long.
-pub fn Drawing.with_normalized_name(self) -> Drawing? {
-  Drawing { ..self, name: try Name.of(unicode.nfc(unicode.trim(@name))) }
+pub fn Drawing.marks(self, end: End) -> Bool { @true_ends is some(marked) and marked.has(end) }
+
+// Trims the name and gives its accents one spelling, so that names can be compared with `==`, and
+// puts the marks as replies show them. Returns none if that spelling is too long.
+pub fn Drawing.normalized(self) -> Drawing? {
+  true_ends: TrueEnds? = match (@marks(:first), @marks(:last)) {
+    (true, true) => [:first, :last]
+    (true, false) => [:first]
+    (false, true) => [:last]
+    (false, false) => none
+  }
+
+  Drawing { ..self, name: try Name.of(unicode.nfc(unicode.trim(@name))), true_ends }
 }

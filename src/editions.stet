@@ -4,9 +4,9 @@ part editions_spec
 import error
 import json { Json }
 import server/http { Request, Response, SignedIn, Staff }
-import server/store
 import server/verbs { Verbs }
 import ./clearance { Clearance, Edition, Title }
+import ./drawing { Drawing, Geometry }
 import ./features { FeatureView }
 import ./grid { Grid, SheetId }
 import ./matching { LineEnd }
@@ -80,11 +80,31 @@ fn list_features(
   number: Int,
   filter: Filter,
 ) -> Listing<FeatureView> {
-  database.read(request, state => paging.listing(page_of(state, number, filter)))
+  database.read(request, state => page_of(state, number, filter))
+}
+
+// The store ends a page once its items take a certain amount of memory, so a new field in them
+// would move the page breaks of editions that are already closed. Pages are therefore measured in
+// these, which are the size that a FeatureView was in the first release. Never add or remove a
+// field.
+data PageEntry {
+  id: Text,
+  sheet: SheetId,
+  merge: Int,
+  kind: Text,
+  name: Text,
+  geometry: Geometry,
+  proposal_id: Text,
+}
+
+fn entry_of(merge: Int, take item: FeatureView) -> PageEntry {
+  FeatureView { id, sheet, drawing: drawn, proposal_id, .. } = take item
+  Drawing { kind, name, geometry, .. } = take drawn
+  PageEntry { id, sheet, merge, kind, name, geometry, proposal_id }
 }
 
 // The store says that each row is on exactly one page, but a proof can't tell which.
-fn page_of(state: State, number: Int, filter: Filter) -> store.Page<FeatureView> {
+fn page_of(state: State, number: Int, filter: Filter) -> Listing<FeatureView> {
   claim succeeds
     == (state.editions.row(number) is some(edition)
       and (if filter.sheet is some(sheet) { edition.grid.has_sheet(sheet) } else { true }))
@@ -115,23 +135,25 @@ fn page_of(state: State, number: Int, filter: Filter) -> store.Page<FeatureView>
     }
   }
 
-  page = rows.page(
-    filter.from,
-    filter.limit,
-    ((sheet, id, merge), feature) => item_for(state, edition, sheet, id, merge, feature),
-  )
+  page = rows.page(filter.from, filter.limit, ((sheet, id, merge), feature) => {
+    some(entry_of(merge, try item_for(state, edition, sheet, id, merge, feature)))
+  })
 
-  // Each item comes from a row of the walk, which was its feature's latest as the edition closed.
-  prove every item in page.items {
-    any key: (SheetId, Text, Int) {
-      walked.get(key) == feature_of(item)
-        and key.0 == item.sheet
-        and key.1 == item.id
-        and state.is_latest(edition.merge_count, key.0, key.1, key.2)
-    }
+  // Each entry comes from a row of the walk, which was its feature's latest as the edition closed.
+  prove every entry in page.items {
+    walked.has((entry.sheet, entry.id, entry.merge))
+      and state.is_latest(edition.merge_count, entry.sheet, entry.id, entry.merge)
   }
 
-  page
+  items = page.items.filter_map(PageEntry { sheet, id, merge, .. } => {
+    features.view_of(
+      sheet,
+      id,
+      state.history.get((sheet, id, merge)) else panic("it was just read"),
+    )
+  })
+
+  Listing { items, next: page.next }
 }
 
 // Returns what the edition shows for a row of the history, if anything.

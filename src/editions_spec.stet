@@ -62,7 +62,7 @@ spec fn has_end(item: FeatureView, end: LineEnd) -> Bool {
   end.sheet == item.sheet and end.feature_id == item.id and is_end_of(feature_of(item), end)
 }
 
-// Nothing in an edition leaves its sheet, and a line that ends on another sheet goes on there.
+// Nothing in an edition leaves its sheet, and an unmarked end on another sheet goes on there.
 pub proof fn edition_has_no_loose_end(
   cleared: Clearance,
   edition: Edition,
@@ -74,6 +74,7 @@ pub proof fn edition_has_no_loose_end(
   require was_closed(cleared, edition, now), gives(now, edition, item)
   claim stays_on(edition.grid, item.sheet, item.drawing)
   claim if has_end(item, end)
+      and not end.is_marked
       and neighbor != item.sheet
       and lies_on(edition.grid, neighbor, end.at) {
     any onward: FeatureView {

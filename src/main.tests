@@ -4,8 +4,8 @@ import server/access_test { Customer }
 import server/request_search
 import server/scenarios { Reply, TestClient, move_clock }
 import ./office {
-  Office, close_edition, draw, grid_json, hire, line, lock, merge, propose_addition, propose_change,
-  propose_removal, reject, road, signed_in, with_office, with_server,
+  Office, close_edition, draw, grid_json, hire, line, lock, marked, merge, propose_addition,
+  propose_change, propose_removal, reject, road, signed_in, with_office, with_server,
 }
 
 with scenarios
@@ -81,7 +81,7 @@ test "whatever fails, an acknowledged lock, rejection, tolerance or disabling is
 //
 // The access test can't make up a line, since it repeats one point and `Line` refuses that. It
 // copies a request from here only if it can't make the first case of `Geometry` work, so that case
-// is `line`. The copy has no note, so one is sent here too.
+// is `line`. The copy has no note or marks, so those are sent here too.
 fn set_up_team(name: Str) -> Customer {
   sue = signed_in("sue")
   expect sue.put("/grid", grid_json()).status() == 200
@@ -93,6 +93,7 @@ fn set_up_team(name: Str) -> Customer {
   _ = (propose_removal(sam, "0-0", id, 2), propose_change(sam, "0-0", id, 2, road("{name} again")))
   for drawing in [
     line("stream", name, [(500, 400), (1_000, 400)]),
+    marked(road(name), `["last"]`),
     `{"type":"well","geometry":{"point":{"x":5,"y":5}}}`,
   ] {
     noted = "\{\"action\":\"add\",\"drawing\":{drawing},\"note\":\"seen by {name}\"}"

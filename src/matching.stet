@@ -1,6 +1,6 @@
 // Edge matching. A line crosses an edge where it ends at a point that another sheet shares, and
 // its partner is a line on such a sheet that ends within the tolerance, with the same type and
-// name.
+// name. An end that's marked as a true end crosses nothing, but can still be a partner.
 import server/store
 import ./drawing { Drawing }
 import ./grid { Grid, Point, SheetId, Side }
@@ -8,7 +8,21 @@ import ./matching_spec { crosses_to, is_end_of, is_mismatch, is_on_map, is_partn
 import ./spans { Span, are_tidy, is_covered }
 import ./state { Feature }
 
-pub data LineEnd { sheet: SheetId, feature_id: Text, kind: Text, name: Text, at: Point }
+pub data LineEnd {
+  sheet: SheetId,
+  feature_id: Text,
+  kind: Text,
+  name: Text,
+  at: Point,
+  is_marked: Bool,
+}
+
+// Returns the sheets that this end crosses to, so it's a crossing if there are any.
+pub fn LineEnd.neighbors(self, layout: Grid) -> List<SheetId> {
+  claim every other: SheetId { result.has(other) == crosses_to(layout, self, other) }
+
+  if @is_marked { [] } else { layout.neighbors_at(@sheet, @at) }
+}
 
 // Returns the crossings that have no partner, once each, in order of their sheets and features.
 pub fn unmatched_crossings(
@@ -62,11 +76,13 @@ fn ends_of(sheet: SheetId, feature_id: Str, feature: Feature) -> List<LineEnd> {
 
   claim every end: LineEnd { result.count_of(end) <= 1 }
 
-  Drawing { kind, name, geometry } = feature.drawing else return []
+  drawn = feature.drawing else return []
+  Drawing { kind, name, geometry, .. } = drawn
   :line(points) = geometry else return []
-  first = LineEnd { sheet, feature_id, kind, name, at: points[0] }
-  last = LineEnd { ..first, at: points[points.size - 1] }
-  if last.at == first.at { [first] } else { [first, last] }  // A ring's two ends are one.
+  first = LineEnd { sheet, feature_id, kind, name, at: points[0], is_marked: drawn.marks(:first) }
+  last = LineEnd { ..first, at: points[points.size - 1], is_marked: drawn.marks(:last) }
+  if last.at != first.at { return [first, last] }
+  [LineEnd { ..first, is_marked: first.is_marked or last.is_marked }]  // A ring's two ends are one.
 }
 
 // One side of a sheet, for the lines of one type and name.
@@ -98,7 +114,7 @@ fn without_partners(layout: Grid, ends: [LineEnd]) -> List<LineEnd> {
     // It has none more often than they came.
     invariant every seen: LineEnd { unmatched.count_of(seen) <= ends[..done].count_of(seen) }
 
-    neighbors = layout.neighbors_at(end.sheet, end.at)
+    neighbors = end.neighbors(layout)
     is_unmatched = not neighbors.is_empty()
       and not neighbors.any(sheet => has_partner_on(layout, reaches, end, sheet))
     prove every other in ends {
@@ -208,7 +224,7 @@ fn has_partner_on(layout: Grid, reaches: Reaches, crossing: LineEnd, sheet: Shee
 pub fn spare_ends(layout: Grid, features: store.Table<(SheetId, Text), Feature>) -> List<LineEnd> {
   var arrivals = Map<Lane, List<Span>>(), spare = List<LineEnd>()
   for end in take ends_near_edges(layout, features) {
-    neighbors = layout.neighbors_at(end.sheet, end.at)
+    neighbors = end.neighbors(layout)
     for sheet in neighbors {
       for side in Side.all.filter(side => layout.inset(sheet, side, end.at) == 0) {
         at = side.position_of(end.at)

@@ -1,14 +1,26 @@
 import tasks
-import ./drawing { Drawing }
+import ./drawing { Drawing, End }
 
-data Stroke { sheet: (Int, Int), points: List<(Int, Int)>, kind: Text = "road", name: Text = "A" }
+data Stroke {
+  sheet: (Int, Int),
+  points: List<(Int, Int)>,
+  kind: Text = "road",
+  name: Text = "A",
+  true_ends: List<End> = [],
+}
 
 // Returns the positions in `strokes` of the lines that have an unmatched crossing, once for each.
 fn unmatched(layout: Grid, strokes: [Stroke]) -> List<Int> {
   var features = store.Table<(SheetId, Text), Feature>()
   for i, stroke in strokes {
     points = stroke.points.map(((x, y)) => Point { x, y })
-    drawing = Drawing { kind: stroke.kind, name: stroke.name, geometry: :line(points) }
+    drawing = Drawing {
+      kind: stroke.kind,
+      name: stroke.name,
+      geometry: :line(points),
+      true_ends: stroke.true_ends,
+    }
+
     sheet = SheetId { column: stroke.sheet.0, row: stroke.sheet.1 }
     expect drawing.fits(layout, sheet)
     features.put((sheet, "{i}"), Feature { version: 1, drawing, proposal_id: "" })
@@ -147,6 +159,7 @@ data Sketch {
   is_ring: Bool,  // It comes back to `from`.
   is_road: Bool,
   is_named: Bool,
+  mark: End?,
 }
 
 fn is_on(sheet: (Int, Int), point: (Int, Int)) -> Bool {
@@ -170,7 +183,10 @@ fn model(tolerance: Int, strokes: [Stroke]) -> List<Int> {
             .any(((x, y)) => (x - end.0).pow(2) + (y - end.1).pow(2) <= tolerance.pow(2))
       })
 
-      if across.size > 0 and not has_partner { found.push(i) }
+      is_marked = stroke.true_ends.any(
+        word => end == if word is :first { stroke.points.first() } else { stroke.points.last() }
+      )
+      if across.size > 0 and not is_marked and not has_partner { found.push(i) }
     }
   }
 
@@ -187,6 +203,7 @@ test "matching agrees with a search of every pair" (tolerance: Reach, sketches: 
       points: points.map(((x, y)) => (sketch.column * 4 + x, row * 3 + y)),
       kind: if sketch.is_road { "road" } else { "stream" },
       name: if sketch.is_named { "A" } else { "" },
+      true_ends: if sketch.mark is some(end) { [end] } else { [] },
     }
   })
 

@@ -1,7 +1,7 @@
 // What a mismatch is, in the spec's words. Only claims use this, and it calls none of the code that
 // they judge.
 import server/store
-import ./drawing { Drawing }
+import ./drawing { Drawing, End }
 import ./grid { Grid, Point, SheetId }
 import ./matching { LineEnd }
 import ./state { Feature }
@@ -24,12 +24,19 @@ pub spec fn meet(layout: Grid, a: Point, b: Point) -> Bool {
   (a.x - b.x) * (a.x - b.x) + (a.y - b.y) * (a.y - b.y) <= layout.tolerance * layout.tolerance
 }
 
+pub spec fn is_marked(drawn: Drawing, end: End) -> Bool {
+  drawn.true_ends is some(words) and any word in words { word == end }
+}
+
 pub spec fn is_end_of(feature: Feature, end: LineEnd) -> Bool {
   feature.drawing is some(drawing)
     and drawing.geometry is :line(points)
     and (points.first() == end.at or points.last() == end.at)
     and drawing.kind == end.kind
     and drawing.name == end.name
+    and end.is_marked
+      == ((points.first() == end.at and is_marked(drawing, :first))
+        or (points.last() == end.at and is_marked(drawing, :last)))
 }
 
 pub spec fn is_on_map(features: store.Table<(SheetId, Text), Feature>, end: LineEnd) -> Bool {
@@ -37,7 +44,10 @@ pub spec fn is_on_map(features: store.Table<(SheetId, Text), Feature>, end: Line
 }
 
 pub spec fn crosses_to(layout: Grid, end: LineEnd, neighbor: SheetId) -> Bool {
-  neighbor != end.sheet and lies_on(layout, end.sheet, end.at) and lies_on(layout, neighbor, end.at)
+  not end.is_marked
+    and neighbor != end.sheet
+    and lies_on(layout, end.sheet, end.at)
+    and lies_on(layout, neighbor, end.at)
 }
 
 pub spec fn is_partner(layout: Grid, end: LineEnd, other: LineEnd) -> Bool {

@@ -43,7 +43,7 @@ fn list(_: Staff<Text>, request: Request, window: Window) -> Report {
 // on the other side that's either in the right place, or of the right type and name and within the
 // tolerance of the crossing's sheet.
 fn explain(layout: Grid, loose: Map<SheetId, List<LineEnd>>, crossing: LineEnd) -> Mismatch {
-  neighbors = layout.neighbors_at(crossing.sheet, crossing.at)
+  neighbors = crossing.neighbors(layout)
   var candidates = List<read LineEnd>()
   for sheet in neighbors {
     for other in loose.get(sheet) else continue {
@@ -76,6 +76,6 @@ fn is_beside(layout: Grid, sheet: SheetId, at: Point) -> Bool {
 }
 
 fn view_of(end: LineEnd) -> EndView {
-  LineEnd { sheet, feature_id, kind, name, at } = end
+  LineEnd { sheet, feature_id, kind, name, at, .. } = end
   EndView { sheet, feature_id, kind, name, at }
 }

@@ -1,7 +1,7 @@
-import server/scenarios
+import server/scenarios { kill, start }
 import ./office {
-  Office, accept, close_edition, draw, grid_json, line, propose_addition, propose_change, refusal,
-  signed_in, with_office, with_server,
+  Office, accept, close_edition, draw, grid_json, line, marked, propose_addition, propose_change,
+  propose_removal, refusal, signed_in, with_office, with_server,
 }
 
 with scenarios
@@ -123,6 +123,53 @@ test "a line that's already another's partner is no candidate" {
     _ = draw(office, "0-0", line("stream", "Mill Race", [(500, 300), (1_000, 400)]))
     report = office.sue.get("/mismatches")
     expect report.int_at("total") == 1 and report.text_at("items.0.problem") == "no_partner"
+  })
+}
+
+test "a marked end is no crossing but may be a partner, and an edition keeps its mark" {
+  with_office(office => {
+    Office { sue, sam, .. } = office
+    west = line("road", "Mill Road", [(500, 400), (1_000, 400)])
+    id = draw(office, "0-0", marked(west, `["first"]`))
+    expect sue.get("/mismatches").int_at("total") == 1
+
+    dead_end = marked(west, `["last"]`)
+    accept(office, propose_change(sam, "0-0", id, 1, dead_end))
+    expect sue.get("/mismatches").int_at("total") == 0
+    expect close_edition(sue).status() == 201
+    expect sam.get("/editions/1/features").json_at("items.0.drawing") == dead_end
+
+    east = draw(office, "1-0", line("road", "Mill Road", [(1_002, 400), (1_500, 400)]))
+    expect sue.get("/mismatches").int_at("total") == 0
+
+    accept(office, propose_removal(sam, "1-0", east, 1))
+    accept(office, propose_change(sam, "0-0", id, 2, west))
+    kill()
+    start([])
+    expect sue.get("/mismatches").int_at("total") == 1
+    expect sam.get("/editions/1/features").json_at("items.0.drawing") == dead_end
+  })
+}
+
+test "a boundary along an edge can have both ends marked, and either word marks a ring" {
+  with_office(office => {
+    boundary = line("boundary", "", [(1_000, 100), (1_000, 700)])
+    x = each(998, 1_000)
+    ring = line("road", "Mill Road", [(x, 400), (900, 300), (900, 500), (x, 400)])
+    _ = draw(office, "0-0", marked(boundary, `["last","first"]`))
+    _ = draw(office, "0-0", marked(ring, each(`["first"]`, `["last"]`)))
+    expect office.sue.get("/mismatches").int_at("total") == 0
+  })
+}
+
+test "a marked end can be a candidate" {
+  with_office(office => {
+    _ = draw_west_half(office)
+    misnamed = line("road", "Mill Rd", [(each(1_000, 1_002), 400), (1_500, 400)])
+    east = draw(office, "1-0", marked(misnamed, `["first"]`))
+    report = office.sue.get("/mismatches")
+    expect report.int_at("total") == 1 and report.text_at("items.0.problem") == "name_differs"
+    expect report.text_at("items.0.candidate.feature_id") == east
   })
 }
 

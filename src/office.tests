@@ -62,6 +62,11 @@ pub fn line(kind: Str, name: Str, points: [(Int, Int)]) -> Text {
   "\{\"type\":\"{kind}\",\"name\":\"{name}\",\"geometry\":\{\"line\":[{written}]}}"
 }
 
+// Returns the drawing with this JSON as its `true_ends`.
+pub fn marked(drawing: Str, true_ends: Str) -> Text {
+  "{drawing.trim_suffix("}")},\"true_ends\":{true_ends}}"
+}
+
 // Returns a road in the middle of sheet 0-0.
 pub fn road(name: Str) -> Text { line("road", name, [(100, 100), (200, 200)]) }
 

@@ -6,8 +6,9 @@ import server/http { Request, Response, SignedIn }
 import server/saved_state { Tx }
 import server/verbs { Verbs }
 import ./access
-import ./drawing { Drawing }
+import ./drawing { Drawing, End }
 import ./grid { Grid, SheetId }
+import ./matching_spec { is_marked }
 import ./paging { Listing, PageSize }
 import ./state { Proposal, Remark, State, Status, database }
 
@@ -135,7 +136,7 @@ fn checked_drawing(sent: Drawing, layout: Grid, sheet: SheetId) -> Drawing {
     fail error.new(422, "the drawing leaves its sheet, so split it at the edge", code: "off_sheet")
   }
 
-  error.check_field("drawing.name", sent.with_normalized_name(), "is too long")
+  error.check_field("drawing.name", sent.normalized(), "is too long")
 }
 
 fn propose(caller: SignedIn<Text>, request: Request, sheet: SheetId, new: NewProposal) -> Response {
@@ -219,6 +220,7 @@ spec fn is_as_sent(saved: Proposal, new: NewProposal) -> Bool {
       and kept.kind == sent.kind
       and kept.geometry == sent.geometry
       and kept.name == unicode.nfc(unicode.trim(sent.name))
+      and every end: End { is_marked(kept, end) == is_marked(sent, end) }
     else => false
   }
 

@@ -4,11 +4,13 @@ import server/scenarios { TestClient, kill, start }
 import ./access { Role }
 import ./grid { Point }
 import ./office {
-  Office, accept, draw, grid_json, hire, line, lock, propose_addition, propose_change,
+  Office, accept, draw, grid_json, hire, line, lock, marked, propose_addition, propose_change,
   propose_removal, refusal, road, with_office,
 }
 
 with scenarios
+
+const one_point = `{"type":"well","geometry":{"point":{"x":5,"y":5}}}`
 
 test "a surveyor's proposals join the queue in order" {
   with_office(Office { sue, sam, ed, .. } => {
@@ -56,6 +58,11 @@ test "a malformed drawing is refused" {
       line("Road", "", [(1, 1), (2, 2)]),
       road("a".repeat(401)),
       road("\u{958}".repeat(100)),  // Each of these is twice as long once it's normalized.
+      marked(road("A"), `["middle"]`),
+      marked(road("A"), `["last","last"]`),
+      marked(road("A"), `["first","last","first"]`),
+      marked(road("A"), `"first"`),
+      marked(one_point, `["first"]`),
     ] {
       expect propose_addition(sam, "0-0", drawing).status() == 400
     }
@@ -66,6 +73,22 @@ test "names that print the same are saved the same" {
   with_office(Office { sam, .. } => {
     expect propose_addition(sam, "0-0", road(" Alle\u{301}e ")).text_at("drawing.name")
       == "All\u{e9}e"
+  })
+}
+
+test "marks read back in order, and are left out if there are none" {
+  with_office(Office { sam, .. } => {
+    for (sent, shown) in [
+      (`["first"]`, marked(road("A"), `["first"]`)),
+      (`["last"]`, marked(road("A"), `["last"]`)),
+      (`["last","first"]`, marked(road("A"), `["first","last"]`)),
+      ("[]", road("A")),
+    ] {
+      expect propose_addition(sam, "0-0", marked(road("A"), sent)).json_at("drawing") == shown
+    }
+
+    unmarked = propose_addition(sam, "0-0", marked(one_point, "[]"))
+    expect unmarked.status() == 201 and not unmarked.contains("true_ends")
   })
 }
 
@@ -112,8 +135,6 @@ test "each action takes just its own fields" {
     }
   })
 }
-
-const one_point = `{"type":"well","geometry":{"point":{"x":5,"y":5}}}`
 
 fn zigzag(points: Int, x: Int = 100) -> Text {
   line("road", "", List.filled_by(points, i => (x, i % 2)))
