@@ -2,7 +2,6 @@
 // a point is on an edge is never a matter of rounding.
 import json { Json }
 import ./matching_spec { lies_on, meet }
-import ./spans { Span }
 
 pub type SheetCount = Int where 1 <= it <= 10_000
 pub type SheetSide = Int where 1 <= it <= 1_000_000_000
@@ -103,8 +102,15 @@ pub fn Grid.is_near_edge(self, sheet: SheetId, point: Point) -> Bool {
 
 pub type Side = west | east | south | north
 
+// Returns a side of this sheet that has all of the other sheet beyond it.
+pub fn SheetId.side_facing(self, other: SheetId) -> Side {
+  if other.column < @column { return :west }
+  if other.column > @column { return :east }
+  if other.row < @row { :south } else { :north }
+}
+
 // Returns where a point is along this side, or any that's parallel to it.
-pub fn Side.position_of(self, point: Point) -> Int {
+pub fn Side.position_of(self, point: Point) -> Coordinate {
   if self is :west | :east { point.y } else { point.x }
 }
 
@@ -117,30 +123,6 @@ pub fn Grid.inset(self, sheet: SheetId, side: Side, point: Point) -> Int {
     :south => point.y - south
     :north => north - point.y
   }
-}
-
-// Returns the positions along one side of the sheet that are within the tolerance of a point.
-pub fn Grid.reach(self, sheet: SheetId, side: Side, point: Point) -> Span? {
-  claim every on_side: Point {
-    if @inset(sheet, side, on_side) == 0 {
-      meet(self, on_side, point)
-        == (result is some(span) and span.low <= side.position_of(on_side) <= span.high)
-    }
-  }
-
-  inset = @inset(sheet, side, point)
-
-  // By Pythagoras, the part of the tolerance that the inset doesn't use up is left for the side.
-  prove every on_side: Point {
-    if @inset(sheet, side, on_side) == 0 {
-      along = side.position_of(on_side) - side.position_of(point)
-      meet(self, on_side, point) == (along * along <= @tolerance * @tolerance - inset * inset)
-    }
-  }
-
-  if inset.abs() > @tolerance { return none }
-  half = (@tolerance * @tolerance - inset * inset).isqrt()
-  Span { low: side.position_of(point) - half, high: side.position_of(point) + half }
 }
 
 pub fn Point.squared_distance(self, other: Point) -> i128 {

@@ -3,9 +3,9 @@
 // name. An end that's marked as a true end crosses nothing, but can still be a partner.
 import server/store
 import ./drawing { Drawing }
+import ./fronts { Spot, Turn, is_covered, is_tidy, meet_across }
 import ./grid { Grid, Point, SheetId, Side }
 import ./matching_spec { crosses_to, is_end_of, is_mismatch, is_on_map, is_partner, lies_on, meet }
-import ./spans { Span, are_tidy, is_covered }
 import ./state { Feature }
 
 pub data LineEnd {
@@ -92,11 +92,17 @@ fn LineEnd.lane_on(self, sheet: SheetId, side: Side) -> Lane {
   Lane { sheet, side, kind: @kind, name: @name }
 }
 
-// For each lane, the positions along it where a crossing would find a partner on its sheet. Looking
-// one up takes a binary search, however many lines end nearby.
-type Reaches = Map<Lane, List<Span>>
+// Returns where the end is in relation to one side of a sheet, whether it's inside or outside.
+fn LineEnd.spot_by(self, layout: Grid, sheet: SheetId, side: Side) -> Spot {
+  Spot { along: side.position_of(@at), away: layout.inset(sheet, side, @at).abs() }
+}
+
+// For each lane, the ends on its sheet that could be partners across that side. Looking for one
+// takes a binary search, however many lines end nearby.
+type Reaches = Map<Lane, List<Turn>>
 
 fn without_partners(layout: Grid, ends: [LineEnd]) -> List<LineEnd> {
+  require ends.all(end => layout.covers(end.sheet, end.at))
   claim every end: LineEnd {
     result.has(end) == (ends.has(end) and lacks_partner(layout, ends, end))
   }
@@ -118,12 +124,17 @@ fn without_partners(layout: Grid, ends: [LineEnd]) -> List<LineEnd> {
     is_unmatched = not neighbors.is_empty()
       and not neighbors.any(sheet => has_partner_on(layout, reaches, end, sheet))
     prove every other in ends {
-      if is_partner(layout, end, other) { not is_unmatched }
+      side = other.sheet.side_facing(end.sheet)
+      is_partner(layout, end, other)
+        == (neighbors.has(other.sheet)
+          and gets_to(
+            layout,
+            other,
+            end.lane_on(other.sheet, side),
+            end.spot_by(layout, other.sheet, side),
+          ))
     } by {
-      side = side_of_crossing(layout, end, other.sheet)
-      lane = end.lane_on(other.sheet, side)
-      prove neighbors.has(other.sheet)
-      prove gets_to(layout, other, lane, side.position_of(end.at))
+      meeting_is_across_side(layout, end, other)
     }
 
     prove is_unmatched == lacks_partner(layout, ends, end)
@@ -138,13 +149,16 @@ spec fn lacks_partner(layout: Grid, ends: [LineEnd], end: LineEnd) -> Bool {
     and not ends.any(other => is_partner(layout, end, other))
 }
 
-// A point that two sheets share is on a side of each.
-spec fn side_of_crossing(layout: Grid, end: LineEnd, neighbor: SheetId) -> Side {
-  claim if crosses_to(layout, end, neighbor) { layout.inset(neighbor, result, end.at) == 0 }
-
-  if end.sheet.column < neighbor.column { return :west }
-  if end.sheet.column > neighbor.column { return :east }
-  if end.sheet.row < neighbor.row { :south } else { :north }
+// Ends on different sheets have a side between them, and can be measured from that.
+proof fn meeting_is_across_side(layout: Grid, end: LineEnd, other: LineEnd) {
+  claim if end.sheet != other.sheet
+      and lies_on(layout, end.sheet, end.at)
+      and lies_on(layout, other.sheet, other.at) {
+    side = other.sheet.side_facing(end.sheet)
+    (outside, inside) =
+      (end.spot_by(layout, other.sheet, side), other.spot_by(layout, other.sheet, side))
+    meet(layout, end.at, other.at) == meet_across(layout.tolerance, inside, outside)
+  }
 }
 
 proof fn partner_is_close(layout: Grid, end: LineEnd, other: LineEnd) {
@@ -157,89 +171,90 @@ proof fn partner_is_close(layout: Grid, end: LineEnd, other: LineEnd) {
 }
 
 fn reaches_of(layout: Grid, ends: [LineEnd]) -> Reaches {
-  claim every _, found in result { are_tidy(found) }
+  claim every _, front in result { is_tidy(layout.tolerance, front) }
   claim every lane: Lane {
-    every at: Int {
-      holds(result, lane, at) == any end in ends { gets_to(layout, end, lane, at) }
+    every at: Spot {
+      holds(layout, result, lane, at) == any end in ends { gets_to(layout, end, lane, at) }
     }
   }
 
   var reaches = Reaches()
   for done, end in ends {
     invariant every lane: Lane {
-      every at: Int {
-        holds(reaches, lane, at) == any seen in ends[..done] { gets_to(layout, seen, lane, at) }
+      every at: Spot {
+        holds(layout, reaches, lane, at)
+          == any seen in ends[..done] { gets_to(layout, seen, lane, at) }
       }
     }
 
     add_reaches(edit reaches, layout, end)
   }
 
-  for _, edit found in reaches { spans.tidy(edit found) }
+  for _, edit front in reaches { fronts.tidy(layout.tolerance, edit front) }
   reaches
 }
 
 fn add_reaches(edit reaches: Reaches, layout: Grid, end: LineEnd) {
   claim every lane: Lane {
-    every at: Int {
-      holds(reaches, lane, at) == (holds(old reaches, lane, at) or gets_to(layout, end, lane, at))
+    every at: Spot {
+      holds(layout, reaches, lane, at)
+        == (holds(layout, old reaches, lane, at) or gets_to(layout, end, lane, at))
     }
   }
 
   for side in Side.all {
-    span = layout.reach(end.sheet, side, end.at) else continue
-    reaches.get_or_insert(end.lane_on(end.sheet, side), []).push(span)
+    spot = end.spot_by(layout, end.sheet, side)
+    if spot.away > layout.tolerance { continue }
+    reaches.get_or_insert(end.lane_on(end.sheet, side), []).push(Turn { end: spot })
   }
 }
 
-spec fn holds(reaches: Reaches, lane: Lane, at: Int) -> Bool {
-  reaches.get(lane) is some(found) and is_covered(found, at)
+spec fn holds(layout: Grid, reaches: Reaches, lane: Lane, at: Spot) -> Bool {
+  reaches.get(lane) is some(front) and is_covered(layout.tolerance, front, at)
 }
 
-spec fn gets_to(layout: Grid, end: LineEnd, lane: Lane, at: Int) -> Bool {
+spec fn gets_to(layout: Grid, end: LineEnd, lane: Lane, at: Spot) -> Bool {
   lane.sheet == end.sheet
     and lane.kind == end.kind
     and lane.name == end.name
-    and layout.reach(end.sheet, lane.side, end.at) is some(span)
-    and span.low <= at <= span.high
+    and meet_across(layout.tolerance, end.spot_by(layout, end.sheet, lane.side), at)
 }
 
 fn has_partner_on(layout: Grid, reaches: Reaches, crossing: LineEnd, sheet: SheetId) -> Bool {
-  claim if (every _, found in reaches { are_tidy(found) }) {
-    result == any side: Side {
-      layout.inset(sheet, side, crossing.at) == 0
-        and holds(reaches, crossing.lane_on(sheet, side), side.position_of(crossing.at))
-    }
+  claim if (every _, front in reaches { is_tidy(layout.tolerance, front) }) {
+    facing = sheet.side_facing(crossing.sheet)
+    result == holds(
+      layout,
+      reaches,
+      crossing.lane_on(sheet, facing),
+      crossing.spot_by(layout, sheet, facing),
+    )
   }
 
-  Side.all.any(side => {
-    layout.inset(sheet, side, crossing.at) == 0
-      and reaches.get(crossing.lane_on(sheet, side)) is some(found)
-      and spans.covers(found, side.position_of(crossing.at))
-  })
+  side = sheet.side_facing(crossing.sheet)
+  reaches.get(crossing.lane_on(sheet, side)) is some(front)
+    and fronts.covers(layout.tolerance, front, crossing.spot_by(layout, sheet, side))
 }
 
 // Returns the ends that come within the tolerance of an edge without crossing it, and that no
 // crossing has as its partner. They stand in no edition's way, but may have been meant as partners.
 pub fn spare_ends(layout: Grid, features: store.Table<(SheetId, Text), Feature>) -> List<LineEnd> {
-  var arrivals = Map<Lane, List<Span>>(), spare = List<LineEnd>()
+  var arrivals = Map<Lane, List<Turn>>(), spare = List<LineEnd>()
   for end in take ends_near_edges(layout, features) {
     neighbors = end.neighbors(layout)
     for sheet in neighbors {
-      for side in Side.all.filter(side => layout.inset(sheet, side, end.at) == 0) {
-        at = side.position_of(end.at)
-        arrivals.get_or_insert(end.lane_on(sheet, side), []).push(Span { low: at, high: at })
-      }
+      side = sheet.side_facing(end.sheet)
+      turn = Turn { end: end.spot_by(layout, sheet, side) }
+      arrivals.get_or_insert(end.lane_on(sheet, side), []).push(turn)
     }
 
     if neighbors.is_empty() { spare.push(end) }
   }
 
-  for _, edit found in arrivals { spans.tidy(edit found) }
+  for _, edit front in arrivals { fronts.tidy(layout.tolerance, edit front) }
   spare.retain(end => not Side.all.any(side => {
-    layout.reach(end.sheet, side, end.at) is some(span)
-      and arrivals.get(end.lane_on(end.sheet, side)) is some(found)
-      and spans.overlaps(found, span)
+    arrivals.get(end.lane_on(end.sheet, side)) is some(front)
+      and fronts.covers(layout.tolerance, front, end.spot_by(layout, end.sheet, side))
   }))
 
   spare

@@ -1,0 +1,158 @@
+// A quick way to ask whether any of the ends on one side of a straight edge is within the tolerance
+// of a spot on its other side, however they crowd together.
+//
+// Each end reaches over the edge in a circle. The circles are all the same size, so as you go along
+// the edge, they take turns at reaching furthest, in the order of their centers. A front lists
+// those turns, and a spot only has to be compared with the end whose turn it is.
+part fronts_spec
+
+import ./grid { Coordinate, Tolerance }
+
+// A position along the edge, and a distance from it.
+pub data Spot { along: Coordinate, away: Coordinate }
+
+// The two are on opposite sides of the edge.
+pub spec fn meet_across(tolerance: Tolerance, end: Spot, spot: Spot) -> Bool {
+  opaque
+  (along, across) = (spot.along - end.along, spot.away + end.away)
+  along * along + across * across <= tolerance * tolerance
+}
+
+// The end's turn begins at this position along the edge, which `tidy` works out.
+pub data Turn { end: Spot, from: Int = 0 }
+
+pub spec fn is_covered(tolerance: Tolerance, front: [Turn], spot: Spot) -> Bool {
+  any turn in front { meet_across(tolerance, turn.end, spot) }
+}
+
+// Its turns take up the whole edge, in order. An end meets whatever an earlier one does once its
+// turn has begun, and whatever a later one does until its turn is over.
+pub spec fn is_tidy(tolerance: Tolerance, front: [Turn]) -> Bool {
+  (front.size == 0 or front[0].from == 0) and every i in 0..front.size {
+    every j in i + 1..front.size {
+      front[i].from <= front[j].from and every spot: Spot {
+        by_earlier = meet_across(tolerance, front[i].end, spot)
+        by_later = meet_across(tolerance, front[j].end, spot)
+        (by_later or not by_earlier or spot.along < front[j].from)
+          and (by_earlier or not by_later or spot.along >= front[i + 1].from)
+      }
+    }
+  }
+}
+
+// Puts the ends in order, gives each its turn, and leaves out those that never have one.
+pub fn tidy(tolerance: Tolerance, edit front: List<Turn>) {
+  claim is_tidy(tolerance, front)
+  claim every spot: Spot {
+    is_covered(tolerance, front, spot) == is_covered(tolerance, old front, spot)
+  }
+
+  front.sort_by_int(turn => turn.end.along)
+  var kept = List<Turn>()
+  for done, turn in front {
+    invariant is_tidy(tolerance, kept)
+    invariant every earlier in kept {
+      every later in front[done..] { earlier.end.along <= later.end.along }
+    }
+
+    invariant every spot: Spot {
+      is_covered(tolerance, kept, spot) == is_covered(tolerance, front[..done], spot)
+    }
+
+    add_last(tolerance, edit kept, turn.end)
+  }
+
+  front = kept
+}
+
+fn add_last(tolerance: Tolerance, edit front: List<Turn>, end: Spot) {
+  proved require is_tidy(tolerance, front)
+  proved require every turn in front { turn.end.along <= end.along }
+  claim is_tidy(tolerance, front)
+  claim every turn in front { turn.end.along <= end.along }
+  claim every spot: Spot {
+    is_covered(tolerance, front, spot)
+      == (is_covered(tolerance, old front, spot) or meet_across(tolerance, end, spot))
+  }
+
+  spec was = front
+  var from = 0
+  while front.last() is some(last) {
+    invariant from == 0 and is_tidy(tolerance, front)
+    invariant every turn in front { turn.end.along <= end.along }
+    invariant every spot: Spot {
+      meet_across(tolerance, end, spot)
+        or is_covered(tolerance, front, spot) == is_covered(tolerance, was, spot)
+    }
+
+    start = takeover(tolerance, last.end, end)
+    if start > last.from {
+      from = start
+      break
+    }
+
+    _ = front.pop()
+  }
+
+  front.push(Turn { end, from })
+}
+
+pub fn covers(tolerance: Tolerance, front: [Turn], spot: Spot) -> Bool {
+  claim if is_tidy(tolerance, front) { result == is_covered(tolerance, front, spot) }
+
+  started = front.partition_point(turn => turn.from <= spot.along)
+  end = front.get(started - 1)?.end else return false
+  (along, across) = (i128(spot.along - end.along), i128(spot.away + end.away))
+  along * along + across * across <= tolerance * tolerance
+}
+
+// Returns the position from which `later` reaches at least as far as `earlier`.
+fn takeover(tolerance: Tolerance, earlier: Spot, later: Spot) -> Int {
+  proved require earlier.along <= later.along
+  claim every spot: Spot {
+    (by_earlier, by_later) =
+      (meet_across(tolerance, earlier, spot), meet_across(tolerance, later, spot))
+    if by_earlier != by_later { by_later == (spot.along >= result) }
+  }
+
+  if earlier.away == later.away { return (earlier.along + later.along + 1) / 2 }
+
+  // Only one of them reaches anything outside this stretch.
+  (first, last) = (later.along - tolerance, earlier.along + tolerance)
+  found = first + max(last - first + 1, 0).partition_point(i => {
+    reach(tolerance, earlier, first + i) > reach(tolerance, later, first + i)
+  })
+
+  prove every spot: Spot {
+    (by_earlier, by_later) =
+      (meet_across(tolerance, earlier, spot), meet_across(tolerance, later, spot))
+    if by_earlier != by_later { by_later == (spot.along >= found) }
+  } by {
+    bulge_decides(tolerance, earlier, spot)
+    bulge_decides(tolerance, later, spot)
+    gap = later.along - earlier.along
+    if spot.along >= found {
+      bulge_is_concave(tolerance, found - later.along, spot.along - later.along, gap)
+    } else {
+      bulge_is_concave(tolerance, spot.along - later.along, found - 1 - later.along, gap)
+    }
+  }
+
+  found
+}
+
+// Reaches are compared in this many parts of a unit. In whole units, two wide circles could tie in
+// many places, and a binary search wouldn't know which way to go.
+const fineness = 1 << 32
+
+// Returns how far over the edge an end's circle reaches at this position. The square root is exact
+// at whole numbers, and interpolated between them.
+fn reach(tolerance: Tolerance, end: Spot, along: Int) -> i128 {
+  require (along - end.along).abs() <= tolerance
+  claim result == bulge(tolerance, along - end.along) - fineness * end.away
+
+  offset = along - end.along
+  square = tolerance * tolerance - offset * offset
+  root = square.isqrt()
+  i128(square + root * root + root) * fineness / (2 * root + 1) - i128(end.away) * fineness
+}

@@ -1,0 +1,78 @@
+// Why two circles never take more than one turn each. Nothing here runs.
+part of fronts
+
+// How far a circle reaches past its center, at this offset along the edge.
+spec fn bulge(tolerance: Tolerance, offset: Int) -> Int {
+  opaque
+  square = tolerance * tolerance - offset * offset
+  if square < 0 { return 0 }
+  chord(square, square.isqrt())
+}
+
+// No answer is changed by rounding.
+proof fn bulge_decides(tolerance: Tolerance, end: Spot, spot: Spot) {
+  claim meet_across(tolerance, end, spot)
+    == (-tolerance <= spot.along - end.along <= tolerance
+      and fineness * (end.away + spot.away) <= bulge(tolerance, spot.along - end.along))
+
+  offset = spot.along - end.along
+  if -tolerance <= offset <= tolerance {
+    square = tolerance * tolerance - offset * offset
+    prove meet_across(tolerance, end, spot) == (end.away + spot.away <= square.isqrt())
+    chord_rounds_to_root(square, square.isqrt())
+  }
+}
+
+// The straight line that stands in for the square root between `root` and `root + 1`.
+spec fn chord(square: Int, root: Int) -> Int {
+  opaque
+  if root < 0 { return 0 }
+  (square + root * root + root) * fineness / (2 * root + 1)
+}
+
+proof fn chord_rounds_to_root(square: Int, root: Int) {
+  require 0 <= root, root * root <= square < (root + 1) * (root + 1)
+  claim fineness * root <= chord(square, root) < fineness * (root + 1)
+}
+
+proof fn own_chord_is_lowest(square: Int, root: Int, other: Int) {
+  require 0 <= root, 0 <= other, root * root <= square < (root + 1) * (root + 1)
+  claim chord(square, root) * (2 * other + 1) <= (square + other * other + other) * fineness
+
+  chord_rounds_to_root(square, root)
+  height = chord(square, root)
+  prove height * (2 * root + 1) <= (square + root * root + root) * fineness
+  prove (other - root) * ((other + root + 1) * fineness - 2 * height) >= 0
+}
+
+// From one position to the next, the circle bends by more than the rounding can hide.
+proof fn bulge_bends(tolerance: Tolerance, offset: Int) {
+  require -tolerance < offset < tolerance
+  claim bulge(tolerance, offset - 1) + bulge(tolerance, offset + 1) <= 2 * bulge(tolerance, offset)
+
+  root = (tolerance * tolerance - offset * offset).isqrt()
+  before = tolerance * tolerance - (offset - 1) * (offset - 1)
+  after = tolerance * tolerance - (offset + 1) * (offset + 1)
+  own_chord_is_lowest(before, before.isqrt(), root)
+  own_chord_is_lowest(after, after.isqrt(), root)
+}
+
+// So a circle that is `gap` further along only ever gains on the other.
+proof fn bulge_is_concave(tolerance: Tolerance, low: Int, high: Int, gap: Int) {
+  claim if -tolerance <= low <= high and 0 <= gap and high + gap <= tolerance {
+    bulge(tolerance, high + gap) - bulge(tolerance, high)
+      <= bulge(tolerance, low + gap) - bulge(tolerance, low)
+  }
+
+  decreases high - low + gap
+
+  if -tolerance <= low < high and 0 < gap and high + gap <= tolerance {
+    if gap > 1 {
+      bulge_is_concave(tolerance, low, high, 1)
+      bulge_is_concave(tolerance, low + 1, high + 1, gap - 1)
+    } else {
+      bulge_is_concave(tolerance, low, high - 1, 1)
+      bulge_bends(tolerance, high)
+    }
+  }
+}
