@@ -11,7 +11,7 @@ import ./features { FeatureView }
 import ./grid { Grid, SheetId }
 import ./matching { LineEnd }
 import ./matching_spec {
-  is_end_of, is_partner, is_on_map, is_mismatch, crosses_to, lies_on, stays_on,
+  is_end_of, is_partner, is_on_map, is_mismatch, crosses_to, lies_on, stays_on, touch, comes_near,
 }
 import ./mismatches
 import ./paging { Cursor, Listing, PageSize }

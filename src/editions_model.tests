@@ -8,11 +8,13 @@ import ./office {
 with scenarios
 
 // A line runs from the middle of its sheet to the edge between the two, unless it stops short. The
-// tolerance is 5, so `middle` meets both `low` and `high`, and they don't meet each other.
+// tolerance is 5, so `middle` meets both `low` and `high`, and they don't meet each other. `near`
+// is a crossing that meets `middle` and `high`, and `short` is no crossing.
 table Reach | y: Int | gap: Int {
   low       | 395    | 0
   middle    | 400    | 0
   high      | 405    | 0
+  near      | 404    | 2
   short     | 400    | 50
 }
 
@@ -39,11 +41,12 @@ fn Drawn.summary(self) -> Text {
 }
 
 fn loose_ends(map: [Drawn]) -> Int {
-  crossings = map.filter(drawn => drawn.sketch.reach.gap == 0)
+  crossings = map.filter(drawn => drawn.sketch.reach.gap <= 5)
   crossings.count(one => not crossings.any(other => {
+    (a, b) = (one.sketch.reach, other.sketch.reach)
     other.is_east != one.is_east
       and other.sketch.is_road == one.sketch.is_road
-      and (other.sketch.reach.y - one.sketch.reach.y).abs() <= 5
+      and (a.y - b.y).pow(2) + (a.gap + b.gap).pow(2) <= 25
   }))
 }
 

@@ -62,7 +62,7 @@ spec fn has_end(item: FeatureView, end: LineEnd) -> Bool {
   end.sheet == item.sheet and end.feature_id == item.id and is_end_of(feature_of(item), end)
 }
 
-// Nothing in an edition leaves its sheet, and an unmarked end on another sheet goes on there.
+// Nothing in an edition leaves its sheet, and an unmarked end on or near another has a partner.
 pub proof fn edition_has_no_loose_end(
   cleared: Clearance,
   edition: Edition,
@@ -76,7 +76,8 @@ pub proof fn edition_has_no_loose_end(
   claim if has_end(item, end)
       and not end.is_marked
       and neighbor != item.sheet
-      and lies_on(edition.grid, neighbor, end.at) {
+      and (lies_on(edition.grid, neighbor, end.at)
+        or (touch(item.sheet, neighbor) and comes_near(edition.grid, neighbor, end.at))) {
     any onward: FeatureView {
       any other: LineEnd {
         gives(now, edition, onward)

@@ -1,7 +1,7 @@
 // The grid of sheets. Lengths are whole numbers in a unit of the office's choosing, so that whether
 // a point is on an edge is never a matter of rounding.
 import json { Json }
-import ./matching_spec { lies_on, meet }
+import ./matching_spec { comes_near, is_neighbor, lies_on, meet, touch }
 
 pub type SheetCount = Int where 1 <= it <= 10_000
 pub type SheetSide = Int where 1 <= it <= 1_000_000_000
@@ -70,28 +70,47 @@ pub fn Grid.has_same_sheets(self, other: Grid) -> Bool {
   Grid { ..self, tolerance: other.tolerance } == other
 }
 
-// Returns the other sheets that share this point of `sheet`. There's one along an edge and up to
-// three at a corner, but none inside the sheet or beyond the grid's outer border.
+// Returns the sheets that a line would cross to if it ended at this point of `sheet`. Those are the
+// others that share the point or, if none does, the ones around `sheet` that are near it.
 pub fn Grid.neighbors_at(self, sheet: SheetId, point: Point) -> List<SheetId> {
   require @covers(sheet, point)
+  claim every other: SheetId { result.has(other) == is_neighbor(self, sheet, point, other) }
+
+  near = @sheets_near(sheet, point)
+  sharing = near.filter(other => @covers(other, point))
+  if sharing.is_empty() { near } else { sharing }
+}
+
+fn Grid.sheets_near(self, sheet: SheetId, point: Point) -> List<SheetId> {
   claim every other: SheetId {
-    result.has(other) == (other != sheet and lies_on(self, other, point))
+    result.has(other) == (touch(sheet, other) and comes_near(self, other, point))
   }
 
-  var neighbors = List<SheetId>()
+  var near = List<SheetId>()
   for column in max(sheet.column - 1, 0)..min(sheet.column + 2, @columns) {
     for row in max(sheet.row - 1, 0)..min(sheet.row + 2, @rows) {
       invariant every other: SheetId {
         is_done = other.column < column or (other.column == column and other.row < row)
-        neighbors.has(other) == (other != sheet and lies_on(self, other, point) and is_done)
+        near.has(other) == (touch(sheet, other) and comes_near(self, other, point) and is_done)
       }
 
       nearby = SheetId { column, row }
-      if nearby != sheet and @covers(nearby, point) { neighbors.push(nearby) }
+      if nearby != sheet and @is_near_sheet(nearby, point) { near.push(nearby) }
     }
   }
 
-  neighbors
+  near
+}
+
+// Returns whether the sheet's nearest point is within the tolerance.
+fn Grid.is_near_sheet(self, sheet: SheetId, point: Point) -> Bool {
+  require @has_sheet(sheet)
+  claim result == comes_near(self, sheet, point)
+
+  Bounds { west, south, east, north } = @bounds(sheet)
+  nearest = Point { x: point.x.clamp(west, east), y: point.y.clamp(south, north) }
+  prove lies_on(self, sheet, nearest)
+  @is_within_tolerance(point, nearest)
 }
 
 // Returns whether a point of `sheet` is within the tolerance of one of its sides.

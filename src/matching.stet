@@ -1,6 +1,6 @@
-// Edge matching. A line crosses an edge where it ends at a point that another sheet shares, and
-// its partner is a line on such a sheet that ends within the tolerance, with the same type and
-// name. An end that's marked as a true end crosses nothing, but can still be a partner.
+// Edge matching. A line crosses an edge where it ends on or near another sheet, and its partner is
+// a line on such a sheet that ends within the tolerance, with the same type and name. An end that's
+// marked as a true end crosses nothing, but can still be a partner.
 import server/store
 import ./drawing { Drawing }
 import ./fronts { Spot, Turn, is_covered, is_tidy, meet_across }

@@ -49,7 +49,7 @@ test "the tolerance is a straight-line distance, and includes its limit" {
   expect unmatched(four_sheets, [to_edge(), onward_from(100, each(45, 55))]) == []
   expect unmatched(four_sheets, [to_edge(), onward_from(100, each(44, 56))]) == [0, 1]
   expect unmatched(four_sheets, [to_edge(), onward_from(103, 54)]) == []
-  expect unmatched(four_sheets, [to_edge(), onward_from(104, 54)]) == [0]
+  expect unmatched(four_sheets, [to_edge(), onward_from(104, 54)]) == [0, 1]
 }
 
 test "a line on the same sheet is no partner, but a road may fork on the edge" {
@@ -57,10 +57,20 @@ test "a line on the same sheet is no partner, but a road may fork on the edge" {
   expect unmatched(four_sheets, [to_edge(), onward_from(100, 49), onward_from(100, 51)]) == []
 }
 
-test "a line that stops short, turns back or leaves the territory crosses nothing" {
-  points: List<(Int, Int)> =
-    each([(50, 50), (99, 50)], [(50, 40), (100, 50), (50, 60)], [(0, 0), (0, 50)])
+test "a line that stops well short, turns back or leaves the territory crosses nothing" {
+  points: List<(Int, Int)> = each(
+    [(50, 50), (94, 50)],
+    [(50, 40), (100, 50), (50, 60)],
+    [(50, 40), (100, 40), (100, 60), (50, 60)],
+    [(0, 0), (0, 50)],
+  )
   expect unmatched(four_sheets, [Stroke { sheet: (0, 0), points }]) == []
+}
+
+test "a tolerance that's wider than a sheet still reaches only the sheets that touch" {
+  layout = Grid { ..four_sheets, columns: 3, tolerance: 500 }
+  beyond = Stroke { sheet: (2, 0), points: [(201, 50), (250, 50)] }
+  expect unmatched(layout, [to_edge(), beyond]) == [0, 0, 1, 1]
 }
 
 test "at a corner, a partner on any of the other three sheets will do" {
@@ -94,7 +104,12 @@ test "the far corner of the largest grid is matched exactly" {
   }
 
   (edge, top) = (9_999 * side, 10_000 * side)
-  west = Stroke { sheet: (9_998, 9_999), points: [(edge - 1, top), (edge, top)] }
+  west = Stroke {
+    sheet: (9_998, 9_999),
+    points: [(edge - 1, top), (edge, top)],
+    true_ends: [:first],
+  }
+
   east = Stroke { sheet: (9_999, 9_999), points: [(edge + side - 2, top), (top, top)] }
   expect unmatched(layout, [west, east]) == []
   expect unmatched(Grid { ..layout, tolerance: side - 3 }, [west, east]) == [0]
@@ -130,7 +145,7 @@ test "the check is quick and right however the lines crowd together" {
     (0, 0, 0),
     (0, tolerance, 0),
     (crowd_size * spacing + tolerance + 1, 0, 2 * crowd_size),
-    (crowd_size * spacing + 1, tolerance, crowd_size),
+    (crowd_size * spacing + 1, tolerance, 2 * crowd_size),
   )
 
   edge = 1_000_000_000
@@ -142,6 +157,29 @@ test "the check is quick and right however the lines crowd together" {
   }
 
   expect count_unmatched_quickly(tolerance, strokes) == expected
+}
+
+test "the check is quick and right when crowded ends all stop short, and barely meet or miss" {
+  (edge, middle, radius) = (1_000_000_000, 500_000_000, 100_000_000)
+  (is_curved, is_met) = (each(true, false), each(true, false))
+  var strokes = List<Stroke>()
+  for i in 0..crowd_size {
+    // The ends are a cluster and an arc around it, or two slanting rows. Either way, an end's
+    // nearest is just a radius away, and a box around any few of them comes nearer than that.
+    (x, y) = if is_curved {
+      (edge - radius / 4, middle)
+    } else {
+      (edge - radius / 4 - 3 * i, middle + 4 * i)
+    }
+
+    up = if is_curved { i * 10_000 } else { radius / 5 * 3 }
+    across = (radius * radius - up * up - 1).isqrt() + 1
+    strokes.push(Stroke { sheet: (0, 0), points: [(0, y), (x, y)] })
+    strokes.push(Stroke { sheet: (1, 0), points: [(2 * edge, y), (x + across, y + up)] })
+  }
+
+  tolerance = if is_met { radius + 1 } else { radius - 1 }
+  expect count_unmatched_quickly(tolerance, strokes) == if is_met { 0 } else { 2 * crowd_size }
 }
 
 // The model is written from the spec's words, for a grid of 3 by 2 sheets that are 4 by 3. They're
@@ -166,21 +204,31 @@ fn is_on(sheet: (Int, Int), point: (Int, Int)) -> Bool {
   0 <= point.0 - sheet.0 * 4 <= 4 and 0 <= point.1 - sheet.1 * 3 <= 3
 }
 
+fn are_close(tolerance: Int, a: (Int, Int), b: (Int, Int)) -> Bool {
+  (a.0 - b.0).pow(2) + (a.1 - b.1).pow(2) <= tolerance.pow(2)
+}
+
+fn sheets_across(tolerance: Int, own: (Int, Int), end: (Int, Int)) -> List<(Int, Int)> {
+  others = [(0, 0), (1, 0), (2, 0), (0, 1), (1, 1), (2, 1)].filter(sheet => sheet != own)
+  if others.any(sheet => is_on(sheet, end)) { return others.filter(sheet => is_on(sheet, end)) }
+  others.filter(((column, row)) => {
+    points = List.filled_by(5 * 4, i => (column * 4 + i % 5, row * 3 + i / 5))
+    (column - own.0).abs() <= 1 and points.any(point => are_close(tolerance, end, point))
+  })
+}
+
 fn Stroke.ends(self) -> List<(Int, Int)> { Set.of([@points[0], @points[@points.size - 1]]).keys() }
 
 fn model(tolerance: Int, strokes: [Stroke]) -> List<Int> {
   var found = List<Int>()
   for i, stroke in strokes {
     for end in stroke.ends() {
-      across = [(0, 0), (1, 0), (2, 0), (0, 1), (1, 1), (2, 1)].filter(
-        sheet => sheet != stroke.sheet and is_on(sheet, end)
-      )
+      across = sheets_across(tolerance, stroke.sheet, end)
       has_partner = strokes.any(other => {
         across.has(other.sheet)
           and other.kind == stroke.kind
           and other.name == stroke.name
-          and other.ends()
-            .any(((x, y)) => (x - end.0).pow(2) + (y - end.1).pow(2) <= tolerance.pow(2))
+          and other.ends().any(point => are_close(tolerance, end, point))
       })
 
       is_marked = stroke.true_ends.any(

@@ -43,11 +43,31 @@ pub spec fn is_on_map(features: store.Table<(SheetId, Text), Feature>, end: Line
   features.row((end.sheet, end.feature_id)) is some(feature) and is_end_of(feature, end)
 }
 
+pub spec fn is_on_shared_edge(layout: Grid, sheet: SheetId, at: Point) -> Bool {
+  any other: SheetId { other != sheet and lies_on(layout, other, at) }
+}
+
+// They share an edge or a corner.
+pub spec fn touch(a: SheetId, b: SheetId) -> Bool {
+  a != b and -1 <= a.column - b.column <= 1 and -1 <= a.row - b.row <= 1
+}
+
+pub spec fn comes_near(layout: Grid, sheet: SheetId, at: Point) -> Bool {
+  any there: Point { lies_on(layout, sheet, there) and meet(layout, at, there) }
+}
+
+pub spec fn is_neighbor(layout: Grid, sheet: SheetId, at: Point, other: SheetId) -> Bool {
+  if is_on_shared_edge(layout, sheet, at) {
+    other != sheet and lies_on(layout, other, at)
+  } else {
+    touch(sheet, other) and comes_near(layout, other, at)
+  }
+}
+
 pub spec fn crosses_to(layout: Grid, end: LineEnd, neighbor: SheetId) -> Bool {
   not end.is_marked
-    and neighbor != end.sheet
     and lies_on(layout, end.sheet, end.at)
-    and lies_on(layout, neighbor, end.at)
+    and is_neighbor(layout, end.sheet, end.at, neighbor)
 }
 
 pub spec fn is_partner(layout: Grid, end: LineEnd, other: LineEnd) -> Bool {

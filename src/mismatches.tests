@@ -68,9 +68,85 @@ test "a near miss that stops just short of the edge is reported with what's wron
     _ = draw_west_half(office)
     east = draw(office, "1-0", line(kind, name, [(1_002, y), (1_500, 400)]))
     report = office.sue.get("/mismatches")
-    expect report.int_at("total") == 1
+    expect report.int_at("total") == 2
     expect report.text_at("items.0.problem") == problem
     expect report.text_at("items.0.candidate.feature_id") == east
+  })
+}
+
+fn west_to(x: Int, y: Int) -> Text { line("road", "Mill Road", [(500, 400), (x, y)]) }
+
+fn east_from(x: Int, y: Int, name: Str = "Mill Road") -> Text {
+  line("road", name, [(x, y), (1_500, 400)])
+}
+
+test "two halves that each stop short of the edge have to agree" {
+  with_office(office => {
+    Office { sue, sam, .. } = office
+    west = draw(office, "0-0", west_to(999, 400))
+    east = draw(office, "1-0", east_from(1_001, 400, "Mill Rd"))
+    report = sue.get("/mismatches")
+    expect report.int_at("total") == 2
+    for i, other in [east, west] {
+      expect report.text_at("items.{i}.problem") == "name_differs"
+      expect report.text_at("items.{i}.candidate.feature_id") == other
+    }
+
+    expect refusal(close_edition(sue)) == "409 mismatches"
+    accept(office, propose_change(sam, "1-0", east, 1, east_from(1_001, 400)))
+    expect sue.get("/mismatches").int_at("total") == 0
+    expect close_edition(sue).status() == 201
+  })
+}
+
+test "ends that stop short are measured as they're drawn" {
+  with_office(office => {
+    west = draw(office, "0-0", west_to(996, 400))
+    east = draw(office, "1-0", east_from(1_004, 400))
+    report = office.sue.get("/mismatches")
+    expect report.int_at("total") == 2
+    for i in 0..2 { expect report.text_at("items.{i}.problem") == "too_far" }
+
+    accept(office, propose_change(office.sam, "0-0", west, 1, west_to(998, 400)))
+    accept(office, propose_change(office.sam, "1-0", east, 1, east_from(1_001, 404)))
+    expect office.sue.get("/mismatches").int_at("total") == 0
+  })
+}
+
+test "an end's neighbors are the sheets that it's on, or else those within the tolerance" {
+  (x, y, tolerance, neighbors) = each(
+    (995, 400, 5, `["1-0"]`),
+    (998, 0, 5, `["1-0"]`),
+    (994, 400, 5, "[]"),
+    (2, 400, 5, "[]"),
+    (999, 400, 0, "[]"),
+    (997, 796, 5, `["0-1","1-0","1-1"]`),
+    (996, 796, 5, `["0-1","1-0"]`),
+    (1_000, 799, 5, `["1-0"]`),
+  )
+
+  with_office(office => {
+    _ = draw(office, "0-0", west_to(x, y))
+    expect office.sue.put("/grid", grid_json(tolerance: tolerance)).status() == 200
+    report = office.sue.get("/mismatches")
+    expect report.int_at("total") == if neighbors == "[]" { 0 } else { 1 }
+    if neighbors != "[]" {
+      expect report.json_at("items.0.neighbors") == neighbors
+      expect report.text_at("items.0.problem") == "no_partner"
+    }
+  })
+}
+
+test "an end near a corner may have its partner across it, unless it's exactly on an edge" {
+  with_office(office => {
+    west = draw(office, "0-0", west_to(999, 799))
+    _ = draw(office, "1-1", line("road", "Mill Road", [(1_001, 801), (1_500, 1_000)]))
+    expect office.sue.get("/mismatches").int_at("total") == 0
+
+    accept(office, propose_change(office.sam, "0-0", west, 1, west_to(1_000, 799)))
+    report = office.sue.get("/mismatches")
+    expect report.int_at("total") == 1 and report.text_at("items.0.crossing.feature_id") == west
+    expect report.json_at("items.0.neighbors") == `["1-0"]`
   })
 }
 

@@ -2,7 +2,7 @@
 // that release, and before_marks/ is a data folder that it wrote, so never bring them up to date.
 import server/scenarios
 import ./main
-import ./office { close_edition, draw, line, signed_in, with_office }
+import ./office { close_edition, draw, line, refusal, signed_in, with_office }
 
 with scenarios
 
@@ -19,7 +19,7 @@ const features = `{"items":[{"id":"0664651c038478df0406e55fbba8420a","sheet":"0-
   + `"drawing":{"type":"road","name":"Mill Rd","geometry":{"line":[{"x":1001,"y":400},`
   + `{"x":1500,"y":400}]}},"proposal_id":"0664651c0394197038ddf7d716155d22"}],"next":null}`
 
-test "an edition that the earlier release closed reads the same" {
+test "an edition that the earlier release closed reads the same, though its map no longer matches" {
   files = saved_files.map(((name, contents)) => ("data/{name}", contents))
   disk = files.map(((path, contents)) => (path[..], contents))
 
@@ -29,6 +29,8 @@ test "an edition that the earlier release closed reads the same" {
     sal = signed_in("sal")
     expect sal.get("/editions/1").body == edition
     expect sal.get("/editions/1/features").body == features
+    expect sal.get("/mismatches").int_at("total") == 2
+    expect refusal(close_edition(sal)) == "409 mismatches"
   })
 }
 
