@@ -10,6 +10,7 @@ import web
 const side = 1_000_000
 const columns = 20
 const max_pending = 10_000
+const max_pending_points = 1_000_000
 const longest_line = 10_000
 
 data Point is Json { x: Int, y: Int }
@@ -61,10 +62,13 @@ fn propose(surveyor: web.Client, column: Int, take line: List<Point>) -> Text {
   surveyor.post_json<Proposal>("/sheets/{column}-0/proposals", json.encode(addition)).id
 }
 
-// The streams run from west to east, right across the grid's one row.
+// The streams run from west to east, right across the grid's one row. Every other one stops
+// just short of each edge.
 fn propose_stream(surveyor: web.Client, number: Int) -> Text {
   (column, y) = (number % columns, number / columns * 10)
-  propose(surveyor, column, [Point { x: column * side, y }, Point { x: (column + 1) * side, y }])
+  gap = number / columns % 2
+  (west, east) = (column * side + gap, (column + 1) * side - gap)
+  propose(surveyor, column, [Point { x: west, y }, Point { x: east, y }])
 }
 
 fn merge_all(editor: web.Client, ids: [Text]) {
@@ -117,6 +121,7 @@ fn main() {
   draw_streams(surveyor, editor, lines)
   longest = List.filled_by(longest_line, i => Point { x: 500_000 + i, y: 500_000 + i % 2 })
   merge_all(editor, [propose(surveyor, 0, longest)])
+  for _ in 0..max_pending_points by longest_line { _ = propose(surveyor, 0, longest) }
 
   began = Clock.monotonic()
   if supervisor.get_json<Report>("/mismatches").total != 0 { panic("the streams don't match") }
@@ -131,6 +136,8 @@ fn main() {
   if not features.any(feature => feature.drawing.geometry.line == longest) {
     panic("the longest line is lost")
   }
+
+  if not is_queue_full(surveyor) { panic("the queue took too many points") }
 
   // On Windows, :term is a kill.
   stopped = exec.stop(server, :term, 10s)
