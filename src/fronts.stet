@@ -117,11 +117,22 @@ fn takeover(tolerance: Tolerance, earlier: Spot, later: Spot) -> Int {
 
   if earlier.away == later.away { return (earlier.along + later.along + 1) / 2 }
 
-  // Only one of them reaches anything outside this stretch.
-  (first, last) = (later.along - tolerance, earlier.along + tolerance)
-  found = first + max(last - first + 1, 0).partition_point(i => {
-    reach(tolerance, earlier, first + i) > reach(tolerance, later, first + i)
-  })
+  // Only one of them reaches anything outside this stretch. The answer is nearly always where the
+  // circles cross or at one end of it, and trying those first leaves nothing to search.
+  var low = later.along - tolerance, high = earlier.along + tolerance + 1
+  guess = estimate_crossing(tolerance, earlier, later)
+  for along in [guess, guess + 1, low, high - 1] {
+    invariant low >= later.along - tolerance and high <= earlier.along + tolerance + 1
+    invariant low == later.along - tolerance or is_ahead(tolerance, earlier, later, low - 1)
+    invariant high == earlier.along + tolerance + 1
+      or (low <= high and not is_ahead(tolerance, earlier, later, high))
+
+    if along < low or along >= high { continue }
+    if reaches_further(tolerance, earlier, later, along) { low = along + 1 } else { high = along }
+  }
+
+  found = low
+    + max(high - low, 0).partition_point(i => reaches_further(tolerance, earlier, later, low + i))
 
   prove every spot: Spot {
     (by_earlier, by_later) =
@@ -141,18 +152,34 @@ fn takeover(tolerance: Tolerance, earlier: Spot, later: Spot) -> Int {
   found
 }
 
-// Reaches are compared in this many parts of a unit. In whole units, two wide circles could tie in
-// many places, and a binary search wouldn't know which way to go.
+// Returns about where the two circles cross. No answer depends on this being right.
+fn estimate_crossing(tolerance: Tolerance, earlier: Spot, later: Spot) -> Int {
+  (gap, lag) = (F64(later.along - earlier.along), F64(later.away - earlier.away))
+  scale = max(F64(tolerance * tolerance) / (gap * gap + lag * lag) - 0.25, 0.0).sqrt()
+  earlier.along + (gap / 2.0 + lag * scale).floor().to_int_clamped(-tolerance, tolerance)
+}
+
+// A tie in whole units is settled in this many parts of one. Otherwise two wide circles could tie
+// in many places, and a search wouldn't know which way to go.
 const fineness = 1 << 32
 
-// Returns how far over the edge an end's circle reaches at this position. The square root is exact
-// at whole numbers, and interpolated between them.
-fn reach(tolerance: Tolerance, end: Spot, along: Int) -> i128 {
-  require (along - end.along).abs() <= tolerance
-  claim result == bulge(tolerance, along - end.along) - fineness * end.away
+// Returns whether a's circle reaches further over the edge than b's, at a position that both span.
+fn reaches_further(tolerance: Tolerance, a: Spot, b: Spot, along: Int) -> Bool {
+  require (along - a.along).abs() <= tolerance and (along - b.along).abs() <= tolerance
+  claim result == is_ahead(tolerance, a, b, along)
 
-  offset = along - end.along
-  square = tolerance * tolerance - offset * offset
-  root = square.isqrt()
-  i128(square + root * root + root) * fineness / (2 * root + 1) - i128(end.away) * fineness
+  a_square = tolerance * tolerance - (along - a.along) * (along - a.along)
+  b_square = tolerance * tolerance - (along - b.along) * (along - b.along)
+  (a_root, b_root) = (a_square.isqrt(), b_square.isqrt())
+  proof chord_rounds_to_root(a_square, a_root)
+  proof chord_rounds_to_root(b_square, b_root)
+  if a_root - a.away != b_root - b.away { return a_root - a.away > b_root - b.away }
+  fine_root(a_square, a_root) - fine_root(b_square, b_root) > i128(a.away - b.away) * fineness
+}
+
+// Returns a square root in parts of a unit, by interpolating between whole roots.
+fn fine_root(square: Int, root: Size) -> i128 {
+  claim result == chord(square, root)
+
+  i128(square + root * root + root) * fineness / (2 * root + 1)
 }

@@ -9,6 +9,12 @@ spec fn bulge(tolerance: Tolerance, offset: Int) -> Int {
   chord(square, square.isqrt())
 }
 
+spec fn is_ahead(tolerance: Tolerance, a: Spot, b: Spot, along: Int) -> Bool {
+  -tolerance <= along - a.along <= tolerance
+    and bulge(tolerance, along - a.along) - fineness * a.away
+      > bulge(tolerance, along - b.along) - fineness * b.away
+}
+
 // No answer is changed by rounding.
 proof fn bulge_decides(tolerance: Tolerance, end: Spot, spot: Spot) {
   claim meet_across(tolerance, end, spot)
