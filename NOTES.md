@@ -44,6 +44,8 @@ There are none.
 - Pending points are counted over all sheets: each point of a line, one for a point feature and none
   for a removal. A proposal counts until it's merged or rejected, even if it's stale, and a rejected
   one is still kept whole.
+- A proposal that's stale or leaves its sheet is refused for that, even if it also has too many
+  points for the queue.
 - A surveyor whose saved proposals are already over the limit on points keeps them, and may still
   propose removals.
 - Merging doesn't renew a lock, and disabling an editor doesn't release theirs. A disabled

@@ -109,47 +109,28 @@ pub fn covers(tolerance: Tolerance, front: [Turn], spot: Spot) -> Bool {
 // Returns the position from which `later` reaches at least as far as `earlier`.
 fn takeover(tolerance: Tolerance, earlier: Spot, later: Spot) -> Int {
   proved require earlier.along <= later.along
-  claim every spot: Spot {
-    (by_earlier, by_later) =
-      (meet_across(tolerance, earlier, spot), meet_across(tolerance, later, spot))
-    if by_earlier != by_later { by_later == (spot.along >= result) }
-  }
+  claim takes_over_at(tolerance, earlier, later, result)
 
   if earlier.away == later.away { return (earlier.along + later.along + 1) / 2 }
 
   // Only one of them reaches anything outside this stretch. The answer is nearly always where the
   // circles cross or at one end of it, and trying those first leaves nothing to search.
-  var low = later.along - tolerance, high = earlier.along + tolerance + 1
+  var low = later.along - tolerance, high = earlier.along + tolerance + 1, tries = 0
   guess = estimate_crossing(tolerance, earlier, later)
-  for along in [guess, guess + 1, low, high - 1] {
+  likely = [guess, guess + 1, low, high - 1]
+  while low < high {
     invariant low >= later.along - tolerance and high <= earlier.along + tolerance + 1
     invariant low == later.along - tolerance or is_ahead(tolerance, earlier, later, low - 1)
     invariant high == earlier.along + tolerance + 1
       or (low <= high and not is_ahead(tolerance, earlier, later, high))
 
-    if along < low or along >= high { continue }
+    along = (likely.get(tries) else ((low + high) / 2)).clamp(low, high - 1)
+    tries += 1
     if reaches_further(tolerance, earlier, later, along) { low = along + 1 } else { high = along }
   }
 
-  found = low
-    + max(high - low, 0).partition_point(i => reaches_further(tolerance, earlier, later, low + i))
-
-  prove every spot: Spot {
-    (by_earlier, by_later) =
-      (meet_across(tolerance, earlier, spot), meet_across(tolerance, later, spot))
-    if by_earlier != by_later { by_later == (spot.along >= found) }
-  } by {
-    bulge_decides(tolerance, earlier, spot)
-    bulge_decides(tolerance, later, spot)
-    gap = later.along - earlier.along
-    if spot.along >= found {
-      bulge_is_concave(tolerance, found - later.along, spot.along - later.along, gap)
-    } else {
-      bulge_is_concave(tolerance, spot.along - later.along, found - 1 - later.along, gap)
-    }
-  }
-
-  found
+  proof lead_changes_once(tolerance, earlier, later, low)
+  low
 }
 
 // Returns about where the two circles cross. No answer depends on this being right.

@@ -15,6 +15,36 @@ spec fn is_ahead(tolerance: Tolerance, a: Spot, b: Spot, along: Int) -> Bool {
       > bulge(tolerance, along - b.along) - fineness * b.away
 }
 
+// A spot that just one of the two meets is the later one's from this position on.
+spec fn takes_over_at(tolerance: Tolerance, earlier: Spot, later: Spot, from: Int) -> Bool {
+  every spot: Spot {
+    by_later = meet_across(tolerance, later, spot)
+    if meet_across(tolerance, earlier, spot) != by_later { by_later == (spot.along >= from) }
+  }
+}
+
+proof fn lead_changes_once(tolerance: Tolerance, earlier: Spot, later: Spot, from: Int) {
+  require earlier.along <= later.along
+  require from <= later.along - tolerance or is_ahead(tolerance, earlier, later, from - 1)
+  require from > earlier.along + tolerance
+    or (from >= later.along - tolerance and not is_ahead(tolerance, earlier, later, from))
+  claim takes_over_at(tolerance, earlier, later, from)
+
+  prove every spot: Spot {
+    by_later = meet_across(tolerance, later, spot)
+    if meet_across(tolerance, earlier, spot) != by_later { by_later == (spot.along >= from) }
+  } by {
+    bulge_decides(tolerance, earlier, spot)
+    bulge_decides(tolerance, later, spot)
+    gap = later.along - earlier.along
+    if spot.along >= from {
+      bulge_is_concave(tolerance, from - later.along, spot.along - later.along, gap)
+    } else {
+      bulge_is_concave(tolerance, spot.along - later.along, from - 1 - later.along, gap)
+    }
+  }
+}
+
 // No answer is changed by rounding.
 proof fn bulge_decides(tolerance: Tolerance, end: Spot, spot: Spot) {
   claim meet_across(tolerance, end, spot)

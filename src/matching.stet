@@ -40,6 +40,14 @@ pub fn unmatched_crossings(
     partner_is_close(layout, end, other)
   }
 
+  prove every end: LineEnd {
+    every neighbor: SheetId {
+      if crosses_to(layout, end, neighbor) { layout.is_near_edge(end.sheet, end.at) }
+    }
+  } by {
+    crossing_is_close(layout, end, neighbor)
+  }
+
   without_partners(layout, ends_near_edges(layout, features))
 }
 
@@ -158,6 +166,29 @@ proof fn meeting_is_across_side(layout: Grid, end: LineEnd, other: LineEnd) {
     (outside, inside) =
       (end.spot_by(layout, other.sheet, side), other.spot_by(layout, other.sheet, side))
     meet(layout, end.at, other.at) == meet_across(layout.tolerance, inside, outside)
+  }
+
+  if end.sheet != other.sheet
+      and lies_on(layout, end.sheet, end.at)
+      and lies_on(layout, other.sheet, other.at) {
+    side = other.sheet.side_facing(end.sheet)
+    prove layout.inset(other.sheet, side, end.at) <= 0 <= layout.inset(other.sheet, side, other.at)
+    (outside, inside) =
+      (end.spot_by(layout, other.sheet, side), other.spot_by(layout, other.sheet, side))
+    prove meet(layout, end.at, other.at) == meet_across(layout.tolerance, inside, outside) by {
+      cases side
+    }
+  }
+}
+
+proof fn crossing_is_close(layout: Grid, end: LineEnd, neighbor: SheetId) {
+  claim if crosses_to(layout, end, neighbor) { layout.is_near_edge(end.sheet, end.at) }
+
+  prove every there: Point {
+    if meet(layout, end.at, there) {
+      -layout.tolerance <= end.at.x - there.x <= layout.tolerance
+        and -layout.tolerance <= end.at.y - there.y <= layout.tolerance
+    }
   }
 }
 

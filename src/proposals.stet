@@ -171,6 +171,10 @@ fn submit(edit state: State, edit tx: Tx, sheet: SheetId, new: NewProposal) -> (
     }
   }
 
+  claim if succeeds and new.drawing is not none {
+    state.pending_points(result.1.author) <= 1_000_000
+  }
+
   access.permit(tx.role, :surveyor)
   layout = state.grid_with(sheet)
   target = new.target()
@@ -180,14 +184,6 @@ fn submit(edit state: State, edit tx: Tx, sheet: SheetId, new: NewProposal) -> (
 
   if state.proposals.count_by(it => it.pending_author, tx.user_id) >= max_pending_per_surveyor {
     fail error.conflict("too many of your proposals are waiting for review", code: "queue_full")
-  }
-
-  pending_points = state.proposals.sum_by(it => it.pending_author, tx.user_id)
-  if new.drawing is some(sent) and pending_points + sent.point_count() > max_pending_points {
-    fail error.conflict(
-      "your pending proposals may hold {max_pending_points} points in all",
-      code: "queue_full",
-    )
   }
 
   (feature_id, base_version) = target else (tx.new_id(), 0)
@@ -204,6 +200,15 @@ fn submit(edit state: State, edit tx: Tx, sheet: SheetId, new: NewProposal) -> (
   state.refuse_if_stale(proposal)
   id = tx.new_id()
   state.proposals.insert(id, proposal)
+
+  // The total now includes this proposal, which isn't saved if the change fails.
+  if new.drawing is not none and state.pending_points(proposal.author) > max_pending_points {
+    fail error.conflict(
+      "your pending proposals may hold {max_pending_points} points in all",
+      code: "queue_full",
+    )
+  }
+
   (id, proposal)
 }
 

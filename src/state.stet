@@ -105,6 +105,10 @@ pub fn State.current_lock(self, sheet: SheetId, now: Moment) -> Lock? {
   if now < lock.expires_at { lock } else { none }
 }
 
+pub fn State.pending_points(self, surveyor: Str) -> Size {
+  @proposals.sum_by(it => it.pending_author, surveyor)
+}
+
 // Returns whether the feature has been changed or removed since the version that the proposal is
 // based on.
 pub fn State.is_stale(self, proposal: Proposal) -> Bool {

@@ -1,6 +1,7 @@
 // These run after every change, whichever route made it, and nothing is saved if one is broken.
 // Each is also proved for every route. They read the rows directly, and not through the helpers
 // that the routes use, so that one slip can't fool both. `Drawing.fits` is shared, and has a claim.
+// `State.pending_points` is shared too, and is only tested.
 part of state
 
 pub State is saved_state.Stored {
@@ -176,7 +177,7 @@ fn are_bases_current(before: State, after: State) -> Bool {
 fn are_points_limited(before: State, after: State) -> Bool {
   after.proposals.all_changes(before.proposals, (_, was, now) => {
     (none, some(new)) = (was, now) else return true
-    new.drawing is none or after.proposals.sum_by(it => it.pending_author, new.author) <= 1_000_000
+    new.drawing is none or after.pending_points(new.author) <= 1_000_000
   })
 }
 

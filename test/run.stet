@@ -121,7 +121,7 @@ fn main() {
   draw_streams(surveyor, editor, lines)
   longest = List.filled_by(longest_line, i => Point { x: 500_000 + i, y: 500_000 + i % 2 })
   merge_all(editor, [propose(surveyor, 0, longest)])
-  for _ in 0..max_pending_points by longest_line { _ = propose(surveyor, 0, longest) }
+  for _ in 0..max_pending_points by longest_line { _ = propose(surveyor, 0, copy longest) }
 
   began = Clock.monotonic()
   if supervisor.get_json<Report>("/mismatches").total != 0 { panic("the streams don't match") }
