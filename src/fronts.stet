@@ -50,11 +50,6 @@ pub fn tidy(tolerance: Tolerance, edit front: List<Turn>) {
   front.sort_by_int(turn => turn.end.along)
   var kept = List<Turn>()
   for done, turn in front {
-    invariant is_tidy(tolerance, kept)
-    invariant every earlier in kept {
-      every later in front[done..] { earlier.end.along <= later.end.along }
-    }
-
     invariant every spot: Spot {
       is_covered(tolerance, kept, spot) == is_covered(tolerance, front[..done], spot)
     }
@@ -75,23 +70,15 @@ fn add_last(tolerance: Tolerance, edit front: List<Turn>, end: Spot) {
       == (is_covered(tolerance, old front, spot) or meet_across(tolerance, end, spot))
   }
 
-  spec was = front
   var from = 0
   while front.last() is some(last) {
-    invariant from == 0 and is_tidy(tolerance, front)
-    invariant every turn in front { turn.end.along <= end.along }
-    invariant every spot: Spot {
-      meet_across(tolerance, end, spot)
-        or is_covered(tolerance, front, spot) == is_covered(tolerance, was, spot)
-    }
-
     start = takeover(tolerance, last.end, end)
     if start > last.from {
       from = start
       break
     }
 
-    _ = front.pop()
+    _ = front.pop()  // It's overtaken before its turn begins.
   }
 
   front.push(Turn { end, from })
@@ -119,10 +106,9 @@ fn takeover(tolerance: Tolerance, earlier: Spot, later: Spot) -> Int {
   guess = estimate_crossing(tolerance, earlier, later)
   likely = [guess, guess + 1, low, high - 1]
   while low < high {
-    invariant low >= later.along - tolerance and high <= earlier.along + tolerance + 1
-    invariant low == later.along - tolerance or is_ahead(tolerance, earlier, later, low - 1)
-    invariant high == earlier.along + tolerance + 1
-      or (low <= high and not is_ahead(tolerance, earlier, later, high))
+    // Once a bound has moved, `earlier` is ahead just below `low`, and isn't at `high`.
+    invariant (low == later.along - tolerance or is_ahead(tolerance, earlier, later, low - 1))
+      and (high == earlier.along + tolerance + 1 or not is_ahead(tolerance, earlier, later, high))
 
     along = (likely.get(tries) else ((low + high) / 2)).clamp(low, high - 1)
     tries += 1
@@ -152,8 +138,13 @@ fn reaches_further(tolerance: Tolerance, a: Spot, b: Spot, along: Int) -> Bool {
   a_square = tolerance * tolerance - (along - a.along) * (along - a.along)
   b_square = tolerance * tolerance - (along - b.along) * (along - b.along)
   (a_root, b_root) = (a_square.isqrt(), b_square.isqrt())
-  proof chord_rounds_to_root(a_square, a_root)
-  proof chord_rounds_to_root(b_square, b_root)
+
+  // The parts of a unit can't overturn a difference in whole units.
+  proof {
+    chord_rounds_to_root(a_square, a_root)
+    chord_rounds_to_root(b_square, b_root)
+  }
+
   if a_root - a.away != b_root - b.away { return a_root - a.away > b_root - b.away }
   fine_root(a_square, a_root) - fine_root(b_square, b_root) > i128(a.away - b.away) * fineness
 }

@@ -35,7 +35,7 @@ proof fn lead_changes_once(tolerance: Tolerance, earlier: Spot, later: Spot, fro
     if meet_across(tolerance, earlier, spot) != by_later { by_later == (spot.along >= from) }
   } by {
     bulge_decides(tolerance, earlier, spot)
-    bulge_decides(tolerance, later, spot)
+    bulge_decides(tolerance, later, spot)  // So the one that meets the spot is ahead there.
     gap = later.along - earlier.along
     if spot.along >= from {
       bulge_is_concave(tolerance, from - later.along, spot.along - later.along, gap)
@@ -55,7 +55,6 @@ proof fn bulge_decides(tolerance: Tolerance, end: Spot, spot: Spot) {
   if -tolerance <= offset <= tolerance {
     square = tolerance * tolerance - offset * offset
     prove meet_across(tolerance, end, spot) == (end.away + spot.away <= square.isqrt())
-    chord_rounds_to_root(square, square.isqrt())
   }
 }
 
@@ -76,9 +75,9 @@ proof fn own_chord_is_lowest(square: Int, root: Int, other: Int) {
   claim chord(square, root) * (2 * other + 1) <= (square + other * other + other) * fineness
 
   chord_rounds_to_root(square, root)
-  height = chord(square, root)
-  prove height * (2 * root + 1) <= (square + root * root + root) * fineness
-  prove (other - root) * ((other + root + 1) * fineness - 2 * height) >= 0
+
+  // Going to the other chord adds this much room, and its two factors have the same sign.
+  prove (other - root) * ((other + root + 1) * fineness - 2 * chord(square, root)) >= 0
 }
 
 // From one position to the next, the circle bends by more than the rounding can hide.
