@@ -52,11 +52,18 @@ call $sam GET /editions/1/features
 - **A drawing** has a `type` (any lower-case word), an optional `name`, and a `geometry`, which is
   `{"point":{"x":1,"y":2}}` or a `line` of up to 10,000 points. It has to stay within its sheet,
   edges included, so a road over two sheets is two features.
-- **A line crosses an edge** where it ends exactly on it. Its partner is a line of the same type and
-  name on the neighboring sheet, with an end no further away than the tolerance. Points cross
-  nothing, and nor does a line that touches an edge and turns back, or stops short of it.
-- **At a corner,** a partner on any of the other sheets that meet there will do.
-- **The outer border** needs no partners, except at the points where two sheets meet on it.
+- **A line crosses an edge** where it ends on it, or within the tolerance of a sheet that touches its
+  own by an edge or a corner. Only ends cross, so a point needs no partner, and nor does a line
+  where it touches or follows an edge between its ends.
+- **A crossing's neighbors** are the other sheets that it lies on or, if there are none, all the
+  touching sheets whose nearest point is within the tolerance. Its partner is a line of the same
+  type and name on any of them, with an end no further away than the tolerance.
+- **A real dead end** is marked by the drawing's `true_ends`, a list of `"first"`, `"last"` or both.
+  A marked end is never a crossing, but may be a partner. Any other word, a repeated word or a mark
+  on a point gets 400. Replies list marks in that order, and leave the field out if there are none.
+- **The outer border** needs no partners, except on or near the points where two sheets meet on it.
+- **A surveyor's pending proposals** may number 10,000, and hold 1,000,000 points in all. Past either
+  limit, a proposal gets 409 `queue_full`.
 - **A lock** runs out 30 minutes after it was taken or last renewed.
 
 ## Routes
@@ -110,14 +117,18 @@ signed in, and end before the reply is written.
   proposal is decided once.
 - An edition takes the next number, and closes on the current grid and tolerance. No route alters
   its record, or the part of the map's history that it reads.
+- No drawing is accepted that leaves its surveyor's total of pending points over 1,000,000. That
+  holds because the total is checked on every proposal. Adding it up is only tested.
 
 **Proved, and not checked as the server runs:**
 
-- The check before an edition finds exactly the crossings that lack a partner, each once, and clears
-  a map if and only if there are none. An edition can only be made from a check that passed.
+- The check before an edition finds exactly the crossings that lack a partner, each once, whether
+  they're on an edge or near one, and never a marked end. It clears a map if and only if there are
+  none. An edition can only be made from a check that passed.
 - An edition has exactly the features of the map that was cleared, in one version each, whatever is
   merged later. So nothing in it leaves its sheet, and each crossing in it has its partner in it.
-  This is about data that only this server's routes have written (src/editions_spec.stet).
+  This is about data that only this server's routes have written (src/editions_spec.stet). An
+  edition that closed before near ends counted was checked only for ends exactly on an edge.
 - Each feature on a page of an edition is one of those, and is on the sheet that was asked for. That
   the pages together leave none out and repeat none, and keep their order, is only tested.
 
@@ -125,7 +136,7 @@ signed in, and end before the reply is written.
 takes that step, and neither refuses nor changes anything else, is only tested.
 
 - Proposing saves the time, and the sheet, feature, base version, drawing and note that were sent,
-  with the name trimmed and in NFC.
+  with the name trimmed and in NFC, and the same ends marked.
 - Merging or rejecting decides the proposal that was named, in the way that was asked, and records
   the editor, the time and the reason. The lock's holder is refused only if it's already decided or,
   for a merge, stale.
@@ -137,6 +148,7 @@ Any of those can still fail to be saved, as on a full disk.
 **Only tested:** reading requests and writing replies; that a close checks the saved map, and a read
 looks up the edition that was named; that valid proposals, locks and grids are accepted; the other
 lists, and the mismatch report's paging and guesses; that the check stays quick however the lines
-crowd together; sign-in and accounts; and surviving crashes, power failures and a full disk. The
-built server has checked 500,000 lines that all cross edges in under two seconds, even with a
-tolerance as wide as a sheet.
+crowd together; that data from before there were marks opens, and its editions give the same bytes
+and page breaks; sign-in and accounts; and surviving crashes, power failures and a full disk. The
+built server has checked 500,000 lines that all end on edges in under two seconds, and as many that
+all stop short in under three, even with a tolerance as wide as a sheet.
