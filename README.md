@@ -151,4 +151,4 @@ lists, and the mismatch report's paging and guesses; that the check stays quick 
 crowd together; that data from before there were marks opens, and its editions give the same bytes
 and page breaks; sign-in and accounts; and surviving crashes, power failures and a full disk. The
 built server has checked 500,000 lines that all end on edges in under two seconds, and as many that
-all stop short in under three, even with a tolerance as wide as a sheet.
+all stop short in about three, even with a tolerance as wide as a sheet.
