@@ -20,6 +20,12 @@ There are none.
    only once.
 6. What the service has acknowledged survives a crash.
 7. No accepted drawing leaves its surveyor with more than 1,000,000 pending points.
+8. A correction's parts are all pending, all merged or all rejected. No reply, edition or crash shows
+   it half done.
+9. Only an editor who holds all of a correction's sheets decides it, and no part overwrites newer
+   work.
+10. A cut line keeps every sent point, in order. Each piece stays within its sheet and begins exactly
+    where the last ended, so a cut never makes a mismatch, even at a tolerance of 0.
 
 ## Other rules that a user would notice
 
@@ -48,6 +54,17 @@ There are none.
   points for the queue.
 - A surveyor whose saved proposals are already over the limit on points keeps them, and may still
   propose removals.
+- A refusal names a correction's part by its place as sent, from 0, as in `parts[1]`. For
+  `queue_full`, that's the part that passes the limit.
+- A correction with several faults is refused first for its number of parts, two parts about one
+  feature, or a part that has no sheet and can't be cut. Otherwise it gets the refusal of its first
+  part that has one.
+- A line that's to be cut may have 10,000 points, like any other, and a negative coordinate in it is
+  malformed, so it gets 400 and not 422. Before there's a grid, it gets 409 `no_grid`.
+- A point that's repeated at a cut stays, with its repeats, in the earlier piece. A marked ring that's
+  sent without a sheet gets both marks, even if it's one piece.
+- Pieces are separate features once they're merged, and a pending correction doesn't keep other
+  proposals from changing its features.
 - Merging doesn't renew a lock, and disabling an editor doesn't release theirs. A disabled
   surveyor's proposals stay in the queue, and can be merged.
 - Pending proposals and held locks don't stand in an edition's way.
