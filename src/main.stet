@@ -11,6 +11,7 @@ import server/members
 import server/saved_state
 import ./access { Role }
 import ./accounts
+import ./corrections
 import ./editions
 import ./features
 import ./mismatches
@@ -22,6 +23,7 @@ fn add_routes(edit router: http.Router<Text>) {
   accounts.add_routes(edit router)
   sheets.add_routes(edit router)
   proposals.add_routes(edit router)
+  corrections.add_routes(edit router)
   features.add_routes(edit router)
   mismatches.add_routes(edit router)
   editions.add_routes(edit router)

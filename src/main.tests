@@ -4,8 +4,9 @@ import server/access_test { Customer }
 import server/request_search
 import server/scenarios { Reply, TestClient, move_clock }
 import ./office {
-  Office, close_edition, draw, grid_json, hire, line, lock, marked, merge, propose_addition,
-  propose_change, propose_removal, reject, road, signed_in, with_office, with_server,
+  Office, adding, changing, close_edition, draw, grid_json, hire, line, lock, marked, merge,
+  propose_addition, propose_change, propose_correction, propose_removal, reject, removing, road,
+  signed_in, with_office, with_server,
 }
 
 with scenarios
@@ -100,13 +101,24 @@ fn set_up_team(name: Str) -> Customer {
     expect sam.post("/sheets/0-0/proposals", noted).status() == 201
   }
 
+  for sent in [
+    adding("0-0", road(name)),
+    changing("0-0", id, 2, road(name)),
+    removing("0-0", id, 2),
+  ] {
+    expect propose_correction(sam, [sent]).status() == 201
+  }
+
   expect close_edition(sue).status() == 201
   expect ed.delete("/sheets/0-0/lock").status() == 204
 
   Customer {
     people: [sue, ed, sam],
     refused: [
-      (sam, "POST PUT DELETE /* except /login /logout /password /sheets/:sheet/proposals"),
+      (
+        sam,
+        "POST PUT DELETE /* except /login /logout /password /sheets/:sheet/proposals /corrections",
+      ),
       (ed, "POST PUT DELETE /* except /login /logout /password /sheets/:sheet/lock /proposals/*"),
     ],
   }

@@ -117,3 +117,29 @@ pub fn draw(office: Office, sheet: Str, drawing: Str) -> Text {
 pub fn close_edition(supervisor: TestClient) -> Reply {
   supervisor.post("/editions", `{"title":"Spring"}`)
 }
+
+// These return the JSON for a part of a correction.
+pub fn adding(sheet: Str, drawing: Str) -> Text {
+  "\{\"sheet\":\"{sheet}\",\"action\":\"add\",\"drawing\":{drawing}}"
+}
+
+pub fn changing(sheet: Str, id: Str, version: Int, drawing: Str) -> Text {
+  target = "\"feature_id\":\"{id}\",\"base_version\":{version}"
+  "\{\"sheet\":\"{sheet}\",\"action\":\"change\",{target},\"drawing\":{drawing}}"
+}
+
+pub fn removing(sheet: Str, id: Str, version: Int) -> Text {
+  target = "\"feature_id\":\"{id}\",\"base_version\":{version}"
+  "\{\"sheet\":\"{sheet}\",\"action\":\"remove\",{target}}"
+}
+
+pub fn propose_correction(surveyor: TestClient, parts: [Text]) -> Reply {
+  surveyor.post("/corrections", "\{\"parts\":[{parts.join(",")}],\"note\":\"walked it\"}")
+}
+
+// Reads each of a correction's parts as it is now.
+pub fn parts_of(client: TestClient, correction: Reply) -> List<Reply> {
+  List.filled_by(correction.int_at("proposal_ids.size"), i => {
+    client.get("/proposals/{correction.text_at("proposal_ids.{i}")}")
+  })
+}

@@ -10,24 +10,23 @@ import ./drawing { Drawing, End }
 import ./grid { Grid, SheetId }
 import ./matching_spec { is_marked }
 import ./paging { Listing, PageSize }
-import ./state { Proposal, Remark, State, Status, database }
+import ./state { Decision, Proposal, Remark, State, Status, database }
 
 const max_pending_per_surveyor = 10_000
 const max_pending_points = 1_000_000
+
+// This leaves room for the longest line, even if it's indented.
+pub const large_body: http.Options = http.Options { max_body: 2 << 20 }
 
 pub fn add_routes(edit router: http.Router<Text>) {
   router.read("GET /proposals", list)
   router.read("GET /proposals/:id", show)
   router.write("POST /proposals/:id/merge", merge)
   router.write("POST /proposals/:id/reject", reject)
-
-  // This leaves room for the longest line, even if it's indented.
-  router.with(http.Options { max_body: 2 << 20 }, group => {
-    group.write("POST /sheets/:sheet/proposals", propose)
-  })
+  router.with(large_body, group => group.write("POST /sheets/:sheet/proposals", propose))
 }
 
-type Action = add | change | remove
+pub type Action = add | change | remove
 
 fn action_of(proposal: Proposal) -> Action {
   if proposal.drawing is none {
@@ -39,7 +38,11 @@ fn action_of(proposal: Proposal) -> Action {
   }
 }
 
-data DecisionView { editor: Text, decided_at: Moment, reason: Text }
+pub data DecisionView is Json { editor: Text, decided_at: Moment, reason: Text }
+
+pub fn DecisionView.new(made: Decision) -> DecisionView {
+  DecisionView { editor: made.editor, decided_at: made.decided_at, reason: made.reason }
+}
 
 data ProposalView {
   id: Text,
@@ -54,18 +57,14 @@ data ProposalView {
   status: Status,
   is_stale: Bool,  // It's pending, but can only be rejected.
   decision: DecisionView?,
+  correction_id: Text?,
 }
 
 ProposalView is Json
 
 fn view_of(state: State, id: Str, proposal: Proposal) -> ProposalView {
   Proposal { sheet, feature_id, base_version, drawing, note, author, proposed_at, .. } = proposal
-  decision = proposal.decision.map(made => DecisionView {
-    editor: made.editor,
-    decided_at: made.decided_at,
-    reason: made.reason,
-  })
-
+  decision = proposal.decision.map(made => DecisionView(made))
   ProposalView {
     id,
     sheet,
@@ -79,6 +78,7 @@ fn view_of(state: State, id: Str, proposal: Proposal) -> ProposalView {
     status: proposal.status(),
     is_stale: decision is none and state.is_stale(proposal),
     decision,
+    correction_id: proposal.correction_id,
   }
 }
 
@@ -106,9 +106,9 @@ fn show(_: SignedIn<Text>, id: Str) -> ProposalView {
   view_of(saved, id, error.found(saved.proposals.get(id)))
 }
 
-type Version = Size where it >= 1
+pub type Version = Size where it >= 1
 
-data NewProposal is Json {
+pub data NewProposal is Json {
   action: Action,
   feature_id: Text?,
   base_version: Version?,
@@ -140,7 +140,9 @@ fn checked_drawing(sent: Drawing, layout: Grid, sheet: SheetId) -> Drawing {
 }
 
 fn propose(caller: SignedIn<Text>, request: Request, sheet: SheetId, new: NewProposal) -> Response {
-  claim before submit(_, _, to, sent) { to == sheet and sent == new }
+  claim before submit(_, _, to, sent, correction_id) {
+    to == sheet and sent == new and correction_id is none
+  }
 
   database.write(request, caller, (state, tx) => {
     (id, proposal) = submit(edit state, edit tx, sheet, new)
@@ -149,13 +151,20 @@ fn propose(caller: SignedIn<Text>, request: Request, sheet: SheetId, new: NewPro
 }
 
 // Adds a proposal to the queue, and returns it with its id.
-fn submit(edit state: State, edit tx: Tx, sheet: SheetId, new: NewProposal) -> (Text, Proposal) {
+pub fn submit(
+  edit state: State,
+  edit tx: Tx,
+  sheet: SheetId,
+  new: NewProposal,
+  correction_id: Text? = none,
+) -> (Text, Proposal) {
   claim if succeeds {
     (id, saved) = result
     state.proposals.row(id) == saved
       and saved.sheet == sheet
       and is_as_sent(saved, new)
       and saved.proposed_at == tx.now
+      and saved.correction_id == correction_id
       and (old state).proposals.row(id) is none
       and state.proposals.differs_only_at(old state.proposals, id)
   }
@@ -195,6 +204,7 @@ fn submit(edit state: State, edit tx: Tx, sheet: SheetId, new: NewProposal) -> (
     note: new.note,
     author: tx.user_id,
     proposed_at: tx.now,
+    correction_id,
   }
 
   state.refuse_if_stale(proposal)

@@ -32,14 +32,17 @@ pub data Proposal {
   author: Text,
   proposed_at: Moment,
   decision: Decision? = none,
+  correction_id: Text? = none,
 }
 
-pub fn Proposal.status(self) -> Status {
-  match @decision {
+fn status_of(decision: Decision?) -> Status {
+  match decision {
     none => :pending
-    some(decision) => if decision.is_merged { :merged } else { :rejected }
+    some(made) => if made.is_merged { :merged } else { :rejected }
   }
 }
+
+pub fn Proposal.status(self) -> Status { status_of(@decision) }
 
 pub data ProposalIndexes {
   status: store.Index<Text>,
@@ -57,6 +60,25 @@ pub ProposalIndexes is store.Indexes<Text, Proposal> {
   }
 }
 
+// A group of proposals, its parts, that are decided together.
+pub data Correction {
+  proposal_ids: List<Text>,
+  note: Remark,
+  author: Text,
+  proposed_at: Moment,
+  decision: Decision? = none,
+}
+
+pub fn Correction.status(self) -> Status { status_of(@decision) }
+
+pub data CorrectionIndexes { status: store.Index<Text> }
+
+pub CorrectionIndexes is store.Indexes<Text, Correction> {
+  fn add_keys(edit self, _id: Text, correction: Correction) {
+    @status.add(correction.status().name)
+  }
+}
+
 // A removed feature keeps its row, with no drawing, so that its version never starts again.
 pub data Feature { version: Int, drawing: Drawing?, proposal_id: Text }
 
@@ -68,6 +90,9 @@ pub type State {
 
   // Their ids are in the order that they were proposed.
   pub proposals: store.Table<Text, Proposal, store.InMemory, ProposalIndexes> = store.Table(),
+
+  // So are these.
+  pub corrections: store.Table<Text, Correction, store.InMemory, CorrectionIndexes> = store.Table(),
 
   // The working map, by sheet and feature id.
   pub readonly features: store.Table<(SheetId, Text), Feature> = store.Table(),
@@ -122,6 +147,23 @@ pub fn State.refuse_if_stale(self, proposal: Proposal) {
   }
 }
 
+// Reads a part of a correction without copying its drawing.
+fn State.read_part<Result: Owned>(self, id: Str, look: fn(Proposal) -> Result) -> Result {
+  @proposals.read(id, look) else panic("a correction's parts are never removed")
+}
+
+pub fn State.has_stale_part(self, correction: Correction) -> Bool {
+  correction.proposal_ids.any(id => @read_part(id, proposal => @is_stale(proposal)))
+}
+
+// Returns the sheets that its parts are on, once each, by column and then row.
+pub fn State.sheets_of(self, correction: Correction) -> List<SheetId> {
+  var sheets = correction.proposal_ids.map(id => @read_part(id, proposal => proposal.sheet))
+  sheets.sort()
+  sheets.dedup()
+  sheets
+}
+
 // Merges or rejects a proposal as the user of `tx`, and returns it.
 pub fn State.decide(edit self, tx: Tx, id: Str, is_merged: Bool, take reason: Remark) -> Proposal {
   claim succeeds == (old self).may_decide(tx, id, is_merged)
@@ -136,6 +178,10 @@ pub fn State.decide(edit self, tx: Tx, id: Str, is_merged: Bool, take reason: Re
   var proposal = error.found(@proposals.get(id))
   if proposal.decision is not none {
     fail error.conflict("this proposal is already {proposal.status()}", code: "already_decided")
+  }
+
+  if proposal.correction_id is not none {
+    fail error.conflict("this proposal is decided with its correction", code: "part_of_correction")
   }
 
   if @current_lock(proposal.sheet, tx.now)?.holder != tx.user_id {
@@ -168,6 +214,7 @@ spec fn State.may_decide(self, tx: Tx, id: Text, is_merged: Bool) -> Bool {
     and lock.holder == tx.user_id
     and tx.now < lock.expires_at
     and proposal.decision is none
+    and proposal.correction_id is none
     and (not is_merged or proposal.base_version == version)
 }
 

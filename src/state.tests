@@ -39,8 +39,23 @@ fn force_merge(edit state: State, editor: Str, id: Str) {
   state.history.put((sheet, "f", state.merge_count), feature)
 }
 
+fn part_adding(feature_id: Str, correction_id: Str) -> Proposal {
+  Proposal { ..proposal_on(0), feature_id, correction_id }
+}
+
+fn correction_of(take proposal_ids: List<Text>) -> Correction {
+  Correction { proposal_ids, note: "", author: "sam", proposed_at: Moment.epoch() }
+}
+
+// Saves a pending correction, each of whose parts adds a feature with the part's own id.
+fn force_correction(edit state: State, id: Str, part_ids: List<Text>) {
+  for part_id in part_ids { state.proposals.put(part_id, part_adding(part_id, id)) }
+  state.corrections.put(id, correction_of(part_ids))
+}
+
 // Returns the first rule that the edit breaks. Beforehand, Ed holds the lock for an hour, the one
-// feature is at version 1 and in edition 1, and proposals "fresh" and "stale" are pending.
+// feature is at version 1 and in edition 1, and proposals "fresh" and "stale" are pending. So is
+// the correction "pair", whose parts are "a" and "b".
 fn broken(user: Str, role: Role, make_edit: fn(edit State), elapsed: Duration = 0s) -> Text? {
   var before = State { grid: one_sheet }
   before.locks.put(sheet, Lock { holder: "ed", expires_at: Moment.epoch() + 1h })
@@ -49,6 +64,7 @@ fn broken(user: Str, role: Role, make_edit: fn(edit State), elapsed: Duration = 
   before.proposals.put("fresh", proposal_on(1))
   force_merge(edit before, "ed", "first")
   before.editions.put(1, edition_at(1))
+  force_correction(edit before, "pair", ["a", "b"])
 
   var after = copy before, tx = saved_state.fake_tx(user, Moment.epoch() + elapsed, role.level)
   make_edit(edit after)
@@ -95,6 +111,49 @@ test "the rule about a proposal's life" {
   expect broken("sam", :surveyor, state => state.proposals.put("stale", proposal_on(1))) == rule
   expect broken("ed", :editor, state => state.proposals.put("first", proposal_on(0))) == rule
   expect broken("ed", :editor, state => state.proposals.remove("stale")) == rule
+}
+
+test "the rule about a correction's life" {
+  rule = "a surveyor's correction is decided once, and never rewritten"
+  expect broken("sam", :surveyor, state => force_correction(edit state, "new", ["c"])) is none
+  expect broken("sam", :surveyor, state => force_correction(edit state, "new", [])) == rule
+  expect broken("sam", :surveyor, state => force_correction(edit state, "pair", ["a"])) == rule
+  expect broken("sam", :editor, state => state.corrections.put("new", correction_of(["c"]))) == rule
+  expect broken("sid", :surveyor, state => state.corrections.put("new", correction_of(["c"])))
+    == rule
+  expect broken("ed", :editor, state => state.corrections.remove("pair")) == rule
+}
+
+// Like `broken`, for a change that rejects just the corrections and proposals that have these ids.
+fn broken_by_rejecting(ids: [Str], editor: Str = "ed") -> Text? {
+  decision = Decision { is_merged: false, editor, decided_at: Moment.epoch() }
+  broken(editor, :editor, state => {
+    for id in ids {
+      _ = state.corrections.update(id, correction => { correction.decision = decision })
+      _ = state.proposals.update(id, proposal => { proposal.decision = decision })
+    }
+  })
+}
+
+test "the rules that keep a correction whole" {
+  expect broken_by_rejecting(["pair", "a", "b"]) is none
+  expect broken_by_rejecting(["pair", "a", "b"], "eve")
+    == "only the holder of a sheet's lock decides its proposals"
+
+  whole = "a correction is proposed and decided with all of its parts"
+  expect broken_by_rejecting(["pair", "a"]) == whole
+  for id in ["missing", "fresh", "a"] {
+    expect broken("sam", :surveyor, state => state.corrections.put("new", correction_of([id])))
+      == whole
+  }
+
+  alone = "a part is proposed and decided only with its correction"
+  expect broken_by_rejecting(["a"]) == alone
+  expect broken_by_rejecting(["a", "b"]) == alone
+  for id in ["missing", "pair"] {
+    expect broken("sam", :surveyor, state => state.proposals.put("c", part_adding("c", id)))
+      == alone
+  }
 }
 
 test "the rule about where a drawing lies" {

@@ -13,6 +13,7 @@ pub State is saved_state.Stored {
       grid: _,
       locks: _,
       proposals: _,
+      corrections: _,
       features: _,
       history: _,
       merge_count: _,
@@ -43,6 +44,24 @@ pub State is saved_state.Stored {
       are_proposals_in_order(before, after, tx),
     )
     proved require kept_proposals
+
+    kept_corrections = tx.keeps_rule(
+      "a surveyor's correction is decided once, and never rewritten",
+      are_corrections_in_order(before, after, tx),
+    )
+    proved require kept_corrections
+
+    kept_whole = tx.keeps_rule(
+      "a correction is proposed and decided with all of its parts",
+      do_parts_follow(before, after),
+    )
+    proved require kept_whole
+
+    kept_parts = tx.keeps_rule(
+      "a part is proposed and decided only with its correction",
+      is_no_part_alone(before, after),
+    )
+    proved require kept_parts
 
     kept_drawings =
       tx.keeps_rule("a drawing stays within its sheet", do_drawings_fit(before, after))
@@ -152,6 +171,40 @@ fn are_proposals_in_order(before: State, after: State, tx: Tx) -> Bool {
       tx.role == Role.surveyor.level and new.author == tx.user_id and new.decision is none
     (some(pending), some(decided)) => Proposal { ..decided, decision: none } == pending
     (_, none) => false
+  })
+}
+
+fn are_corrections_in_order(before: State, after: State, tx: Tx) -> Bool {
+  after.corrections.all_changes(before.corrections, (_, was, now) => match (was, now) {
+    (none, some(new)) => tx.role == Role.surveyor.level
+      and new.author == tx.user_id
+      and new.decision is none
+      and not new.proposal_ids.is_empty()
+    (some(pending), some(decided)) => Correction { ..decided, decision: none } == pending
+    (_, none) => false
+  })
+}
+
+// Each part also has to pass the rules about proposals, so whoever decides a correction holds all
+// of its sheets, and no part overwrites newer work.
+fn do_parts_follow(before: State, after: State) -> Bool {
+  after.corrections.all_changes(before.corrections, (id, _, now) => {
+    correction = now else return true
+    correction.proposal_ids.all(part_id => {
+      after.proposals.get(part_id) is some(proposal)
+        and proposal.correction_id == id
+        and proposal.decision == correction.decision
+    })
+  })
+}
+
+fn is_no_part_alone(before: State, after: State) -> Bool {
+  after.proposals.all_changes(before.proposals, (id, _, now) => {
+    proposal = now else return true
+    correction_id = proposal.correction_id else return true
+    after.corrections.get(correction_id) is some(correction)
+      and correction.proposal_ids.has(id)
+      and correction.decision == proposal.decision
   })
 }
 

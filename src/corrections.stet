@@ -1,0 +1,131 @@
+// The routes for corrections, which are groups of proposals that are decided together.
+import error
+import json { Json }
+import server/http { Request, Response, SignedIn }
+import server/saved_state { Tx }
+import server/verbs { Verbs }
+import ./access
+import ./drawing { Drawing }
+import ./grid { SheetId }
+import ./paging { Listing, PageSize }
+import ./proposals { Action, DecisionView, NewProposal, Version }
+import ./state { Correction, Remark, State, Status, database }
+
+const max_parts = 200
+
+pub fn add_routes(edit router: http.Router<Text>) {
+  router.read("GET /corrections", list)
+  router.read("GET /corrections/:id", show)
+  router.with(proposals.large_body, group => group.write("POST /corrections", propose))
+}
+
+data CorrectionView is Json {
+  id: Text,
+  note: Text,
+  author: Text,
+  proposed_at: Moment,
+  status: Status,
+  is_stale: Bool,  // It's pending, but can only be rejected.
+  sheets: List<SheetId>,
+  proposal_ids: List<Text>,
+  decision: DecisionView?,
+}
+
+fn view_of(state: State, id: Str, correction: Correction) -> CorrectionView {
+  Correction { proposal_ids, note, author, proposed_at, decision } = correction
+  CorrectionView {
+    id,
+    note,
+    author,
+    proposed_at,
+    status: correction.status(),
+    is_stale: decision is none and state.has_stale_part(correction),
+    sheets: state.sheets_of(correction),
+    proposal_ids,
+    decision: decision.map(made => DecisionView(made)),
+  }
+}
+
+data Filter is http.Query { status: Status = :pending, from: Text = "", limit: PageSize = 100 }
+
+fn list(_: SignedIn<Text>, request: Request, filter: Filter) -> Listing<CorrectionView> {
+  database.read(request, state => {
+    rows = state.corrections.all_with_key(it => it.status, filter.status.name)
+    paging.listing(
+      rows.page(filter.from, filter.limit, (id, correction) => view_of(state, id, correction))
+    )
+  })
+}
+
+fn show(_: SignedIn<Text>, id: Str) -> CorrectionView {
+  saved = database.state()
+  view_of(saved, id, error.found(saved.corrections.get(id)))
+}
+
+data NewPart {
+  sheet: SheetId?,
+  action: Action,
+  feature_id: Text?,
+  base_version: Version?,
+  drawing: Drawing?,
+}
+
+data NewCorrection is Json { parts: List<NewPart>, note: Remark = "" }
+
+fn propose(caller: SignedIn<Text>, request: Request, new: NewCorrection) -> Response {
+  database.write(request, caller, (state, tx) => {
+    (id, correction) = submit(edit state, edit tx, new)
+    http.json_of(201, view_of(state, id, correction))
+  })
+}
+
+// Adds a correction and its parts to the queue, and returns it with its id.
+fn submit(edit state: State, edit tx: Tx, new: NewCorrection) -> (Text, Correction) {
+  access.permit(tx.role, :surveyor)
+  drafts = drafts_of(new)
+  id = tx.new_id()
+  var proposal_ids = List<Text>()
+  for draft in drafts {
+    (part_id, _) = proposals.submit(edit state, edit tx, draft.sheet, draft.body, id) catch e {
+      fail in_part(draft.place, e)
+    }
+
+    proposal_ids.push(part_id)
+  }
+
+  correction = Correction { proposal_ids, note: new.note, author: tx.user_id, proposed_at: tx.now }
+  state.corrections.insert(id, correction)
+  (id, correction)
+}
+
+// A proposal that's still to be checked, and the place in `parts` that it came from.
+data Draft { place: Int, sheet: SheetId, body: NewProposal }
+
+fn drafts_of(new: NewCorrection) -> List<Draft> {
+  if not (1 <= new.parts.size <= max_parts) { fail wrong_part_count() }
+
+  var drafts = List<Draft>()
+  for place, sent in new.parts {
+    NewPart { sheet, action, feature_id, base_version, drawing } = sent
+    if feature_id is not none and new.parts[..place].any(other => other.feature_id == feature_id) {
+      fail in_part(place, error.bad_request("an earlier part is about the same feature"))
+    }
+
+    body = NewProposal { action, feature_id, base_version, drawing, note: new.note }
+    named = sheet else fail in_part(place, error.bad_request("needs a sheet"))
+    drafts.push(Draft { place, sheet: named, body })
+  }
+
+  drafts
+}
+
+fn wrong_part_count() -> error.Error {
+  error.bad_request("a correction must have 1 to {max_parts} parts")
+}
+
+// Names the part in a refusal, as the JSON reader does for one that's malformed.
+fn in_part(place: Int, take refusal: error.Error) -> error.Error {
+  field = error.field_of(refusal)
+  path = if field.is_empty() { "parts[{place}]" } else { "parts[{place}].{field}" }
+  error.with_field(refusal, path)
+}
