@@ -8,7 +8,7 @@ import ./access
 import ./drawing { Drawing }
 import ./grid { SheetId }
 import ./paging { Listing, PageSize }
-import ./proposals { Action, DecisionView, NewProposal, Version }
+import ./proposals { Action, DecisionView, NewProposal, Rejection, Version }
 import ./state { Correction, Remark, State, Status, database }
 
 const max_parts = 200
@@ -16,6 +16,9 @@ const max_parts = 200
 pub fn add_routes(edit router: http.Router<Text>) {
   router.read("GET /corrections", list)
   router.read("GET /corrections/:id", show)
+  router.write("PUT /corrections/:id/lock", lock_sheets)
+  router.write("POST /corrections/:id/merge", merge)
+  router.write("POST /corrections/:id/reject", reject)
   router.with(proposals.large_body, group => group.write("POST /corrections", propose))
 }
 
@@ -128,4 +131,36 @@ fn in_part(place: Int, take refusal: error.Error) -> error.Error {
   field = error.field_of(refusal)
   path = if field.is_empty() { "parts[{place}]" } else { "parts[{place}].{field}" }
   error.with_field(refusal, path)
+}
+
+// A change that fails saves nothing, so this takes all of the locks or none.
+fn lock_sheets(caller: SignedIn<Text>, request: Request, id: Str) -> Response {
+  database.write(request, caller, (state, tx) => {
+    access.permit(tx.role, :editor)
+    correction = state.pending_correction(id)
+    for sheet in state.sheets_of(correction) {
+      if state.take_lock(tx, sheet) is none {
+        fail error.conflict(
+          "another editor holds the lock on sheet {sheet.column}-{sheet.row}",
+          code: "locked",
+        )
+      }
+    }
+
+    http.json_of(200, view_of(state, id, correction))
+  })
+}
+
+fn merge(caller: SignedIn<Text>, request: Request, id: Str) -> Response {
+  database.write(request, caller, (state, tx) => {
+    merged = state.decide_correction(tx, id, is_merged: true, reason: "")
+    http.json_of(200, view_of(state, id, merged))
+  })
+}
+
+fn reject(caller: SignedIn<Text>, request: Request, id: Str, sent: Rejection) -> Response {
+  database.write(request, caller, (state, tx) => {
+    rejected = state.decide_correction(tx, id, is_merged: false, reason: sent.reason)
+    http.json_of(200, view_of(state, id, rejected))
+  })
 }

@@ -4,9 +4,9 @@ import server/access_test { Customer }
 import server/request_search
 import server/scenarios { Reply, TestClient, move_clock }
 import ./office {
-  Office, adding, changing, close_edition, draw, grid_json, hire, line, lock, marked, merge,
-  propose_addition, propose_change, propose_correction, propose_removal, reject, removing, road,
-  signed_in, with_office, with_server,
+  Office, accept_correction, adding, changing, close_edition, draw, grid_json, hire, line, lock,
+  marked, merge, propose_addition, propose_change, propose_correction, propose_removal, reject,
+  reject_correction, removing, road, signed_in, with_office, with_server,
 }
 
 with scenarios
@@ -109,6 +109,8 @@ fn set_up_team(name: Str) -> Customer {
     expect propose_correction(sam, [sent]).status() == 201
   }
 
+  accept_correction(team, propose_correction(sam, [adding("0-0", road(name))]))
+  expect reject_correction(ed, propose_correction(sam, [removing("0-0", id, 2)])).status() == 200
   expect close_edition(sue).status() == 201
   expect ed.delete("/sheets/0-0/lock").status() == 204
 
@@ -119,7 +121,11 @@ fn set_up_team(name: Str) -> Customer {
         sam,
         "POST PUT DELETE /* except /login /logout /password /sheets/:sheet/proposals /corrections",
       ),
-      (ed, "POST PUT DELETE /* except /login /logout /password /sheets/:sheet/lock /proposals/*"),
+      (
+        ed,
+        "POST PUT DELETE /* except /login /logout /password /sheets/:sheet/lock /proposals/*"
+          + " /corrections/:id/*",
+      ),
     ],
   }
 }

@@ -143,3 +143,45 @@ pub fn parts_of(client: TestClient, correction: Reply) -> List<Reply> {
     client.get("/proposals/{correction.text_at("proposal_ids.{i}")}")
   })
 }
+
+pub fn lock_correction(editor: TestClient, correction: Reply) -> Reply {
+  editor.put("/corrections/{correction.text_at("id")}/lock", "")
+}
+
+pub fn merge_correction(editor: TestClient, correction: Reply) -> Reply {
+  editor.post("/corrections/{correction.text_at("id")}/merge", "")
+}
+
+pub fn reject_correction(editor: TestClient, correction: Reply) -> Reply {
+  editor.post("/corrections/{correction.text_at("id")}/reject", `{"reason":"not on the photo"}`)
+}
+
+// Has Ed lock the correction's sheets and merge it.
+pub fn accept_correction(office: Office, correction: Reply) {
+  expect lock_correction(office.ed, correction).status() == 200
+  expect merge_correction(office.ed, correction).status() == 200
+}
+
+// Returns the sheet and the drawing of each piece of a road from (500,400) to (2500,1300).
+pub fn long_road(name: Str) -> List<(Text, Text)> {
+  [
+    ("0-0", line("road", name, [(500, 400), (1_000, 625)])),
+    ("1-0", line("road", name, [(1_000, 625), (1_389, 800)])),
+    ("1-1", line("road", name, [(1_389, 800), (2_000, 1_075)])),
+    ("2-1", line("road", name, [(2_000, 1_075), (2_500, 1_300)])),
+  ]
+}
+
+pub fn propose_long_road(surveyor: TestClient) -> Reply {
+  propose_correction(
+    surveyor,
+    long_road("Mill Road").map(((sheet, drawing)) => adding(sheet, drawing)),
+  )
+}
+
+// Reads the feature that each of a correction's parts is about.
+pub fn features_of(client: TestClient, correction: Reply) -> List<Reply> {
+  parts_of(client, correction).map(proposal => {
+    client.get("/sheets/{proposal.text_at("sheet")}/features/{proposal.text_at("feature_id")}")
+  })
+}

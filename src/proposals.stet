@@ -251,7 +251,7 @@ fn merge(caller: SignedIn<Text>, request: Request, id: Str) -> Response {
   })
 }
 
-data Rejection is Json { reason: Remark }
+pub data Rejection is Json { reason: Remark }
 
 fn reject(caller: SignedIn<Text>, request: Request, id: Str, sent: Rejection) -> Response {
   claim before State.decide(_, _, decided, is_merged, reason) {

@@ -5,7 +5,7 @@ import server/http { Request, Response, SignedIn }
 import server/verbs { Verbs }
 import ./access { Role }
 import ./grid { Bounds, Grid, SheetId }
-import ./state { Lock, database, lock_lifetime }
+import ./state { Lock, database }
 
 pub fn add_routes(edit router: http.Router<Text>) {
   // allow(mass-assignment): the supervisor chooses every field of the grid.
@@ -51,12 +51,7 @@ fn lock_sheet(caller: SignedIn<Text>, request: Request, sheet: SheetId) -> Respo
   database.write(request, caller, (state, tx) => {
     access.permit(tx.role, :editor)
     _ = state.grid_with(sheet)
-    if state.current_lock(sheet, tx.now) is some(held) and held.holder != tx.user_id {
-      fail held_by_another()
-    }
-
-    lock = Lock { holder: tx.user_id, expires_at: tx.now + lock_lifetime }
-    state.locks.put(sheet, lock)
+    lock = state.take_lock(tx, sheet) else fail held_by_another()
     http.json_of(200, lock)
   })
 }

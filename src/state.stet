@@ -13,7 +13,7 @@ import ./grid { Grid, SheetId }
 import ./matching_spec { stays_on }
 
 // How long a lock lasts unless its holder renews it.
-pub const lock_lifetime = 30m
+const lock_lifetime = 30m
 
 pub data Lock { holder: Text, expires_at: Moment }
 pub Lock is Json
@@ -130,6 +130,14 @@ pub fn State.current_lock(self, sheet: SheetId, now: Moment) -> Lock? {
   if now < lock.expires_at { lock } else { none }
 }
 
+// Takes or renews the lock for the user of `tx`, or returns none if another editor holds it.
+pub fn State.take_lock(edit self, tx: Tx, sheet: SheetId) -> Lock? {
+  if @current_lock(sheet, tx.now) is some(held) and held.holder != tx.user_id { return none }
+  lock = Lock { holder: tx.user_id, expires_at: tx.now + lock_lifetime }
+  @locks.put(sheet, lock)
+  lock
+}
+
 pub fn State.pending_points(self, surveyor: Str) -> Size {
   @proposals.sum_by(it => it.pending_author, surveyor)
 }
@@ -145,6 +153,16 @@ pub fn State.refuse_if_stale(self, proposal: Proposal) {
   if @is_stale(proposal) {
     fail error.conflict("the feature isn't at version {proposal.base_version}", code: "stale")
   }
+}
+
+// Fails with 404 if there's no such correction, and with 409 if it's been decided.
+pub fn State.pending_correction(self, id: Str) -> Correction {
+  correction = error.found(@corrections.get(id))
+  if correction.decision is not none {
+    fail error.conflict("this correction is already {correction.status()}", code: "already_decided")
+  }
+
+  correction
 }
 
 // Reads a part of a correction without copying its drawing.
@@ -190,15 +208,8 @@ pub fn State.decide(edit self, tx: Tx, id: Str, is_merged: Bool, take reason: Re
 
   if is_merged {
     @refuse_if_stale(proposal)
-    feature = Feature {
-      version: proposal.base_version + 1,
-      drawing: proposal.drawing,
-      proposal_id: id,
-    }
-
-    @features.put((proposal.sheet, proposal.feature_id), feature)
     @merge_count += 1
-    @history.insert((proposal.sheet, proposal.feature_id, @merge_count), feature)
+    @put_on_map(id, proposal)
   }
 
   proposal.decision = Decision { is_merged, editor: tx.user_id, decided_at: tx.now, reason }
@@ -216,6 +227,58 @@ spec fn State.may_decide(self, tx: Tx, id: Text, is_merged: Bool) -> Bool {
     and proposal.decision is none
     and proposal.correction_id is none
     and (not is_merged or proposal.base_version == version)
+}
+
+// Saves the feature's next version as part of the latest merge.
+fn State.put_on_map(edit self, id: Str, proposal: Proposal) {
+  feature = Feature {
+    version: proposal.base_version + 1,
+    drawing: proposal.drawing,
+    proposal_id: id,
+  }
+
+  @features.put((proposal.sheet, proposal.feature_id), feature)
+  @history.insert((proposal.sheet, proposal.feature_id, @merge_count), feature)
+}
+
+// Merges or rejects all of a correction's parts as the user of `tx`, and returns it.
+pub fn State.decide_correction(
+  edit self,
+  tx: Tx,
+  id: Str,
+  is_merged: Bool,
+  reason: Remark,
+) -> Correction {
+  access.permit(tx.role, :editor)
+  var correction = @pending_correction(id)
+  for sheet in @sheets_of(correction) {
+    if @current_lock(sheet, tx.now)?.holder != tx.user_id {
+      fail error.conflict(
+        "you don't hold the lock on sheet {sheet.column}-{sheet.row}",
+        code: "lock_not_held",
+      )
+    }
+  }
+
+  if is_merged {
+    if @has_stale_part(correction) {
+      fail error.conflict("a part's feature isn't at the version that it's based on", code: "stale")
+    }
+
+    @merge_count += 1  // The parts share one merge, so an edition has all of them or none.
+  }
+
+  decision = Decision { is_merged, editor: tx.user_id, decided_at: tx.now, reason }
+  for part_id in correction.proposal_ids {
+    var proposal = @proposals.get(part_id) else panic("a correction's parts are never removed")
+    if is_merged { @put_on_map(part_id, proposal) }
+    proposal.decision = decision
+    @proposals.put(part_id, proposal)
+  }
+
+  correction.decision = decision
+  @corrections.put(id, correction)
+  correction
 }
 
 pub fn State.close_edition(edit self, tx: Tx, cleared: Clearance, take title: Title) -> Edition {
