@@ -65,6 +65,10 @@ pub fn Grid.covers(self, sheet: SheetId, point: Point) -> Bool {
   @has_sheet(sheet) and west <= point.x <= east and south <= point.y <= north
 }
 
+pub fn Grid.has_point(self, point: Point) -> Bool {
+  point.x <= @columns * @sheet_width and point.y <= @rows * @sheet_height
+}
+
 // Returns whether the two put every sheet in the same place.
 pub fn Grid.has_same_sheets(self, other: Grid) -> Bool {
   Grid { ..self, tolerance: other.tolerance } == other
