@@ -5,6 +5,7 @@ import server/http { Request, Response, SignedIn }
 import server/saved_state { Tx }
 import server/verbs { Verbs }
 import ./access
+import ./cutting
 import ./drawing { Drawing }
 import ./grid { SheetId }
 import ./paging { Listing, PageSize }
@@ -85,7 +86,7 @@ fn propose(caller: SignedIn<Text>, request: Request, new: NewCorrection) -> Resp
 // Adds a correction and its parts to the queue, and returns it with its id.
 fn submit(edit state: State, edit tx: Tx, new: NewCorrection) -> (Text, Correction) {
   access.permit(tx.role, :surveyor)
-  drafts = drafts_of(new)
+  drafts = drafts_of(state, new)
   id = tx.new_id()
   var proposal_ids = List<Text>()
   for draft in drafts {
@@ -104,7 +105,7 @@ fn submit(edit state: State, edit tx: Tx, new: NewCorrection) -> (Text, Correcti
 // A proposal that's still to be checked, and the place in `parts` that it came from.
 data Draft { place: Int, sheet: SheetId, body: NewProposal }
 
-fn drafts_of(new: NewCorrection) -> List<Draft> {
+fn drafts_of(state: State, new: NewCorrection) -> List<Draft> {
   if not (1 <= new.parts.size <= max_parts) { fail wrong_part_count() }
 
   var drafts = List<Draft>()
@@ -115,15 +116,46 @@ fn drafts_of(new: NewCorrection) -> List<Draft> {
     }
 
     body = NewProposal { action, feature_id, base_version, drawing, note: new.note }
-    named = sheet else fail in_part(place, error.bad_request("needs a sheet"))
-    drafts.push(Draft { place, sheet: named, body })
+    match sheet {
+      some(named) => drafts.push(Draft { place, sheet: named, body })
+      none => drafts.append(cut_up(state, place, body) catch e { fail in_part(place, e) })
+    }
+
+    if drafts.size > max_parts { fail wrong_part_count() }
   }
 
   drafts
 }
 
+// Returns a draft for each piece of a part that was sent without a sheet.
+fn cut_up(state: State, place: Int, body: NewProposal) -> List<Draft> {
+  if body.target() is none and body.drawing is some(whole) and whole.geometry is :line(line) {
+    layout = state.required_grid()
+    pieces = cutting.cut(layout, line, max_parts) catch e {
+      fail match e {
+        :leaves_grid => error.new(422, "the line leaves the grid", code: "off_sheet")
+        :too_many_pieces => wrong_part_count()
+      }
+    }
+
+    return List.filled_by(pieces.size, i => Draft {
+      place,
+      sheet: pieces[i].sheet,
+      body: NewProposal {
+        action: :add,
+        feature_id: none,
+        base_version: none,
+        drawing: cutting.drawing_of(whole, pieces, i),
+        note: body.note,
+      },
+    })
+  }
+
+  fail error.bad_request("only a part that adds a line may leave out its sheet")
+}
+
 fn wrong_part_count() -> error.Error {
-  error.bad_request("a correction must have 1 to {max_parts} parts")
+  error.bad_request("a correction must have 1 to {max_parts} parts, once its lines are cut")
 }
 
 // Names the part in a refusal, as the JSON reader does for one that's malformed.

@@ -1,8 +1,9 @@
 // Proposing corrections, and reading them.
 import server/scenarios
 import ./office {
-  Office, adding, changing, draw, id_of, parts_of, propose_addition, propose_correction, refusal,
-  removing, road, with_office,
+  Office, accept_correction, adding, changing, draw, hire, id_of, line, marked, mill_road, parts_of,
+  propose_addition, propose_correction, refusal, removing, road, signed_in, uncut, with_office,
+  with_server,
 }
 
 with scenarios
@@ -99,5 +100,98 @@ test "a correction has 1 to 200 parts, which are about different features" {
     expect propose_correction(sam, List.filled(201, addition)).status() == 400
     expect sam.get("/proposals").json_at("items") == "[]"
     expect propose_correction(sam, List.filled(200, addition)).int_at("proposal_ids.size") == 200
+  })
+}
+
+test "a line's pieces take its place among the parts" {
+  with_office(Office { sam, .. } => {
+    stream = line("stream", " Beck ", [(1_500, 400), (500, 400)])
+    sent = propose_correction(sam, [adding("0-1", well(5, 900)), uncut(stream), uncut(road("A"))])
+    saved = parts_of(sam, sent)
+    expect saved.map(reply => reply.text_at("sheet")) == ["0-1", "1-0", "0-0", "0-0"]
+    expect saved[1..].map(reply => reply.json_at("drawing")) == [
+      line("stream", "Beck", [(1_500, 400), (1_000, 400)]),
+      line("stream", "Beck", [(1_000, 400), (500, 400)]),
+      road("A"),
+    ]
+
+    refused = propose_correction(sam, [uncut(stream), adding("1-0", road("A"))])
+    expect refused.text_at("message").starts_with("parts[1]: ")
+  })
+}
+
+test "only a cut line's outer ends are marked" {
+  with_office(office => {
+    is_ring = each(false, true)
+    lead: List<(Int, Int)> = if is_ring { [(998, 500)] } else { [] }
+    whole = mill_road(lead + [(900, 100), (1_100, 100), (1_100, 300), (900, 300), (998, 500)])
+    sent = propose_correction(office.sam, [uncut(marked(whole, `["last"]`))])
+    expect sent.json_at("sheets") == `["0-0","1-0"]`
+
+    (saved, first) = (parts_of(office.sam, sent), mill_road(lead + [(900, 100), (1_000, 100)]))
+    expect saved.map(reply => reply.text_at("sheet")) == ["0-0", "1-0", "0-0"]
+    expect saved.map(reply => reply.json_at("drawing")) == [
+      if is_ring { marked(first, `["first"]`) } else { first },
+      mill_road([(1_000, 100), (1_100, 100), (1_100, 300), (1_000, 300)]),
+      marked(mill_road([(1_000, 300), (900, 300), (998, 500)]), `["last"]`),
+    ]
+
+    accept_correction(office, sent)
+    expect office.sue.get("/mismatches").int_at("total") == 0
+  })
+}
+
+test "a part without a sheet has to add a line that's within the grid" {
+  with_office(office => {
+    sam = office.sam
+    id = draw(office, "0-0", road("A"))
+    sheet = `"sheet":"0-0",`
+    for (bad, expected) in [
+      (uncut(mill_road([(2_500, 400), (3_001, 400)])), "422 off_sheet"),
+      (uncut(mill_road([(500, 400), (-1, 400)])), "400 bad_request"),
+      (uncut(well(5, 5)), "400 bad_request"),
+      (uncut("{road("B")},\"base_version\":1"), "400 bad_request"),
+      (changing("0-0", id, 1, road("B")).replace(sheet, ""), "400 bad_request"),
+      (removing("0-0", id, 1).replace(sheet, ""), "400 bad_request"),
+    ] {
+      refused = propose_correction(sam, [uncut(mill_road([(500, 400), (2_500, 1_300)])), bad])
+      expect refusal(refused) == expected and refused.text_at("message").starts_with("parts[1]")
+    }
+
+    expect sam.get("/proposals").json_at("items") == "[]"
+  })
+}
+
+test "a line can't be cut before there's a grid" {
+  with_server(() => {
+    sam = hire(signed_in("sue"), "sam", "surveyor")
+    expect refusal(propose_correction(sam, [uncut(road("A"))])) == "409 no_grid"
+  })
+}
+
+// Returns a part that's cut into as many pieces as it has points.
+fn weave(points: Int) -> Text {
+  uncut(mill_road(List.filled_by(points, i => (900 + i % 2 * 200, 10 + i))))
+}
+
+test "parts are counted after cutting" {
+  with_office(Office { sam, .. } => {
+    expect propose_correction(sam, [weave(201)]).status() == 400
+    expect propose_correction(sam, [weave(100), weave(101)]).status() == 400
+    expect propose_correction(sam, [weave(200), adding("0-0", road("A"))]).status() == 400
+    sent = propose_correction(sam, [weave(200)])
+    expect sent.status() == 201 and sent.int_at("proposal_ids.size") == 200
+    expect sam.get("/proposals?limit=1000").int_at("items.size") == 200
+  })
+}
+
+test "each piece counts toward a surveyor's 10,000 pending proposals" {
+  set_time_limit(120s)
+  with_office(Office { sam, .. } => {
+    for _ in 0..49 { expect propose_correction(sam, [weave(200)]).status() == 201 }
+    expect propose_correction(sam, [weave(198)]).status() == 201
+    expect refusal(propose_correction(sam, [weave(3)])) == "409 queue_full"
+    expect propose_correction(sam, [weave(2)]).status() == 201
+    expect refusal(propose_addition(sam, "0-0", road("A"))) == "409 queue_full"
   })
 }

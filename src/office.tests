@@ -123,6 +123,8 @@ pub fn adding(sheet: Str, drawing: Str) -> Text {
   "\{\"sheet\":\"{sheet}\",\"action\":\"add\",\"drawing\":{drawing}}"
 }
 
+pub fn uncut(drawing: Str) -> Text { "\{\"action\":\"add\",\"drawing\":{drawing}}" }
+
 pub fn changing(sheet: Str, id: Str, version: Int, drawing: Str) -> Text {
   target = "\"feature_id\":\"{id}\",\"base_version\":{version}"
   "\{\"sheet\":\"{sheet}\",\"action\":\"change\",{target},\"drawing\":{drawing}}"
@@ -162,6 +164,8 @@ pub fn accept_correction(office: Office, correction: Reply) {
   expect merge_correction(office.ed, correction).status() == 200
 }
 
+pub fn mill_road(points: [(Int, Int)]) -> Text { line("road", "Mill Road", points) }
+
 // Returns the sheet and the drawing of each piece of a road from (500,400) to (2500,1300).
 pub fn long_road(name: Str) -> List<(Text, Text)> {
   [
@@ -173,10 +177,7 @@ pub fn long_road(name: Str) -> List<(Text, Text)> {
 }
 
 pub fn propose_long_road(surveyor: TestClient) -> Reply {
-  propose_correction(
-    surveyor,
-    long_road("Mill Road").map(((sheet, drawing)) => adding(sheet, drawing)),
-  )
+  propose_correction(surveyor, [uncut(mill_road([(500, 400), (2_500, 1_300)]))])
 }
 
 // Reads the feature that each of a correction's parts is about.

@@ -117,7 +117,7 @@ pub data NewProposal is Json {
 }
 
 // Returns the feature that's to be changed or removed, and its version, or none for an addition.
-fn NewProposal.target(self) -> (Text, Size)? {
+pub fn NewProposal.target(self) -> (Text, Size)? {
   match (@action, @feature_id, @base_version, @drawing is not none) {
     (:add, none, none, true) => none
     (:change, some(id), some(version), true) | (:remove, some(id), some(version), false) =>

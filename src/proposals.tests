@@ -4,8 +4,8 @@ import server/scenarios { TestClient, kill, start }
 import ./access { Role }
 import ./grid { Point }
 import ./office {
-  Office, accept, draw, grid_json, hire, line, lock, marked, propose_addition, propose_change,
-  propose_removal, refusal, road, with_office,
+  Office, accept, draw, grid_json, hire, line, lock, marked, mill_road, propose_addition,
+  propose_change, propose_correction, propose_removal, refusal, road, uncut, with_office,
 }
 
 with scenarios
@@ -177,6 +177,23 @@ test "a surveyor may have 1,000,000 points pending over all sheets" {
     expect ed.get(path).json_at("drawing") == longest.json_at("items.0.drawing")
     expect propose_addition(sam, "0-0", zigzag(10_000)).status() == 201
     expect refusal(propose_addition(sam, "0-0", one_point)) == "409 queue_full"
+  })
+}
+
+test "a correction's points are counted after cutting" {
+  set_time_limit(120s)
+  with_office(Office { sam, .. } => {
+    room = each(3, 4)
+    nearly_fill_queue(sam)
+    expect propose_addition(sam, "0-0", zigzag(10_000 - room)).status() == 201
+    reply = propose_correction(sam, [uncut(mill_road([(500, 400), (1_500, 400)]))])
+    if room == 4 {
+      expect reply.status() == 201
+    } else {
+      expect refusal(reply) == "409 queue_full"
+      expect sam.get("/corrections").json_at("items") == "[]"
+      expect propose_addition(sam, "0-0", zigzag(3)).status() == 201
+    }
   })
 }
 
