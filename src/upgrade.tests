@@ -1,8 +1,11 @@
 // Editions have to read as they did before there were marks. The expected values here came from
 // that release, and before_marks/ is a data folder that it wrote, so never bring them up to date.
-import server/scenarios
+import server/scenarios { TestClient }
 import ./main
-import ./office { close_edition, draw, line, refusal, signed_in, with_office }
+import ./office {
+  close_edition, draw, hire, line, lock_correction, merge_correction, mill_road, propose_correction,
+  refusal, removing, signed_in, uncut, with_office,
+}
 
 with scenarios
 
@@ -19,18 +22,38 @@ const features = `{"items":[{"id":"0664651c038478df0406e55fbba8420a","sheet":"0-
   + `"drawing":{"type":"road","name":"Mill Rd","geometry":{"line":[{"x":1001,"y":400},`
   + `{"x":1500,"y":400}]}},"proposal_id":"0664651c0394197038ddf7d716155d22"}],"next":null}`
 
-test "an edition that the earlier release closed reads the same, though its map no longer matches" {
+// Runs the scene on that data, and gives it a supervisor.
+fn with_saved_data(scene: fn(TestClient)) {
   files = saved_files.map(((name, contents)) => ("data/{name}", contents))
   disk = files.map(((path, contents)) => (path[..], contents))
 
   // A scene doesn't hash passwords as the built server does, so this adds a supervisor of its own.
   settings: List<Text> = ["SUPERVISOR_NAME=sal", "SUPERVISOR_PASSWORD=sal password"]
-  scenarios.run(main.main, settings: settings, files: disk, () => {
-    sal = signed_in("sal")
+  scenarios.run(main.main, settings: settings, files: disk, () => scene(signed_in("sal")))
+}
+
+test "an edition that the earlier release closed reads the same, though its map no longer matches" {
+  with_saved_data(sal => {
     expect sal.get("/editions/1").body == edition
     expect sal.get("/editions/1/features").body == features
     expect sal.get("/mismatches").int_at("total") == 2
     expect refusal(close_edition(sal)) == "409 mismatches"
+  })
+}
+
+test "a correction mends the earlier release's map, and leaves its edition alone" {
+  with_saved_data(sal => {
+    (sid, eli) = (hire(sal, "sid", "surveyor"), hire(sal, "eli", "editor"))
+    sent = propose_correction(sid, [
+      removing("0-0", "0664651c038478df0406e55fbba8420a", 1),
+      removing("1-0", "0664651c0394186885d543217dafda09", 1),
+      uncut(mill_road([(500, 400), (1_500, 400)])),
+    ])
+    expect lock_correction(eli, sent).status() == 200
+    expect merge_correction(eli, sent).status() == 200
+    expect close_edition(sal).status() == 201
+    expect sal.get("/editions/1").body == edition
+    expect sal.get("/editions/1/features").body == features
   })
 }
 

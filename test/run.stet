@@ -1,5 +1,5 @@
-// Runs the built server on real sockets and files, with the longest line, a full queue and a map in
-// which every line crosses an edge. Set LINE_COUNT to try a larger map.
+// Runs the built server on real sockets and files, with the longest line, the largest correction, a
+// full queue and a map in which every line crosses an edge. Set LINE_COUNT to try a larger map.
 import exec
 import json { Json }
 import settings
@@ -18,9 +18,11 @@ data Geometry { line: List<Point> }
 data Drawing { kind: Text = "stream", geometry: Geometry }
 Drawing is Json { kind as "type" }
 data Addition is Json { action: Text = "add", drawing: Drawing }
+data NewCorrection is Json { parts: List<Addition> }
 
 data Session is Json { token: Text }
 data Proposal is Json { id: Text }
+data Correction is Json { id: Text, proposal_ids: List<Text> }
 data Report is Json { total: Int }
 data Feature is Json { drawing: Drawing }
 data Features is Json { items: List<Feature>, next: Text? }
@@ -99,6 +101,17 @@ fn draw_streams(surveyor: web.Client, editor: web.Client, count: Int) {
   }
 }
 
+// Ten lines run across the whole grid. They nearly fill a body, and are cut into 200 pieces.
+fn merge_largest_correction(surveyor: web.Client, editor: web.Client) {
+  step = columns * side / longest_line
+  line = List.filled_by(longest_line, i => Point { x: i * step, y: i % 2 })
+  parts = List.filled(10, Addition { drawing: Drawing { geometry: Geometry { line } } })
+  sent = surveyor.post_json<Correction>("/corrections", json.encode(NewCorrection { parts }))
+  if sent.proposal_ids.size != 200 { panic("the lines weren't cut at every edge") }
+  _ = editor.request("/corrections/{sent.id}/lock", web.Request { method: "PUT" })
+  _ = editor.post("/corrections/{sent.id}/merge", :empty)
+}
+
 fn read_edition(api: web.Client) -> List<Feature> {
   var features = List<Feature>(), from = ""
   loop {
@@ -119,6 +132,7 @@ fn main() {
   }
 
   draw_streams(surveyor, editor, lines)
+  merge_largest_correction(surveyor, editor)
   longest = List.filled_by(longest_line, i => Point { x: 500_000 + i, y: 500_000 + i % 2 })
   merge_all(editor, [propose(surveyor, 0, longest)])
   for _ in 0..max_pending_points by longest_line { _ = propose(surveyor, 0, copy longest) }
@@ -132,7 +146,7 @@ fn main() {
   _ = exec.stop(server, :kill, 0s)
   server = start()
   features = read_edition(surveyor)
-  if features.size != lines + 1 { panic("the edition has lost features") }
+  if features.size != lines + 200 + 1 { panic("the edition has lost features") }
   if not features.any(feature => feature.drawing.geometry.line == longest) {
     panic("the longest line is lost")
   }
