@@ -89,12 +89,29 @@ fn submit(edit state: State, edit tx: Tx, new: NewCorrection) -> (Text, Correcti
   drafts = drafts_of(state, new)
   id = tx.new_id()
   var proposal_ids = List<Text>()
-  for draft in drafts {
+  for done, draft in drafts {
+    invariant proposal_ids.size == done
+    invariant every i in 0..done {
+      state.proposals.row(proposal_ids[i]) is some(saved)
+        and saved.correction_id == id
+        and saved.decision is none
+        and (saved.drawing is none) == (drafts[i].body.drawing is none)
+    }
+
+    invariant every other: Text {
+      proposal_ids.has(other) or state.proposals.row(other) == (old state).proposals.row(other)
+    }
+
     (part_id, _) = proposals.submit(edit state, edit tx, draft.sheet, draft.body, id) catch e {
       fail in_part(draft.place, e)
     }
 
     proposal_ids.push(part_id)
+  }
+
+  // Each drawing has passed this check, but a proof can't tell that a later removal adds nothing.
+  if drafts.any(draft => draft.body.drawing is not none) {
+    proposals.refuse_if_over_points(state, tx.user_id)
   }
 
   correction = Correction { proposal_ids, note: new.note, author: tx.user_id, proposed_at: tx.now }
@@ -106,6 +123,8 @@ fn submit(edit state: State, edit tx: Tx, new: NewCorrection) -> (Text, Correcti
 data Draft { place: Int, sheet: SheetId, body: NewProposal }
 
 fn drafts_of(state: State, new: NewCorrection) -> List<Draft> {
+  claim if succeeds { 1 <= result.size <= 200 }
+
   if not (1 <= new.parts.size <= max_parts) { fail wrong_part_count() }
 
   var drafts = List<Draft>()
@@ -129,6 +148,8 @@ fn drafts_of(state: State, new: NewCorrection) -> List<Draft> {
 
 // Returns a draft for each piece of a part that was sent without a sheet.
 fn cut_up(state: State, place: Int, body: NewProposal) -> List<Draft> {
+  claim if succeeds { result.size >= 1 }
+
   if body.target() is none and body.drawing is some(whole) and whole.geometry is :line(line) {
     layout = state.required_grid()
     pieces = cutting.cut(layout, line, max_parts) catch e {
@@ -184,6 +205,8 @@ fn lock_sheets(caller: SignedIn<Text>, request: Request, id: Str) -> Response {
 }
 
 fn merge(caller: SignedIn<Text>, request: Request, id: Str) -> Response {
+  claim before State.decide_correction(_, _, decided, is_merged, _) { decided == id and is_merged }
+
   database.write(request, caller, (state, tx) => {
     merged = state.decide_correction(tx, id, is_merged: true, reason: "")
     http.json_of(200, view_of(state, id, merged))
@@ -191,6 +214,10 @@ fn merge(caller: SignedIn<Text>, request: Request, id: Str) -> Response {
 }
 
 fn reject(caller: SignedIn<Text>, request: Request, id: Str, sent: Rejection) -> Response {
+  claim before State.decide_correction(_, _, decided, is_merged, reason) {
+    decided == id and not is_merged and reason == sent.reason
+  }
+
   database.write(request, caller, (state, tx) => {
     rejected = state.decide_correction(tx, id, is_merged: false, reason: sent.reason)
     http.json_of(200, view_of(state, id, rejected))

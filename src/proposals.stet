@@ -212,14 +212,17 @@ pub fn submit(
   state.proposals.insert(id, proposal)
 
   // The total now includes this proposal, which isn't saved if the change fails.
-  if new.drawing is not none and state.pending_points(proposal.author) > max_pending_points {
+  if new.drawing is not none { refuse_if_over_points(state, proposal.author) }
+  (id, proposal)
+}
+
+pub fn refuse_if_over_points(state: State, surveyor: Str) {
+  if state.pending_points(surveyor) > max_pending_points {
     fail error.conflict(
       "your pending proposals may hold {max_pending_points} points in all",
       code: "queue_full",
     )
   }
-
-  (id, proposal)
 }
 
 spec fn is_as_sent(saved: Proposal, new: NewProposal) -> Bool {

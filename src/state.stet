@@ -176,6 +176,10 @@ pub fn State.has_stale_part(self, correction: Correction) -> Bool {
 
 // Returns the sheets that its parts are on, once each, by column and then row.
 pub fn State.sheets_of(self, correction: Correction) -> List<SheetId> {
+  claim every sheet: SheetId {
+    result.has(sheet) == any id in correction.proposal_ids { @proposals.row(id)?.sheet == sheet }
+  }
+
   var sheets = correction.proposal_ids.map(id => @read_part(id, proposal => proposal.sheet))
   sheets.sort()
   sheets.dedup()
@@ -218,14 +222,19 @@ pub fn State.decide(edit self, tx: Tx, id: Str, is_merged: Bool, take reason: Re
 }
 
 spec fn State.may_decide(self, tx: Tx, id: Text, is_merged: Bool) -> Bool {
-  proposal = @proposals.row(id) else return false
-  lock = @locks.row(proposal.sheet) else return false
-  version = @features.row((proposal.sheet, proposal.feature_id))?.version else 0
-  tx.role == Role.editor.level
-    and lock.holder == tx.user_id
-    and tx.now < lock.expires_at
+  @proposals.row(id) is some(proposal)
+    and tx.role == Role.editor.level
     and proposal.decision is none
     and proposal.correction_id is none
+    and @is_ready(tx, proposal, is_merged)
+}
+
+// Whether the user of `tx` holds the proposal's sheet and, for a merge, its base is still current.
+spec fn State.is_ready(self, tx: Tx, proposal: Proposal, is_merged: Bool) -> Bool {
+  lock = @locks.row(proposal.sheet) else return false
+  version = @features.row((proposal.sheet, proposal.feature_id))?.version else 0
+  lock.holder == tx.user_id
+    and tx.now < lock.expires_at
     and (not is_merged or proposal.base_version == version)
 }
 
@@ -249,6 +258,13 @@ pub fn State.decide_correction(
   is_merged: Bool,
   reason: Remark,
 ) -> Correction {
+  claim succeeds == (old self).may_decide_correction(tx, id, is_merged)
+  claim if succeeds {
+    @corrections.row(id) == result
+      and result.decision == Decision { is_merged, editor: tx.user_id, decided_at: tx.now, reason }
+      and @corrections.differs_only_at(old @corrections, id)
+  }
+
   access.permit(tx.role, :editor)
   var correction = @pending_correction(id)
   for sheet in @sheets_of(correction) {
@@ -257,6 +273,12 @@ pub fn State.decide_correction(
         "you don't hold the lock on sheet {sheet.column}-{sheet.row}",
         code: "lock_not_held",
       )
+    }
+  }
+
+  prove every part_id in correction.proposal_ids {
+    if @proposals.row(part_id) is some(proposal) {
+      @current_lock(proposal.sheet, tx.now)?.holder == tx.user_id
     }
   }
 
@@ -269,8 +291,20 @@ pub fn State.decide_correction(
   }
 
   decision = Decision { is_merged, editor: tx.user_id, decided_at: tx.now, reason }
-  for part_id in correction.proposal_ids {
+  for done, part_id in correction.proposal_ids {
+    invariant @has_decided(old self, id, correction.proposal_ids[..done], decision)
+    invariant if is_merged { @has_merged(old self, correction.proposal_ids[..done]) }
+    invariant if is_merged {
+      @is_one_merge_after(old self)
+    } else {
+      identical(@features, old @features) and identical(@history, old @history)
+    }
+
     var proposal = @proposals.get(part_id) else panic("a correction's parts are never removed")
+    if proposal.decision is not none or proposal.correction_id != id {
+      panic("a pending correction's parts are its own, and pending")
+    }
+
     if is_merged { @put_on_map(part_id, proposal) }
     proposal.decision = decision
     @proposals.put(part_id, proposal)
@@ -279,6 +313,15 @@ pub fn State.decide_correction(
   correction.decision = decision
   @corrections.put(id, correction)
   correction
+}
+
+spec fn State.may_decide_correction(self, tx: Tx, id: Text, is_merged: Bool) -> Bool {
+  @corrections.row(id) is some(correction)
+    and tx.role == Role.editor.level
+    and correction.decision is none
+    and every part_id in correction.proposal_ids {
+      @proposals.row(part_id) is some(proposal) and @is_ready(tx, proposal, is_merged)
+    }
 }
 
 pub fn State.close_edition(edit self, tx: Tx, cleared: Clearance, take title: Title) -> Edition {
