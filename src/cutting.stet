@@ -26,10 +26,15 @@ pub fn cut(layout: Grid, line: Line, max_pieces: Size) -> List<Piece> {
   spec var last_cut = start
   while start.index < line.size - 1 {
     invariant is_place(line, start) and is_place(line, last_cut)
+
+    // Dropped pieces don't move the rounded start, so a run on the last piece's sheet would end at
+    // the same point, and be dropped too.
     invariant last_cut.index == start.index and last_cut.point_on(line) == start.point_on(line)
+
+    // The pieces so far are right for the line up to `start`.
     invariant stay_on_sheets(layout, pieces)
-    invariant join_up(pieces)
-    invariant appear_in_order(line[1..start.index + 1], later_points(pieces))
+      and join_up(pieces)
+      and appear_in_order(line[1..start.index + 1], later_points(pieces))
     invariant if pieces.last() is some(last) {
       pieces[0].points.first() == line.first()
         and last.points.last() == start.point_on(line)
@@ -127,8 +132,6 @@ fn longest_run(layout: Grid, line: Line, start: Place) -> (SheetId, Place) {
     invariant if best is some(found) { is_run(layout, line, found, start, furthest) }
 
     for row in rows.0..=rows.1 {
-      invariant if best is some(found) { is_run(layout, line, found, start, furthest) }
-
       sheet = SheetId { column, row }
       end = end_of_run(layout, line, sheet, start)
       if furthest.is_before(end) { (best, furthest) = (sheet, end) }
@@ -168,15 +171,12 @@ fn end_of_run(layout: Grid, line: Line, sheet: SheetId, start: Place) -> Place {
 
   proof cut_is_on_sheet(layout, line, sheet, start)
   for index in start.index..line.size - 1 {
-    invariant every i in start.index + 1..index + 1 { lies_on(layout, sheet, line[i]) }
-
     (from, to) = (line[index], line[index + 1])
     if layout.covers(sheet, to) { continue }
 
     end = Place { index, share: share_inside(layout.bounds(sheet), from, to) }
     spec entry = if index == start.index { start.share } else { Share { done: 0, whole: 1 } }
     proof exit_is_inside(layout.bounds(sheet), from, to, entry, end.share)
-    proof cut_is_on_sheet(layout, line, sheet, end)
     return end
   }
 

@@ -124,11 +124,7 @@ proof fn order_carries_on(sent: [Point], kept: [Point], more: [Point]) {
   require appear_in_order(sent, kept)
   claim appear_in_order(sent + more, kept + more)
 
-  if not more.is_empty() {
-    order_carries_on(sent, kept, more[..more.size - 1])
-    prove (sent + more)[..sent.size + more.size - 1] == sent + more[..more.size - 1]
-    prove (kept + more)[..kept.size + more.size - 1] == kept + more[..more.size - 1]
-  }
+  if not more.is_empty() { order_carries_on(sent, kept, more[..more.size - 1]) }
 }
 
 proof fn piece_keeps_order(line: Line, pieces: [Piece], next: Piece, start: Place, end: Place) {
@@ -138,7 +134,4 @@ proof fn piece_keeps_order(line: Line, pieces: [Piece], next: Piece, start: Plac
 
   passed = line[start.index + 1..end.index + 1]
   order_carries_on(line[1..start.index + 1], later_points(pieces), passed)
-  prove line[1..start.index + 1] + passed == line[1..end.index + 1]
-  prove next.points[1..] == if end.share.done > 0 { passed + [end.point_on(line)] } else { passed }
-  prove later_points(pieces + [next]) == later_points(pieces) + next.points[1..]
 }

@@ -91,14 +91,14 @@ pub type State {
   // Their ids are in the order that they were proposed.
   pub proposals: store.Table<Text, Proposal, store.InMemory, ProposalIndexes> = store.Table(),
 
-  // So are these.
+  // Their ids are in that order too.
   pub corrections: store.Table<Text, Correction, store.InMemory, CorrectionIndexes> = store.Table(),
 
   // The working map, by sheet and feature id.
   pub readonly features: store.Table<(SheetId, Text), Feature> = store.Table(),
 
   // Every version that a feature has had, by sheet, feature id and the merge that made it. Merges
-  // are numbered from 1.
+  // are numbered from 1, and a correction's parts share one.
   pub readonly history: store.Table<(SheetId, Text, Int), Feature> = store.Table(),
   pub readonly merge_count: Size = 0,
 
@@ -276,6 +276,7 @@ pub fn State.decide_correction(
     }
   }
 
+  // The editor holds each part's own sheet, as the rule about proposals asks.
   prove every part_id in correction.proposal_ids {
     if @proposals.row(part_id) is some(proposal) {
       @current_lock(proposal.sheet, tx.now)?.holder == tx.user_id
