@@ -3,8 +3,9 @@
 import json
 import server/scenarios { Reply, TestClient, kill, move_clock, start }
 import ./office {
-  Office, close_edition, lock, merge, propose_addition, propose_change, propose_removal, reject,
-  road, with_office,
+  Office, changing, close_edition, lock, merge, merge_correction, parts_of, propose_addition,
+  propose_change, propose_correction, propose_removal, reject, reject_correction, road, uncut,
+  with_office,
 }
 
 with scenarios
@@ -14,6 +15,7 @@ type Step =
   | add
   | change(u8)
   | remove(u8)
+  | correct(u8)
   | merge(u8)
   | reject(u8)
   | hand_over
@@ -22,7 +24,12 @@ type Step =
   | crash
 
 data Road { id: Text, version: Int, name: Text }
-data Pending { reply: Reply, base: Road?, name: Text? }
+data Edit { base: Road?, name: Text? }
+data Pending { reply: Reply, edits: List<Edit>, is_correction: Bool = false }
+
+fn Pending.new(take reply: Reply, take base: Road?, take name: Text?) -> Pending {
+  Pending { reply, edits: [Edit { base, name }] }
+}
 
 data Model {
   roads: List<Road> = [],
@@ -46,44 +53,57 @@ fn roads_at(client: TestClient, path: Str) -> List<Road> {
 }
 
 fn Model.merge_at(edit self, editor: TestClient, at: Int) {
-  Pending { reply, base, name } = @queue[at]
-  is_current = if base is some(seen) { @roads.has(seen) } else { true }
-  expect merge(editor, reply).status() == if @is_eds and is_current { 200 } else { 409 }
+  Pending { reply, edits, is_correction } = @queue[at]
+  is_current = edits.all(it => if it.base is some(seen) { @roads.has(seen) } else { true })
+  merged = if is_correction { merge_correction(editor, reply) } else { merge(editor, reply) }
+  expect merged.status() == if @is_eds and is_current { 200 } else { 409 }
   if not (@is_eds and is_current) { return }
 
-  id = reply.text_at("feature_id")
-  @roads.retain(kept => kept.id != id)
-  if name is some(new) {
-    @roads.push(Road { id, version: (base?.version else 0) + 1, name: new })
+  proposals: List<Reply> = if is_correction { parts_of(editor, reply) } else { [reply] }
+  for i, Edit { base, name } in edits {
+    id = proposals[i].text_at("feature_id")
+    @roads.retain(kept => kept.id != id)
+    if name is some(new) {
+      @roads.push(Road { id, version: (base?.version else 0) + 1, name: new })
+    }
   }
 
   @roads.sort_by(kept => kept.id)
   _ = @queue.remove(at)
 }
 
+// Proposes a correction that adds a road, and renames some of the others.
+fn Model.correct(edit self, surveyor: TestClient, pick: u8, name: Str) {
+  var parts: List<Text> = [uncut(road(name))], edits: List<Edit> = [Edit { base: none, name }]
+  for base in @roads[Int(pick) % (@roads.size + 1)..] {
+    parts.push(changing("0-0", base.id, base.version, road(name)))
+    edits.push(Edit { base, name })
+  }
+
+  @queue.push(Pending { reply: propose_correction(surveyor, parts), edits, is_correction: true })
+}
+
 fn Model.take_step(edit self, office: Office, step: Step, name: Str) {
   Office { sue, sam, ed, eve } = office
   match step {
-    :add =>
-      @queue.push(Pending { reply: propose_addition(sam, "0-0", road(name)), base: none, name })
+    :add => @queue.push(Pending(propose_addition(sam, "0-0", road(name)), none, name))
     :change(pick) | :remove(pick) => if not @roads.is_empty() {
       base = @roads[Int(pick) % @roads.size]
       @queue.push(
         if step is :change(_) {
-          Pending {
-            reply: propose_change(sam, "0-0", base.id, base.version, road(name)),
-            base,
-            name,
-          }
+          Pending(propose_change(sam, "0-0", base.id, base.version, road(name)), base, name)
         } else {
-          Pending { reply: propose_removal(sam, "0-0", base.id, base.version), base, name: none }
+          Pending(propose_removal(sam, "0-0", base.id, base.version), base, none)
         }
       )
     }
+    :correct(pick) => @correct(sam, pick, name)
     :merge(pick) => if not @queue.is_empty() { @merge_at(ed, Int(pick) % @queue.size) }
     :reject(pick) => if not @queue.is_empty() {
       at = Int(pick) % @queue.size
-      expect reject(ed, @queue[at].reply).status() == if @is_eds { 200 } else { 409 }
+      Pending { reply, is_correction, .. } = @queue[at]
+      rejected = if is_correction { reject_correction(ed, reply) } else { reject(ed, reply) }
+      expect rejected.status() == if @is_eds { 200 } else { 409 }
       if @is_eds { _ = @queue.remove(at) }
     }
     :hand_over => {
@@ -121,6 +141,7 @@ test "the map and every edition agree with the model" (steps: List<Step>) {
       :change(0),
       :change(0),
       :remove(0),
+      :correct(0),
     ]
     var model = Model {}
     for number, step in opening + steps { model.take_step(office, step, "Road {number}") }
