@@ -61,8 +61,8 @@ There are none.
   part that has one.
 - A line that's to be cut may have 10,000 points, like any other, and a negative coordinate in it is
   malformed, so it gets 400 and not 422. Before there's a grid, it gets 409 `no_grid`.
-- A point that's repeated at a cut stays, with its repeats, in the earlier piece. A marked ring that's
-  sent without a sheet gets both marks, even if it's one piece.
+- A point that's repeated at a cut stays, with its repeats, in the earlier piece. A marked ring
+  that's sent without a sheet gets both marks, even if it's one piece.
 - Pieces are separate features once they're merged, and a pending correction doesn't keep other
   proposals from changing its features.
 - Merging doesn't renew a lock, and disabling an editor doesn't release theirs. A disabled

@@ -66,6 +66,30 @@ call $sam GET /editions/1/features
   limit, a proposal gets 409 `queue_full`.
 - **A lock** runs out 30 minutes after it was taken or last renewed.
 
+## Corrections
+
+A correction is a group of proposals, its parts, that are merged or rejected together. This one adds
+a road over four sheets:
+
+```sh
+id=$(call $sam POST /corrections '{"parts":[{"action":"add","drawing":{"type":"road",
+  "geometry":{"line":[{"x":500,"y":400},{"x":2500,"y":1300}]}}}]}' | field id)
+call $ed PUT /corrections/$id/lock
+call $ed POST /corrections/$id/merge
+```
+
+- **A part** is a proposal's body with a `sheet` and no note. It joins the queue with the correction's
+  note and a `correction_id`. Deciding a pending part alone gets 409 `part_of_correction`.
+- **A part that adds a line** may leave out `sheet`, and is then replaced by the line's pieces. A line
+  that leaves the grid gets 422 `off_sheet`.
+- **Each piece** runs on for as far as any one sheet holds the line, and a tie goes to the lower column
+  and then the lower row. Cuts are rounded to whole numbers, with halves going up, and a piece that
+  rounds to one point is dropped. A `first` mark goes on the first piece and a `last` mark on the
+  last, and on a ring either word does both.
+- **After cutting,** there must be 1 to 200 parts, no two about one feature, and they count toward the
+  surveyor's limits. If a part is refused, the message names it, as in `parts[0]`, and nothing is
+  saved.
+
 ## Routes
 
 Send the token from `/login` as `Authorization: Bearer TOKEN`. "Member" means any role.
@@ -87,6 +111,11 @@ Send the token from `/login` as `Authorization: Bearer TOKEN`. "Member" means an
 | `DELETE /sheets/:sheet/lock` | holder, supervisor | Releases or breaks it |
 | `POST /proposals/:id/merge` | holder | Puts it on the map, unless it `is_stale` |
 | `POST /proposals/:id/reject` | holder | `{reason}` |
+| `POST /corrections` | surveyor | `{parts}` and an optional `note`. Gives `{id, note, author, proposed_at, status, is_stale, sheets, proposal_ids}`, which later has a `decision` too |
+| `GET /corrections`, `GET /corrections/:id` | member | Oldest first. Takes `status`, as the queue does |
+| `PUT /corrections/:id/lock` | editor | Takes or renews the locks on all of its sheets, or on none |
+| `POST /corrections/:id/merge` | holder of all its sheets | Merges every part, unless one is stale |
+| `POST /corrections/:id/reject` | holder of all its sheets | `{reason}` rejects every part |
 | `GET /mismatches` | supervisor | `{total, items}`, paged by `skip` and `limit`. Each has a `problem` (`no_partner`, `too_far`, `type_differs` or `name_differs`), and a `candidate` if some line was probably meant as its partner. That line has to end within the tolerance of the edge |
 | `POST /editions` | supervisor | `{title}` closes the next edition |
 | `GET /editions`, `GET /editions/:number` | member | Closed editions, each with its grid and tolerance |
@@ -115,6 +144,9 @@ signed in, and end before the reply is written.
 - The map changes only by merging a proposal, exactly as it was saved, and only if the feature is
   still at the version that it was based on. That was the current version when it was proposed. A
   proposal is decided once.
+- A correction is saved and decided in the same change as all of its parts, and each part has the
+  correction's decision. Parts are proposals, so whoever decides it holds every part's sheet, and no
+  part overwrites newer work. They reach the map in one merge, so an edition has all of it or none.
 - An edition takes the next number, and closes on the current grid and tolerance. No route alters
   its record, or the part of the map's history that it reads.
 - No drawing is accepted that leaves its surveyor's total of pending points over 1,000,000. That
@@ -131,6 +163,11 @@ signed in, and end before the reply is written.
   edition that closed before near ends counted was checked only for ends exactly on an edge.
 - Each feature on a page of an edition is one of those, and is on the sheet that was asked for. That
   the pages together leave none out and repeat none, and keep their order, is only tested.
+- When a line is cut, its pieces run from its first point to its last, and have every sent point in
+  order. Each stays within its sheet, and begins exactly where the last ended, on another sheet.
+  Their drawings keep the type and name. The rest is only tested: that a line within the grid is cut
+  without a panic, where the cuts fall, which marks are kept, that the pieces reach the queue in
+  order, and that the edition's check then finds no mismatch at a cut.
 
 **Proved of the step that does a route's work,** and of what the route passes to it. That the route
 takes that step, and neither refuses nor changes anything else, is only tested.
@@ -138,17 +175,21 @@ takes that step, and neither refuses nor changes anything else, is only tested.
 - Proposing saves the time, and the sheet, feature, base version, drawing and note that were sent,
   with the name trimmed and in NFC, and the same ends marked.
 - Merging or rejecting decides the proposal that was named, in the way that was asked, and records
-  the editor, the time and the reason. The lock's holder is refused only if it's already decided or,
-  for a merge, stale.
+  the editor, the time and the reason. The lock's holder is refused only if it's already decided,
+  part of a correction or, for a merge, stale.
+- The same goes for a correction. An editor who holds all of its sheets is refused only if it's
+  already decided or, for a merge, has a stale part.
 - Closing records the title, the supervisor and the time. A supervisor's close of a cleared map is
   refused only if another edition closed or the grid changed since the check.
 
 Any of those can still fail to be saved, as on a full disk.
 
 **Only tested:** reading requests and writing replies; that a close checks the saved map, and a read
-looks up the edition that was named; that valid proposals, locks and grids are accepted; the other
-lists, and the mismatch report's paging and guesses; that the check stays quick however the lines
-crowd together; that data from before there were marks opens, and its editions give the same bytes
-and page breaks; sign-in and accounts; and surviving crashes, power failures and a full disk. The
-built server has checked 500,000 lines that all end on edges in under two seconds, and as many that
-all stop short in about three, even with a tolerance as wide as a sheet.
+looks up the edition that was named; that valid proposals, corrections, locks and grids are
+accepted; that a correction's parts are the ones that were sent, and locking it takes all of its
+sheets or none; the other lists, and the mismatch report's paging and guesses; that the check stays
+quick however the lines crowd together; that data from before there were marks opens, and its
+editions give the same bytes and page breaks; sign-in and accounts; and surviving crashes, power
+failures and a full disk. The built server has checked 500,000 lines that all end on edges in under
+two seconds, and as many that all stop short in about three, even with a tolerance as wide as a
+sheet.
