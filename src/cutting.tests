@@ -1,4 +1,3 @@
-import arrays
 import random
 import server/store
 import ./matching
@@ -112,10 +111,11 @@ fn Step.is_within(self, box: Bounds) -> Bool {
   box.west * @scale <= @x <= box.east * @scale and box.south * @scale <= @y <= box.north * @scale
 }
 
-fn Step.nearest(self) -> Point {
-  [x, y] = arrays.map([@x, @y], n => n / @scale + if n % @scale * 2 >= @scale { 1 } else { 0 })
-  Point { x, y }
+fn Step.round(self, scaled: Int) -> Int {
+  scaled / @scale + if scaled % @scale * 2 >= @scale { 1 } else { 0 }
 }
+
+fn Step.nearest(self) -> Point { Point { x: @round(@x), y: @round(@y) } }
 
 fn slow_cut(layout: Grid, line: Line) -> List<Piece> {
   steps = steps_of(line)
