@@ -178,6 +178,19 @@ test "when two editors lock a correction together, one gets every sheet" {
   })
 }
 
+test "a correction that's merged and rejected together is decided once" {
+  with_office(Office { sam, ed, .. } => {
+    sent = propose_long_road(sam)
+    expect lock_correction(ed, sent).status() == 200
+    (merged, rejected) = simulate(only: [], () => {
+      tasks.all(() => merge_correction(ed, sent), () => reject_correction(ed, sent))
+    })
+
+    on_map = features_of(sam, sent).count(feature => feature.status() == 200)
+    expect (merged.status(), rejected.status(), on_map) is (200, 409, 4) | (409, 200, 0)
+  })
+}
+
 test "when rival renames race with a close and a read, nothing shows one half done" {
   with_office(office => {
     Office { sue, sam, ed, .. } = office
