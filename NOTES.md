@@ -2,7 +2,12 @@
 
 ## Open questions about the spec
 
-There are none.
+- Should a surveyor be able to withdraw a whole correction? The ticket on withdrawing covers any
+  pending proposal and doesn't mention corrections, but withdrawing a part would break rule 8. So a
+  pending part gets 409 `part_of_correction`, even if it's the only one, and a correction with a slip
+  still needs an editor to reject it.
+- Should withdrawn proposals be limited? They're kept whole and count toward no limit, so a surveyor
+  who proposes and withdraws over and over can fill the server's memory with no editor's help.
 
 ## Rules that must always hold
 
@@ -26,18 +31,21 @@ There are none.
    work.
 10. A cut line keeps every sent point, in order. Each piece stays within its sheet and begins exactly
     where the last ended, so a cut never makes a mismatch, even at a tolerance of 0.
+11. Only its author withdraws a proposal, and only while it's pending.
+12. A withdrawn proposal stays withdrawn, and never reaches the map.
+13. Withdrawing changes no feature, lock or edition.
 
 ## Other rules that a user would notice
 
-- The first proposal fixes the grid, even if it's rejected, and then only the tolerance can change.
-  A grid has at most 10,000 columns and 10,000 rows, and a sheet's side and the tolerance are at
-  most 1,000,000,000.
+- The first proposal fixes the grid, even if it's rejected or withdrawn, and then only the tolerance
+  can change. A grid has at most 10,000 columns and 10,000 rows, and a sheet's side and the
+  tolerance are at most 1,000,000,000.
 - Roles don't overlap, so someone with two jobs needs two accounts. Supervisors are trusted, since
   they can add an account of any role.
 - Two lines may share a partner, so a road may fork at an edge, and a line that's drawn twice isn't
   reported.
 - A proposal that's already stale is refused when it's sent. One that goes stale later stays in the
-  queue until an editor rejects it.
+  queue until an editor rejects it or its author withdraws it.
 - A feature can't move to another sheet or come back once it's removed. It's added anew.
 - A name is saved without the spaces around it, and in Unicode's composed form (NFC). Names agree
   only when they're saved with the same characters, so case or a no-break space makes them differ.
@@ -48,8 +56,8 @@ There are none.
 - A surveyor may have 10,000 proposals pending. A name or a title may have 400 bytes, and a note or
   a reason 2,000.
 - Pending points are counted over all sheets: each point of a line, one for a point feature and none
-  for a removal. A proposal counts until it's merged or rejected, even if it's stale, and a rejected
-  one is still kept whole.
+  for a removal. A proposal counts for as long as it's pending, even if it's stale, and a rejected
+  or withdrawn one is still kept whole.
 - A proposal that's stale or leaves its sheet is refused for that, even if it also has too many
   points for the queue.
 - A surveyor whose saved proposals are already over the limit on points keeps them, and may still
