@@ -10,7 +10,7 @@ import ./drawing { Drawing }
 import ./grid { SheetId }
 import ./paging { Listing, PageSize }
 import ./proposals { Action, DecisionView, NewProposal, Rejection, Version }
-import ./state { Correction, Remark, State, Status, database }
+import ./state { Correction, CorrectionStatus, Remark, State, database }
 
 const max_parts = 200
 
@@ -28,7 +28,7 @@ data CorrectionView is Json {
   note: Text,
   author: Text,
   proposed_at: Moment,
-  status: Status,
+  status: CorrectionStatus,
   is_stale: Bool,  // It's pending, but can only be rejected.
   sheets: List<SheetId>,
   proposal_ids: List<Text>,
@@ -50,7 +50,11 @@ fn view_of(state: State, id: Str, correction: Correction) -> CorrectionView {
   }
 }
 
-data Filter is http.Query { status: Status = :pending, from: Text = "", limit: PageSize = 100 }
+data Filter is http.Query {
+  status: CorrectionStatus = :pending,
+  from: Text = "",
+  limit: PageSize = 100,
+}
 
 fn list(_: SignedIn<Text>, request: Request, filter: Filter) -> Listing<CorrectionView> {
   database.read(request, state => {

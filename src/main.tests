@@ -6,7 +6,7 @@ import server/scenarios { Reply, TestClient, move_clock }
 import ./office {
   Office, accept_correction, adding, changing, close_edition, draw, grid_json, hire, line, lock,
   marked, merge, propose_addition, propose_change, propose_correction, propose_removal, reject,
-  reject_correction, removing, road, signed_in, with_office, with_server,
+  reject_correction, removing, road, signed_in, with_office, with_server, withdraw,
 }
 
 with scenarios
@@ -91,6 +91,7 @@ fn set_up_team(name: Str) -> Customer {
   id = draw(team, "0-0", road(name))
   expect merge(ed, propose_change(sam, "0-0", id, 1, road("{name} renamed"))).status() == 200
   expect reject(ed, propose_removal(sam, "0-0", id, 2)).status() == 200
+  expect withdraw(sam, propose_removal(sam, "0-0", id, 2)).status() == 200
   _ = (propose_removal(sam, "0-0", id, 2), propose_change(sam, "0-0", id, 2, road("{name} again")))
   for drawing in [
     line("stream", name, [(500, 400), (1_000, 400)]),
@@ -119,12 +120,13 @@ fn set_up_team(name: Str) -> Customer {
     refused: [
       (
         sam,
-        "POST PUT DELETE /* except /login /logout /password /sheets/:sheet/proposals /corrections",
+        "POST PUT DELETE /* except /login /logout /password /sheets/:sheet/proposals /corrections"
+          + " /proposals/:id/withdraw",
       ),
       (
         ed,
-        "POST PUT DELETE /* except /login /logout /password /sheets/:sheet/lock /proposals/*"
-          + " /corrections/:id/*",
+        "POST PUT DELETE /* except /login /logout /password /sheets/:sheet/lock /proposals/:id/merge"
+          + " /proposals/:id/reject /corrections/:id/*",
       ),
     ],
   }

@@ -82,6 +82,10 @@ pub fn reject(editor: TestClient, proposal: Reply) -> Reply {
   editor.post("/proposals/{proposal.text_at("id")}/reject", `{"reason":"not on the photo"}`)
 }
 
+pub fn withdraw(surveyor: TestClient, proposal: Reply) -> Reply {
+  surveyor.post("/proposals/{proposal.text_at("id")}/withdraw", "")
+}
+
 pub fn propose_change(
   surveyor: TestClient,
   sheet: Str,

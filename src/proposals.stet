@@ -23,6 +23,7 @@ pub fn add_routes(edit router: http.Router<Text>) {
   router.read("GET /proposals/:id", show)
   router.write("POST /proposals/:id/merge", merge)
   router.write("POST /proposals/:id/reject", reject)
+  router.write("POST /proposals/:id/withdraw", withdraw)
   router.with(large_body, group => group.write("POST /sheets/:sheet/proposals", propose))
 }
 
@@ -55,9 +56,10 @@ data ProposalView {
   author: Text,
   proposed_at: Moment,
   status: Status,
-  is_stale: Bool,  // It's pending, but can only be rejected.
+  is_stale: Bool,  // It's pending, but can't be merged.
   decision: DecisionView?,
   correction_id: Text?,
+  withdrawn_at: Moment?,
 }
 
 ProposalView is Json
@@ -76,9 +78,10 @@ fn view_of(state: State, id: Str, proposal: Proposal) -> ProposalView {
     author,
     proposed_at,
     status: proposal.status(),
-    is_stale: decision is none and state.is_stale(proposal),
+    is_stale: proposal.status() is :pending and state.is_stale(proposal),
     decision,
     correction_id: proposal.correction_id,
+    withdrawn_at: proposal.withdrawn_at,
   }
 }
 
@@ -264,5 +267,12 @@ fn reject(caller: SignedIn<Text>, request: Request, id: Str, sent: Rejection) ->
   database.write(request, caller, (state, tx) => {
     rejected = state.decide(tx, id, is_merged: false, reason: sent.reason)
     http.json_of(200, view_of(state, id, rejected))
+  })
+}
+
+fn withdraw(caller: SignedIn<Text>, request: Request, id: Str) -> Response {
+  database.write(request, caller, (state, tx) => {
+    withdrawn = state.withdraw(tx, id)
+    http.json_of(200, view_of(state, id, withdrawn))
   })
 }

@@ -213,6 +213,18 @@ test "merging frees a proposal's points, and a stale one's count until it's reje
   })
 }
 
+test "withdrawing frees a proposal's points at once" {
+  set_time_limit(120s)
+  with_office(Office { sam, .. } => {
+    nearly_fill_queue(sam)
+    last = propose_addition(sam, "0-0", zigzag(10_000))
+    expect refusal(propose_addition(sam, "0-0", one_point)) == "409 queue_full"
+    expect sam.post("/proposals/{last.text_at("id")}/withdraw", "").status() == 200
+    expect propose_addition(sam, "0-0", zigzag(10_000)).status() == 201
+    expect refusal(propose_addition(sam, "0-0", one_point)) == "409 queue_full"
+  })
+}
+
 test "a surveyor who was already over the limit may still propose removals" {
   (sheet, now) = (SheetId { column: 0, row: 0 }, Moment.epoch())
   var saved = state.with_backlog(1_020_000)

@@ -19,7 +19,7 @@ pub data Lock { holder: Text, expires_at: Moment }
 pub Lock is Json
 
 pub type Remark = Text where it.size <= 2_000
-pub type Status = pending | merged | rejected
+pub type Status = pending | merged | rejected | withdrawn
 
 pub data Decision { is_merged: Bool, editor: Text, decided_at: Moment, reason: Remark = "" }
 
@@ -33,16 +33,26 @@ pub data Proposal {
   proposed_at: Moment,
   decision: Decision? = none,
   correction_id: Text? = none,
+  withdrawn_at: Moment? = none,  // A withdrawn proposal never has a decision.
 }
 
-fn status_of(decision: Decision?) -> Status {
-  match decision {
-    none => :pending
+pub fn Proposal.status(self) -> Status {
+  match @decision {
+    none => if @withdrawn_at is none { :pending } else { :withdrawn }
     some(made) => if made.is_merged { :merged } else { :rejected }
   }
 }
 
-pub fn Proposal.status(self) -> Status { status_of(@decision) }
+// Fails with 409 unless it can be merged, rejected or withdrawn by itself.
+fn Proposal.refuse_unless_pending_alone(self) {
+  if @status() is not :pending {
+    fail error.conflict("this proposal is already {@status()}", code: "already_decided")
+  }
+
+  if @correction_id is not none {
+    fail error.conflict("this proposal is decided with its correction", code: "part_of_correction")
+  }
+}
 
 pub data ProposalIndexes {
   status: store.Index<Text>,
@@ -54,7 +64,7 @@ pub ProposalIndexes is store.Indexes<Text, Proposal> {
   fn add_keys(edit self, _id: Text, proposal: Proposal) {
     @status.add(proposal.status().name)
     @sheet_and_status.add((proposal.sheet, proposal.status().name))
-    if proposal.decision is none {
+    if proposal.status() is :pending {
       @pending_author.add_amount(proposal.author, proposal.drawing?.point_count() else 0)
     }
   }
@@ -69,7 +79,13 @@ pub data Correction {
   decision: Decision? = none,
 }
 
-pub fn Correction.status(self) -> Status { status_of(@decision) }
+// A correction can't be withdrawn.
+pub type CorrectionStatus = pending | merged | rejected
+
+pub fn Correction.status(self) -> CorrectionStatus {
+  made = @decision else return :pending
+  if made.is_merged { :merged } else { :rejected }
+}
 
 pub data CorrectionIndexes { status: store.Index<Text> }
 
@@ -198,14 +214,7 @@ pub fn State.decide(edit self, tx: Tx, id: Str, is_merged: Bool, take reason: Re
 
   access.permit(tx.role, :editor)
   var proposal = error.found(@proposals.get(id))
-  if proposal.decision is not none {
-    fail error.conflict("this proposal is already {proposal.status()}", code: "already_decided")
-  }
-
-  if proposal.correction_id is not none {
-    fail error.conflict("this proposal is decided with its correction", code: "part_of_correction")
-  }
-
+  proposal.refuse_unless_pending_alone()
   if @current_lock(proposal.sheet, tx.now)?.holder != tx.user_id {
     fail error.conflict("you don't hold this sheet's lock", code: "lock_not_held")
   }
@@ -225,6 +234,7 @@ spec fn State.may_decide(self, tx: Tx, id: Text, is_merged: Bool) -> Bool {
   @proposals.row(id) is some(proposal)
     and tx.role == Role.editor.level
     and proposal.decision is none
+    and proposal.withdrawn_at is none
     and proposal.correction_id is none
     and @is_ready(tx, proposal, is_merged)
 }
@@ -236,6 +246,20 @@ spec fn State.is_ready(self, tx: Tx, proposal: Proposal, is_merged: Bool) -> Boo
   lock.holder == tx.user_id
     and tx.now < lock.expires_at
     and (not is_merged or proposal.base_version == version)
+}
+
+// Withdraws a proposal as the user of `tx`, and returns it.
+pub fn State.withdraw(edit self, tx: Tx, id: Str) -> Proposal {
+  access.permit(tx.role, :surveyor)
+  var proposal = error.found(@proposals.get(id))
+  if proposal.author != tx.user_id {
+    fail error.forbidden("only its author can withdraw a proposal", code: "not_author")
+  }
+
+  proposal.refuse_unless_pending_alone()
+  proposal.withdrawn_at = tx.now
+  @proposals.put(id, proposal)
+  proposal
 }
 
 // Saves the feature's next version as part of the latest merge.

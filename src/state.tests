@@ -55,13 +55,14 @@ fn force_correction(edit state: State, id: Str, part_ids: List<Text>) {
 
 // Returns the first rule that the edit breaks. Beforehand, Ed holds the lock for an hour, the one
 // feature is at version 1 and in edition 1, and proposals "fresh" and "stale" are pending. So is
-// the correction "pair", whose parts are "a" and "b".
+// the correction "pair", whose parts are "a" and "b". Sam has withdrawn the proposal "slip".
 fn broken(user: Str, role: Role, make_edit: fn(edit State), elapsed: Duration = 0s) -> Text? {
   var before = State { grid: one_sheet }
   before.locks.put(sheet, Lock { holder: "ed", expires_at: Moment.epoch() + 1h })
   before.proposals.put("first", proposal_on(0))
   before.proposals.put("stale", proposal_on(0))
   before.proposals.put("fresh", proposal_on(1))
+  before.proposals.put("slip", Proposal { ..proposal_on(1), withdrawn_at: Moment.epoch() })
   force_merge(edit before, "ed", "first")
   before.editions.put(1, edition_at(1))
   force_correction(edit before, "pair", ["a", "b"])
@@ -104,13 +105,43 @@ test "the rule about when a lock runs out" {
 }
 
 test "the rule about a proposal's life" {
-  rule = "a surveyor's proposal is decided once, and never rewritten"
+  rule = "a surveyor's proposal is decided or withdrawn once, and never rewritten"
   expect broken("sam", :surveyor, state => state.proposals.put("new", proposal_on(1))) is none
   expect broken("sam", :editor, state => state.proposals.put("new", proposal_on(1))) == rule
   expect broken("sid", :surveyor, state => state.proposals.put("new", proposal_on(1))) == rule
   expect broken("sam", :surveyor, state => state.proposals.put("stale", proposal_on(1))) == rule
   expect broken("ed", :editor, state => state.proposals.put("first", proposal_on(0))) == rule
   expect broken("ed", :editor, state => state.proposals.remove("stale")) == rule
+}
+
+fn force_withdrawal(edit state: State, id: Str) {
+  _ = state.proposals.update(id, proposal => { proposal.withdrawn_at = Moment.epoch() + 1s })
+}
+
+test "the rules about who withdraws what" {
+  expect broken("sam", :surveyor, state => force_withdrawal(edit state, "fresh")) is none
+  expect broken("sam", :surveyor, state => force_withdrawal(edit state, "a"))
+    == "a part is proposed and decided only with its correction"
+
+  rule = "only its author withdraws a proposal"
+  expect broken("sid", :surveyor, state => force_withdrawal(edit state, "fresh")) == rule
+  expect broken("sam", :editor, state => force_withdrawal(edit state, "fresh")) == rule
+}
+
+test "only a pending proposal is withdrawn, and it stays so" {
+  rule = "a surveyor's proposal is decided or withdrawn once, and never rewritten"
+  for id in ["first", "slip"] {
+    expect broken("sam", :surveyor, state => force_withdrawal(edit state, id)) == rule
+  }
+
+  withdrawn = Proposal { ..proposal_on(1), withdrawn_at: Moment.epoch() }
+  for id in ["new", "stale"] {
+    expect broken("sam", :surveyor, state => state.proposals.put(id, withdrawn)) == rule
+  }
+
+  expect broken("sam", :surveyor, state => state.proposals.put("slip", proposal_on(1))) == rule
+  expect broken("ed", :editor, state => force_merge(edit state, "ed", "slip")) == rule
+  expect broken_by_merge(state => force_withdrawal(edit state, "fresh")) == rule
 }
 
 test "the rule about a correction's life" {

@@ -40,7 +40,7 @@ pub State is saved_state.Stored {
     proved require kept_expiry
 
     kept_proposals = tx.keeps_rule(
-      "a surveyor's proposal is decided once, and never rewritten",
+      "a surveyor's proposal is decided or withdrawn once, and never rewritten",
       are_proposals_in_order(before, after, tx),
     )
     proved require kept_proposals
@@ -84,6 +84,12 @@ pub State is saved_state.Stored {
       is_decided_by_holder(before, after, tx),
     )
     proved require kept_holder
+
+    kept_author = tx.keeps_rule(
+      "only its author withdraws a proposal",
+      is_withdrawn_by_author(before, after, tx),
+    )
+    proved require kept_author
 
     kept_merging = tx.keeps_rule(
       "the map changes only by merging a proposal",
@@ -167,9 +173,13 @@ fn do_locks_run_out(before: State, after: State, tx: Tx) -> Bool {
 
 fn are_proposals_in_order(before: State, after: State, tx: Tx) -> Bool {
   after.proposals.all_changes(before.proposals, (_, was, now) => match (was, now) {
-    (none, some(new)) =>
-      tx.role == Role.surveyor.level and new.author == tx.user_id and new.decision is none
-    (some(pending), some(decided)) => Proposal { ..decided, decision: none } == pending
+    (none, some(new)) => tx.role == Role.surveyor.level
+      and new.author == tx.user_id
+      and new.decision is none
+      and new.withdrawn_at is none
+    (some(pending), some(ended)) => Proposal { ..ended, decision: none, withdrawn_at: none }
+        == pending
+      and (ended.decision is none or ended.withdrawn_at is none)
     (_, none) => false
   })
 }
@@ -205,6 +215,7 @@ fn is_no_part_alone(before: State, after: State) -> Bool {
     after.corrections.get(correction_id) is some(correction)
       and correction.proposal_ids.has(id)
       and correction.decision == proposal.decision
+      and proposal.withdrawn_at is none
   })
 }
 
@@ -243,6 +254,14 @@ fn is_decided_by_holder(before: State, after: State, tx: Tx) -> Bool {
       and decision.editor == tx.user_id
       and lock.holder == tx.user_id
       and tx.now < lock.expires_at
+  })
+}
+
+fn is_withdrawn_by_author(before: State, after: State, tx: Tx) -> Bool {
+  after.proposals.all_changes(before.proposals, (_, _, now) => {
+    proposal = now else return true
+    proposal.withdrawn_at is none
+      or (tx.role == Role.surveyor.level and proposal.author == tx.user_id)
   })
 }
 
