@@ -5,7 +5,7 @@ import server/scenarios { Reply, TestClient, kill, move_clock, start }
 import ./office {
   Office, changing, close_edition, lock, merge, merge_correction, parts_of, propose_addition,
   propose_change, propose_correction, propose_removal, reject, reject_correction, road, uncut,
-  with_office,
+  with_office, withdraw,
 }
 
 with scenarios
@@ -18,6 +18,7 @@ type Step =
   | correct(u8)
   | merge(u8)
   | reject(u8)
+  | withdraw(u8)
   | hand_over
   | abandon
   | close
@@ -34,6 +35,7 @@ fn Pending.new(take reply: Reply, take base: Road?, take name: Text?) -> Pending
 data Model {
   roads: List<Road> = [],
   queue: List<Pending> = [],
+  withdrawn: List<Reply> = [],
   editions: List<List<Road>> = [],
   is_eds: Bool = true,  // Whether Ed holds the lock.
 }
@@ -106,6 +108,16 @@ fn Model.take_step(edit self, office: Office, step: Step, name: Str) {
       expect rejected.status() == if @is_eds { 200 } else { 409 }
       if @is_eds { _ = @queue.remove(at) }
     }
+    :withdraw(pick) => if not @queue.is_empty() {
+      at = Int(pick) % @queue.size
+      Pending { reply, is_correction, .. } = @queue[at]
+      if is_correction {
+        for piece in parts_of(sam, reply) { expect withdraw(sam, piece).status() == 409 }
+      } else {
+        @withdrawn.push(withdraw(sam, reply))
+        _ = @queue.remove(at)
+      }
+    }
     :hand_over => {
       expect sue.delete("/sheets/0-0/lock").status() == 204
       @is_eds = not @is_eds
@@ -146,6 +158,13 @@ test "the map and every edition agree with the model" (steps: List<Step>) {
     var model = Model {}
     for number, step in opening + steps { model.take_step(office, step, "Road {number}") }
 
+    for reply in model.withdrawn {
+      expect merge(office.ed, reply).text_at("error") == "already_decided"
+      expect office.sam.get("/proposals/{reply.text_at("id")}").body == reply.body
+    }
+
+    expect office.sam.get("/proposals?limit=1000").int_at("items.size")
+      == model.queue.sum(pending => pending.edits.size)
     expect roads_at(office.sam, "/sheets/0-0/features") == model.roads
     for i, edition in model.editions {
       expect roads_at(office.sam, "/editions/{i + 1}/features") == edition

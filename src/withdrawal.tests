@@ -1,4 +1,5 @@
 // Withdrawing proposals. What that does to a surveyor's limits is in proposals.tests.
+import tasks
 import time
 import server/scenarios { Reply, TestClient, anonymous, kill, move_clock, start }
 import ./office {
@@ -139,5 +140,33 @@ test "a correction's part can't be withdrawn, even if it's the only one" {
     accept_correction(office, sent)
     expect refusal(withdraw(sam, first)) == "409 already_decided"
     expect sam.get("/sheets/0-0/features").int_at("items.size") == count
+  })
+}
+
+test "when a withdrawal races with a merge, just one of them happens" {
+  with_office(Office { sam, ed, .. } => {
+    sent = propose_road(sam)
+    expect lock(ed, "0-0").status() == 200
+    (withdrawn, merged) = simulate(only: [], () => {
+      tasks.all(() => withdraw(sam, sent).status(), () => merge(ed, sent).status())
+    })
+
+    on_map = sam.get("/sheets/0-0/features").int_at("items.size")
+    expect (withdrawn, merged, on_map) is (200, 409, 0) | (409, 200, 1)
+    expect reread(sam, sent).text_at("status") == if merged == 200 { "merged" } else { "withdrawn" }
+  })
+}
+
+test "whatever fails, an acknowledged withdrawal is kept, and a retry gets the same reply" {
+  set_time_limit(120s)
+  with_office(Office { sam, .. } => {
+    (sent, keyed) = (propose_road(sam), sam.with_header("idempotency-key", "withdraw"))
+    first = simulate(() => withdraw(keyed, sent))
+    if first.end is :status(200) { expect reread(sam, sent).body == first.body }
+
+    retried = withdraw(keyed, sent)
+    expect retried.status() == 200
+    if first.end is :status(200) { expect retried.body == first.body }
+    expect sam.get("/proposals?status=withdrawn").json_at("items") == "[{retried.body}]"
   })
 }

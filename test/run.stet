@@ -77,6 +77,10 @@ fn merge_all(editor: web.Client, ids: [Text]) {
   _ = tasks.map(ids, max_tasks: 64, id => editor.post("/proposals/{id}/merge", :empty))
 }
 
+fn withdraw_all(surveyor: web.Client, ids: [Text]) {
+  _ = tasks.map(ids, max_tasks: 64, id => surveyor.post("/proposals/{id}/withdraw", :empty))
+}
+
 fn set_grid(supervisor: web.Client) {
   layout = json.object()
     .put("columns", columns)
@@ -93,12 +97,11 @@ fn is_queue_full(surveyor: web.Client) -> Bool {
   surveyor.send("/sheets/0-0/proposals", request).status() == 409
 }
 
-fn draw_streams(surveyor: web.Client, editor: web.Client, count: Int) {
-  for first in 0..count by max_pending {
-    ids = tasks.map_index(max_pending, max_tasks: 64, i => propose_stream(surveyor, first + i))
-    if not is_queue_full(surveyor) { panic("the queue took too many proposals") }
-    merge_all(editor, ids)
-  }
+// Proposes as many streams as an empty queue takes, and returns their ids.
+fn fill_queue(surveyor: web.Client, first: Int) -> List<Text> {
+  ids = tasks.map_index(max_pending, max_tasks: 64, i => propose_stream(surveyor, first + i))
+  if not is_queue_full(surveyor) { panic("the queue took too many proposals") }
+  ids
 }
 
 // Ten lines run across the whole grid. They nearly fill a body, and are cut into 200 pieces.
@@ -131,10 +134,12 @@ fn main() {
     _ = editor.request("/sheets/{column}-0/lock", web.Request { method: "PUT" })
   }
 
-  draw_streams(surveyor, editor, lines)
+  withdraw_all(surveyor, fill_queue(surveyor, 0))
+  for first in 0..lines by max_pending { merge_all(editor, fill_queue(surveyor, first)) }
   merge_largest_correction(surveyor, editor)
   longest = List.filled_by(longest_line, i => Point { x: 500_000 + i, y: 500_000 + i % 2 })
   merge_all(editor, [propose(surveyor, 0, longest)])
+  withdraw_all(surveyor, [propose(surveyor, 0, longest)])
   for _ in 0..max_pending_points by longest_line { _ = propose(surveyor, 0, copy longest) }
 
   began = Clock.monotonic()
