@@ -98,7 +98,7 @@ fn submit(edit state: State, edit tx: Tx, new: NewCorrection) -> (Text, Correcti
     invariant every i in 0..done {
       state.proposals.row(proposal_ids[i]) is some(saved)
         and saved.correction_id == id
-        and saved.decision is none
+        and saved.status() is :pending
         and (saved.drawing is none) == (drafts[i].body.drawing is none)
     }
 

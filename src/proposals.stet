@@ -271,6 +271,8 @@ fn reject(caller: SignedIn<Text>, request: Request, id: Str, sent: Rejection) ->
 }
 
 fn withdraw(caller: SignedIn<Text>, request: Request, id: Str) -> Response {
+  claim before State.withdraw(_, _, named) { named == id }
+
   database.write(request, caller, (state, tx) => {
     withdrawn = state.withdraw(tx, id)
     http.json_of(200, view_of(state, id, withdrawn))

@@ -250,6 +250,14 @@ spec fn State.is_ready(self, tx: Tx, proposal: Proposal, is_merged: Bool) -> Boo
 
 // Withdraws a proposal as the user of `tx`, and returns it.
 pub fn State.withdraw(edit self, tx: Tx, id: Str) -> Proposal {
+  claim succeeds == (old self).may_withdraw(tx, id)
+  claim if succeeds {
+    (old @proposals).row(id) is some(was)
+      and result == Proposal { ..was, withdrawn_at: tx.now }
+      and @proposals.row(id) == result
+      and @proposals.differs_only_at(old @proposals, id)
+  }
+
   access.permit(tx.role, :surveyor)
   var proposal = error.found(@proposals.get(id))
   if proposal.author != tx.user_id {
@@ -260,6 +268,15 @@ pub fn State.withdraw(edit self, tx: Tx, id: Str) -> Proposal {
   proposal.withdrawn_at = tx.now
   @proposals.put(id, proposal)
   proposal
+}
+
+spec fn State.may_withdraw(self, tx: Tx, id: Text) -> Bool {
+  @proposals.row(id) is some(proposal)
+    and tx.role == Role.surveyor.level
+    and proposal.author == tx.user_id
+    and proposal.decision is none
+    and proposal.withdrawn_at is none
+    and proposal.correction_id is none
 }
 
 // Saves the feature's next version as part of the latest merge.
@@ -326,7 +343,7 @@ pub fn State.decide_correction(
     }
 
     var proposal = @proposals.get(part_id) else panic("a correction's parts are never removed")
-    if proposal.decision is not none or proposal.correction_id != id {
+    if proposal.status() is not :pending or proposal.correction_id != id {
       panic("a pending correction's parts are its own, and pending")
     }
 

@@ -144,6 +144,20 @@ test "only a pending proposal is withdrawn, and it stays so" {
   expect broken_by_merge(state => force_withdrawal(edit state, "fresh")) == rule
 }
 
+test "the rule that withdrawing changes nothing else" {
+  target = each("feature", "lock", "edition")
+  verdict = broken("sam", :surveyor, elapsed: 2h, make_edit: state => {
+    force_withdrawal(edit state, "fresh")
+    match target {
+      "feature" => state.features.remove((sheet, "f"))
+      "lock" => state.locks.remove(sheet)
+      else => state.editions.remove(1)
+    }
+  })
+
+  expect verdict == "withdrawing changes no feature, lock or edition"
+}
+
 test "the rule about a correction's life" {
   rule = "a surveyor's correction is decided once, and never rewritten"
   expect broken("sam", :surveyor, state => force_correction(edit state, "new", ["c"])) is none

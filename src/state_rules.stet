@@ -91,6 +91,12 @@ pub State is saved_state.Stored {
     )
     proved require kept_author
 
+    kept_rest = tx.keeps_rule(
+      "withdrawing changes no feature, lock or edition",
+      is_withdrawal_alone(before, after),
+    )
+    proved require kept_rest
+
     kept_merging = tx.keeps_rule(
       "the map changes only by merging a proposal",
       is_map_changed_by_merging(before, after),
@@ -263,6 +269,13 @@ fn is_withdrawn_by_author(before: State, after: State, tx: Tx) -> Bool {
     proposal.withdrawn_at is none
       or (tx.role == Role.surveyor.level and proposal.author == tx.user_id)
   })
+}
+
+fn is_withdrawal_alone(before: State, after: State) -> Bool {
+  after.proposals.all_changes(before.proposals, (_, _, now) => now?.withdrawn_at is none)
+    or (after.features.all_changes(before.features, (_, _, _) => false)
+      and after.locks.all_changes(before.locks, (_, _, _) => false)
+      and after.editions.all_changes(before.editions, (_, _, _) => false))
 }
 
 fn is_map_changed_by_merging(before: State, after: State) -> Bool {

@@ -7,6 +7,7 @@ type HistoryKey = (SheetId, Text, Int)
 pub spec fn State.is_valid(self) -> Bool {
   @proposals_stay_on_sheets()
     and @map_was_proposed()
+    and @history_was_merged()
     and @history_ends_in_map()
     and @editions_are_past()
     and @corrections_are_whole()
@@ -29,6 +30,24 @@ spec fn State.map_was_proposed(self) -> Bool {
         and proposal.sheet == key.0
         and proposal.drawing == feature.drawing
     }
+  }
+}
+
+// No version that a feature has ever had came from a proposal that's withdrawn, or still could be.
+spec fn State.history_was_merged(self) -> Bool {
+  every key: HistoryKey {
+    if @history.row(key) is some(feature) {
+      @proposals.row(feature.proposal_id) is some(proposal)
+        and proposal.decision?.is_merged == true
+        and proposal.withdrawn_at is none
+    }
+  }
+}
+
+pub proof fn map_has_nothing_withdrawn(state: State, sheet: SheetId, id: Text) {
+  require state.is_valid()
+  claim if state.features.row((sheet, id)) is some(feature) {
+    state.proposals.row(feature.proposal_id) is some(proposal) and proposal.withdrawn_at is none
   }
 }
 
@@ -73,6 +92,7 @@ spec fn State.editions_are_past(self) -> Bool {
 }
 
 // A correction's parts are just the proposals that name it, and each has the correction's decision.
+// None of them is withdrawn.
 spec fn State.corrections_are_whole(self) -> Bool {
   (every id: Text {
     if @corrections.row(id) is some(correction) {
@@ -84,6 +104,7 @@ spec fn State.corrections_are_whole(self) -> Bool {
         @corrections.row(id) is some(correction)
           and correction.proposal_ids.has(part_id)
           and correction.decision == proposal.decision
+          and proposal.withdrawn_at is none
       }
     }
 }
@@ -138,7 +159,7 @@ spec fn State.has_decided(
   every part_id: Text {
     if part_ids.has(part_id) {
       earlier.proposals.row(part_id) is some(was)
-        and was.decision is none
+        and was.status() is :pending
         and was.correction_id == id
         and @proposals.row(part_id) == Proposal { ..was, decision }
     } else {
