@@ -66,6 +66,19 @@ call $sam GET /editions/1/features
   limit, a proposal gets 409 `queue_full`.
 - **A lock** runs out 30 minutes after it was taken or last renewed.
 
+## Withdrawing
+
+A surveyor takes back a pending proposal of their own with `POST /proposals/:id/withdraw`, which has
+no body. It works whoever holds the sheet, and even if the proposal is stale.
+
+- **The reply** is the proposal, with `status` `withdrawn`, the time in `withdrawn_at`, and no
+  `decision`. It can still be read, but leaves the pending queue and stops counting toward the
+  surveyor's limits.
+- **The refusals** are, in this order: 403 `wrong_role`, 404, 403 `not_author`, 409 `already_decided`
+  unless it's pending, and 409 `part_of_correction`. Neither a correction nor its parts can be
+  withdrawn.
+- **Merging or rejecting** a withdrawn proposal gets 409 `already_decided`.
+
 ## Corrections
 
 A correction is a group of proposals, its parts, that are merged or rejected together. This one adds
@@ -106,13 +119,14 @@ Send the token from `/login` as `Authorization: Bearer TOKEN`. "Member" means an
 | `GET /grid`, `GET /sheets/:sheet` | member | The grid, or a sheet's bounds and lock |
 | `GET /sheets/:sheet/features`, `…/features/:id` | member | The working map, with each feature's `version` |
 | `POST /sheets/:sheet/proposals` | surveyor | `{action: "add", drawing}`, `{action: "change", feature_id, base_version, drawing}` or `{action: "remove", feature_id, base_version}`, and an optional `note` |
-| `GET /proposals`, `GET /proposals/:id` | member | The queue, oldest first. Takes `sheet`, and `status`: `pending` (the default), `merged` or `rejected` |
+| `GET /proposals`, `GET /proposals/:id` | member | The queue, oldest first. Takes `sheet`, and `status`: `pending` (the default), `merged`, `rejected` or `withdrawn` |
+| `POST /proposals/:id/withdraw` | its author | Takes back a pending proposal |
 | `PUT /sheets/:sheet/lock` | editor | Takes or renews the lock |
 | `DELETE /sheets/:sheet/lock` | holder, supervisor | Releases or breaks it |
 | `POST /proposals/:id/merge` | holder | Puts it on the map, unless it `is_stale` |
 | `POST /proposals/:id/reject` | holder | `{reason}` |
 | `POST /corrections` | surveyor | `{parts}` and an optional `note`. Gives `{id, note, author, proposed_at, status, is_stale, sheets, proposal_ids}`, which later has a `decision` too |
-| `GET /corrections`, `GET /corrections/:id` | member | Oldest first. Takes `status`, as the queue does |
+| `GET /corrections`, `GET /corrections/:id` | member | Oldest first. Takes `status`: `pending` (the default), `merged` or `rejected` |
 | `PUT /corrections/:id/lock` | editor | Takes or renews the locks on all of its sheets, or on none |
 | `POST /corrections/:id/merge` | holder of all its sheets | Merges every part, unless one is stale |
 | `POST /corrections/:id/reject` | holder of all its sheets | `{reason}` rejects every part |
@@ -144,6 +158,9 @@ signed in, and end before the reply is written.
 - The map changes only by merging a proposal, exactly as it was saved, and only if the feature is
   still at the version that it was based on. That was the current version when it was proposed. A
   proposal is decided once.
+- Only its author withdraws a proposal, and only if it's pending and isn't part of a correction. It
+  then never changes again, and never reaches the map. Withdrawing changes no feature, lock or
+  edition.
 - A correction is saved and decided in the same change as all of its parts, and each part has the
   correction's decision. Parts are proposals, so whoever decides it holds every part's sheet, and no
   part overwrites newer work. They reach the map in one merge, so an edition has all of it or none.
@@ -176,9 +193,11 @@ takes that step, and neither refuses nor changes anything else, is only tested.
   with the name trimmed and in NFC, and the same ends marked.
 - Merging or rejecting decides the proposal that was named, in the way that was asked, and records
   the editor, the time and the reason. The lock's holder is refused only if it's already decided,
-  part of a correction or, for a merge, stale.
+  withdrawn, part of a correction or, for a merge, stale.
 - The same goes for a correction. An editor who holds all of its sheets is refused only if it's
   already decided or, for a merge, has a stale part.
+- Withdrawing records the time on the proposal that was named, and leaves its other fields and all
+  other proposals alone. Its author is refused only if it isn't pending, or is part of a correction.
 - Closing records the title, the supervisor and the time. A supervisor's close of a cleared map is
   refused only if another edition closed or the grid changed since the check.
 
@@ -187,9 +206,9 @@ Any of those can still fail to be saved, as on a full disk.
 **Only tested:** reading requests and writing replies; that a close checks the saved map, and a read
 looks up the edition that was named; that valid proposals, corrections, locks and grids are
 accepted; that a correction's parts are the ones that were sent, and locking it takes all of its
-sheets or none; the other lists, and the mismatch report's paging and guesses; that the check stays
-quick however the lines crowd together; that data from before there were marks opens, and its
-editions give the same bytes and page breaks; sign-in and accounts; and surviving crashes, power
-failures and a full disk. The built server has checked 500,000 lines that all end on edges in under
-two seconds, and as many that all stop short in about three, even with a tolerance as wide as a
-sheet.
+sheets or none; that withdrawing frees room under a surveyor's limits; the other lists, and the
+mismatch report's paging and guesses; that the check stays quick however the lines crowd together;
+that data from before there were marks opens, and its editions give the same bytes and page breaks;
+sign-in and accounts; and surviving crashes, power failures and a full disk. The built server has
+checked 500,000 lines that all end on edges in under two seconds, and as many that all stop short in
+about three, even with a tolerance as wide as a sheet.
