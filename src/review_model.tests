@@ -54,6 +54,16 @@ fn roads_at(client: TestClient, path: Str) -> List<Road> {
   roads
 }
 
+fn queue_size(client: TestClient) -> Int {
+  var size = 0, from = ""
+  loop {
+    page = client.get("/proposals?limit=1000&from={from}")
+    size += page.int_at("items.size")
+    if page.json_at("next") == "null" { return size }
+    from = page.text_at("next")
+  }
+}
+
 fn Model.merge_at(edit self, editor: TestClient, at: Int) {
   Pending { reply, edits, is_correction } = @queue[at]
   is_current = edits.all(it => if it.base is some(seen) { @roads.has(seen) } else { true })
@@ -163,8 +173,7 @@ test "the map and every edition agree with the model" (steps: List<Step>) {
       expect office.sam.get("/proposals/{reply.text_at("id")}").body == reply.body
     }
 
-    expect office.sam.get("/proposals?limit=1000").int_at("items.size")
-      == model.queue.sum(pending => pending.edits.size)
+    expect queue_size(office.sam) == model.queue.sum(pending => pending.edits.size)
     expect roads_at(office.sam, "/sheets/0-0/features") == model.roads
     for i, edition in model.editions {
       expect roads_at(office.sam, "/editions/{i + 1}/features") == edition
