@@ -147,7 +147,9 @@ with an `Idempotency-Key` header. A key lasts a day, and a member may use 100,00
 
 The proofs take the storage library on trust, including that it runs the rules on every change and
 that a read sees data that really was saved. They begin once a request has been read and its caller
-signed in, and end before the reply is written.
+signed in, and end before the reply is written. They don't say that a request finishes: it can still
+panic, run out of memory or time, or fail to be saved, as on a full disk. So a very large map may
+not close even though it has no mismatches.
 
 **Proved for every route, and also checked on every write** (src/state_rules.stet):
 
@@ -161,9 +163,9 @@ signed in, and end before the reply is written.
 - Only its author withdraws a proposal, and only if it's pending and isn't part of a correction. It
   then never changes again, and never reaches the map. Withdrawing changes no feature, lock or
   edition.
-- A correction is saved and decided in the same change as all of its parts, and each part has the
-  correction's decision. Parts are proposals, so whoever decides it holds every part's sheet, and no
-  part overwrites newer work. They reach the map in one merge, so an edition has all of it or none.
+- A correction's parts are saved together, and later all merged or all rejected together. Whoever
+  decides it holds every part's sheet, and no part overwrites newer work. The parts reach the map at
+  the same moment, so no edition closes with only some of them merged.
 - An edition takes the next number, and closes on the current grid and tolerance. No route alters
   its record, or the part of the map's history that it reads.
 - No drawing is accepted that leaves its surveyor's total of pending points over 1,000,000. That
@@ -172,19 +174,19 @@ signed in, and end before the reply is written.
 **Proved, and not checked as the server runs:**
 
 - The check before an edition finds exactly the crossings that lack a partner, each once, whether
-  they're on an edge or near one, and never a marked end. It clears a map if and only if there are
-  none. An edition can only be made from a check that passed.
+  they're on an edge or near one, and never a marked end. Several lines may share one partner. The
+  check clears a map if and only if it finds none, and an edition can only be made from a cleared map.
 - An edition has exactly the features of the map that was cleared, in one version each, whatever is
   merged later. So nothing in it leaves its sheet, and each crossing in it has its partner in it.
   This is about data that only this server's routes have written (src/editions_spec.stet). An
   edition that closed before near ends counted was checked only for ends exactly on an edge.
-- Each feature on a page of an edition is one of those, and is on the sheet that was asked for. That
-  the pages together leave none out and repeat none, and keep their order, is only tested.
+- Each feature on a page of an edition belongs to that edition, and is on the sheet that was asked
+  for. That the pages together leave none out, repeat none and keep their order is only tested.
 - When a line is cut, its pieces run from its first point to its last, and have every sent point in
   order. Each stays within its sheet, and begins exactly where the last ended, on another sheet.
-  Their drawings keep the type and name. The rest is only tested: that a line within the grid is cut
-  without a panic, where the cuts fall, which marks are kept, that the pieces reach the queue in
-  order, and that the edition's check then finds no mismatch at a cut.
+  Their drawings keep the type and name. The rest is only tested: that a line within the grid can
+  be cut at all, where the cuts fall, which marks are kept, that the pieces reach the queue unchanged
+  and in order, and that the edition's check then finds no mismatch at a cut.
 
 **Proved of the step that does a route's work,** and of what the route passes to it. That the route
 takes that step, and neither refuses nor changes anything else, is only tested.
@@ -192,16 +194,14 @@ takes that step, and neither refuses nor changes anything else, is only tested.
 - Proposing saves the time, and the sheet, feature, base version, drawing and note that were sent,
   with the name trimmed and in NFC, and the same ends marked.
 - Merging or rejecting decides the proposal that was named, in the way that was asked, and records
-  the editor, the time and the reason. The lock's holder is refused only if it's already decided,
-  withdrawn, part of a correction or, for a merge, stale.
+  the editor, the time and the reason. The lock's holder is refused only if the proposal is already
+  decided, withdrawn, part of a correction or, for a merge, stale.
 - The same goes for a correction. An editor who holds all of its sheets is refused only if it's
   already decided or, for a merge, has a stale part.
 - Withdrawing records the time on the proposal that was named, and leaves its other fields and all
   other proposals alone. Its author is refused only if it isn't pending, or is part of a correction.
 - Closing records the title, the supervisor and the time. A supervisor's close of a cleared map is
   refused only if another edition closed or the grid changed since the check.
-
-Any of those can still fail to be saved, as on a full disk.
 
 **Only tested:** reading requests and writing replies; that a close checks the saved map, and a read
 looks up the edition that was named; that valid proposals, corrections, locks and grids are
