@@ -62,3 +62,76 @@ These are all named in README.md or NOTES.md, and each was tried.
   400-byte names.
 
 Waiting for a lock to run out, and a full disk, weren't tried.
+
+## 2027-01-07, second review, at a3f5c7e
+
+The code is the same as above. No separate bug was found, but the one above is wider than it says.
+
+### Bug: within the memory advice, a map with many mismatches can't have them listed
+
+This needs neither long names nor a wide tolerance, and a fix that's tried only on the maps above
+could miss it.
+
+**Input.** Load 300,000 lines as above, but with both ends at `y` = 10,000,010 + 10`n` + `c`, so that
+each half misses the next by 1. Restart with `STET_MEMORY=700M`, where the idle server takes 198 MiB.
+At a tolerance of 5 the edition closes. Set the tolerance to 0, and send `POST /editions` and
+`GET /mismatches?limit=1`.
+
+**The right answer** is 409 `mismatches`, and a report whose `total` is 400,000, which is what it gives
+with 900M. The data is under a third of the memory, and SPEC.md says that a supervisor can ask which
+mismatches stand in the way.
+
+**What it did.** The close got 500 `unsure` ("it may have been done"), and the report got 507
+`over_memory`, so the supervisor can't see even one mismatch.
+
+Two checks at once do the same on a map with no mismatch. With 600,000 of the first review's lines, a
+tolerance of 5 and 1200M (373 MiB idle), a close worked alone, but got 500 `unsure` beside one report.
+With up to eight at once the server stayed up, and others could still propose and lock.
+
+### For the owner to decide
+
+These are besides the four above, and each was tried.
+
+1. **If the data file is cut short after a crash, editions are lost and their numbers used again.**
+   After 30 editions and a kill, `state.1` was cut to half of its contents. The server started with
+   11 editions, logged only that it was removing 135 bytes, and gave the next edition number 12.
+   The first review's refusal to start holds only after a clean stop. This is the storage library's
+   way of starting, and it takes outside damage, such as an unfinished copy. README.md doesn't say how
+   to make a backup.
+2. **Half of an outline can go into an edition.** A `lake` on 0-0 through (900,400), (1000,300),
+   (1000,500) and back to (900,400), with nothing on 1-0, is in no report, and the edition closed. The
+   same shape drawn from (1000,300) is reported. That follows from "only ends cross".
+3. **A wrong grid can't be put right.** After one proposal, which was withdrawn, adding a column or
+   changing the sheets' height got 409 `grid_in_use`, though the map was empty. The only way out is a
+   new data folder, which loses the accounts too.
+4. **A correction is limited to 2 MiB, which neither README.md nor NOTES.md says.** A rename has to
+   send each piece's points again. With pieces of 10,000 points and 8-digit coordinates, renaming a
+   road on 7 sheets worked, and on 8 got 413 `too_large`, far inside the limits that README.md gives.
+   It then takes two corrections, which can be half merged.
+5. **Near a corner, reaching the edge is worse than stopping short.** At a tolerance of 5, a road that
+   ends at (1000,798) on 0-0 and goes on from (1002,801) on 1-1 gets `no_partner`, with no candidate.
+   If it ends at (999,798), further from its other half, the edition closes.
+6. **A forgotten password costs a surveyor their name and their proposals.** Once the old account was
+   disabled, its name got 409 `taken`. The new account's withdrawal of an old proposal got 403
+   `not_author`, and an editor then merged it.
+
+### What else was tried, on the built server, with no bug found
+
+- Waiting out locks for the real 30 minutes, with a kill partway. In a stream of merges across the
+  expiry, the last to be accepted was 1 ms before it, and another editor got the lock only after it. A
+  renewed lock held, and a correction with one lapsed lock was neither merged nor rejected.
+- Writes that fail, by a limit on the size of files, which stood in for a full disk. They got 507,
+  nothing was half saved, reads went on, and a retry with the same key worked once there was room.
+- A second server on the same data through a link, a missing data file, and the folder or its files
+  replaced while in use. It refused to start or to write, and lost nothing that it had acknowledged.
+- Twenty kills during merges and closes, 12 of them while the store was rewriting its file.
+- During a long check: a merge, a new tolerance, disabling the supervisor, the same key twice, and
+  SIGTERM. Also 100 readers at once of an edition that has 600,000 later features, which took 4 seconds.
+- An edition of long and short lines kept its bytes and page breaks after removals, and after a restart
+  with other memory and core settings.
+- About 10,000 cut lines with repeated points, on sheets 1 to 3 units wide and at the far corner of the
+  largest grid, and 63 reports. All matched a new, separate model.
+- A member's 21st token and 100,001st key, adding a supervisor at startup, odd member names and
+  passwords, and ambiguous JSON.
+
+A really full disk, a clock that's set back, and waiting out a token or a key weren't tried.
