@@ -2,10 +2,10 @@
 // full queue and a map in which every line crosses an edge. Set LINE_COUNT to try a larger map.
 import exec
 import json { Json }
-import settings
 import tasks
 import unix
 import web
+import ./built_server { hire, log_in, start }
 
 const side = 1_000_000
 const columns = 20
@@ -20,44 +20,11 @@ Drawing is Json { kind as "type" }
 data Addition is Json { action: Text = "add", drawing: Drawing }
 data NewCorrection is Json { parts: List<Addition> }
 
-data Session is Json { token: Text }
 data Proposal is Json { id: Text }
 data Correction is Json { id: Text, proposal_ids: List<Text> }
 data Report is Json { total: Int }
 data Feature is Json { drawing: Drawing }
 data Features is Json { items: List<Feature>, next: Text? }
-
-// Starts the server, and waits until it says that it's ready.
-fn start() -> exec.Child {
-  program = settings.program("PROGRAM") else panic("PROGRAM isn't set")
-  options = exec.Start {
-    output: :pipe,
-    error: :discard,
-    overrides: exec.any_environment(),
-    settings: [
-      exec.EnvVar { name: "SUPERVISOR_NAME", value: "supervisor" },
-      exec.EnvVar { name: "SUPERVISOR_PASSWORD", value: "a long password" },
-    ],
-  }
-
-  :started(server) = exec.start(program, options) else panic("the server didn't start")
-  if Exec.stream(server, :output)?.next() is none { panic("the server didn't start") }
-  server
-}
-
-fn log_in(name: Str) -> web.Client {
-  url = settings.url("URL") else panic("URL isn't set")
-  var api = web.Client { site: web.site(url), timeout: 5m }
-  login = json.object().put("name", name).put("password", "a long password").finish()
-  api.auth = web.bearer_from_secret(copy api.post_json<Session>("/login", login).token, url)
-  api
-}
-
-fn hire(supervisor: web.Client, role: Str) -> web.Client {
-  member = json.object().put("name", role).put("password", "a long password").put("role", role)
-  _ = supervisor.post("/members", :json(member.finish()))
-  log_in(role)
-}
 
 fn propose(surveyor: web.Client, column: Int, take line: List<Point>) -> Text {
   addition = Addition { drawing: Drawing { geometry: Geometry { line } } }
