@@ -1,11 +1,12 @@
 // The report of what stands in the way of an edition.
 import json { Json }
 import server/http { Request, Staff }
+import server/store
 import server/verbs { Verbs }
 import ./grid { Grid, Point, SheetId, Side }
 import ./matching { LineEnd }
 import ./paging { PageSize }
-import ./state { database }
+import ./state { Feature, database }
 
 // The limits for a route that reads the whole map.
 pub const whole_map: http.Options = http.Options { time_limit: 5m, memory: 4 << 30 }
@@ -24,19 +25,22 @@ data Report is Json { total: Int, items: List<Mismatch> }
 data Window is http.Query { skip: Size = 0, limit: PageSize = 100 }
 
 fn list(_: Staff<Text>, request: Request, window: Window) -> Report {
-  database.read(request, state => {
-    layout = state.required_grid()
-    unmatched = matching.unmatched_crossings(layout, state.features)
-    shown = unmatched[min(window.skip, unmatched.size)..].first_items(window.limit)
-    if shown.is_empty() { return Report { total: unmatched.size, items: [] } }
+  database.read(request, state => report_on(state.required_grid(), state.features, window))
+}
 
-    var loose = unmatched.group_by(end => end.sheet)
-    for end in matching.spare_ends(layout, state.features) {
-      loose.get_or_insert(end.sheet, []).push(end)
-    }
+fn report_on(
+  layout: Grid,
+  features: store.Table<(SheetId, Text), Feature>,
+  window: Window,
+) -> Report {
+  unmatched = matching.unmatched_crossings(layout, features)
+  shown = unmatched[min(window.skip, unmatched.size)..].first_items(window.limit)
+  if shown.is_empty() { return Report { total: unmatched.size, items: [] } }
 
-    Report { total: unmatched.size, items: shown.map(end => explain(layout, loose, end)) }
-  })
+  var loose = unmatched.group_by(end => end.sheet)
+  for end in matching.spare_ends(layout, features) { loose.get_or_insert(end.sheet, []).push(end) }
+
+  Report { total: unmatched.size, items: shown.map(end => explain(layout, loose, end)) }
 }
 
 // The candidate is a guess at the line that was meant to be the partner. It's the nearest loose end

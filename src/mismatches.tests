@@ -1,4 +1,6 @@
+import tasks
 import server/scenarios { kill, start }
+import ./drawing { Drawing }
 import ./office {
   Office, accept, close_edition, draw, grid_json, line, marked, propose_addition, propose_change,
   propose_removal, refusal, signed_in, with_office, with_server,
@@ -265,4 +267,40 @@ test "the report needs a grid" {
 
 test "the report is for supervisors" {
   with_office(Office { sam, ed, .. } => expect each(sam, ed).get("/mismatches").status() == 403)
+}
+
+// The store keeps a line three times over, as a proposal, a feature and a version. Those take at
+// least this much, and README.md's advice leaves the check as much again.
+fn saved_bytes(name_size: Int) -> Int { 500 + 3 * name_size }
+
+test "the report takes less memory than the map's data, whatever the map is like" {
+  set_time_limit(120s)
+  (side, lines) = (1_000_000, 5_000)
+  tolerance = each(0, side)
+  layout = Grid { columns: 3, rows: 3, sheet_width: side, sheet_height: side, tolerance }
+  (name_size, name_count) = (each(4, 400), each(1, lines))
+  (is_lopsided, is_marked) = each((false, false), (true, false), (true, true))
+
+  // Each line runs right across its sheet, and misses the next. If the map is lopsided, the middle
+  // sheet has all but one line for each of the nine, and only those lines can be marked.
+  var features = store.Table<(SheetId, Text), Feature>()
+  for i in 0..lines {
+    is_piled = is_lopsided and i >= 9
+    (column, row) = if is_piled { (1, 1) } else { (i % 3, i / 3 % 3) }
+    ends = [column, column + 1].map(edge => Point { x: edge * side, y: row * side + 1 + i })
+    drawing = Drawing {
+      kind: "road",
+      name: "{i % name_count}".pad_end(name_size, 'x'),
+      geometry: :line(ends),
+      true_ends: if is_piled and is_marked { [:first, :last] } else { [] },
+    }
+
+    key = (SheetId { column, row }, i.zero_pad(32))
+    features.put(key, Feature { version: 1, drawing, proposal_id: "" })
+  }
+
+  limits = tasks.Limits { memory: lines * saved_bytes(name_size) }
+  report = tasks.isolated(limits: limits, () => report_on(layout, features, Window { limit: 20 }))
+  expect report.items.size == min(report.total, 20)
+  if tolerance == 0 { expect report.total >= 12 }
 }
