@@ -34,6 +34,8 @@
 11. Only its author withdraws a proposal, and only while it's pending.
 12. A withdrawn proposal stays withdrawn, and never reaches the map.
 13. Withdrawing changes no feature, lock or edition.
+14. A map within README.md's memory advice can always have its mismatches listed, and closes if it has
+    none.
 
 ## Other rules that a user would notice
 
@@ -77,8 +79,8 @@
   surveyor's proposals stay in the queue, and can be merged.
 - Pending proposals and held locks don't stand in an edition's way.
 - An edition is the map as it was when its check began, so a merge during the check goes in the next
-  one. If the grid changes or another edition closes during the check, the close gets 409
-  `overtaken`, and can be sent again.
+  one. If the grid changes during the check, the close gets 409 `overtaken`, and can be sent again.
+- A check begins when its turn comes, so closes that are sent together each make an edition.
 - A token lasts 30 days, and a member's 21st ends the one that they used least recently.
 - A supervisor chooses a member's first password, and can sign in as them until they change it.
   Roles can't be changed, passwords can't be reset and disabling is final, so each of those takes a

@@ -12,9 +12,9 @@ Those two settings add the first supervisor, who adds everyone else. It listens 
 (127.0.0.1:8080) and saves its data in the folder `DATA` (data/). If no supervisor can sign in,
 start it with a name that's never been used, which adds another.
 
-The data has to fit in memory, and so does the check before an edition, which takes about as much
-again if every line crosses an edge. So keep the data under a third of `STET_MEMORY`, which is the
-machine's memory unless you set it.
+The data has to fit in memory, and so does the check before an edition, which takes less than the
+data does. So keep the data under a third of `STET_MEMORY`, which is the machine's memory unless you
+set it. Closes and mismatch reports take turns, with no time limit, and other work goes on meanwhile.
 
 This takes one road from a proposal to an edition:
 
@@ -148,8 +148,8 @@ with an `Idempotency-Key` header. A key lasts a day, and a member may use 100,00
 The proofs take the storage library on trust, including that it runs the rules on every change and
 that a read sees data that really was saved. They begin once a request has been read and its caller
 signed in, and end before the reply is written. They don't say that a request finishes: it can still
-panic, run out of memory or time, or fail to be saved, as on a full disk. So a very large map may
-not close even though it has no mismatches.
+panic, run out of memory or time, or fail to be saved, as on a full disk. So it's only tested that
+a large map can be checked and closed within the advice on memory.
 
 **Proved for every route, and also checked on every write** (src/state_rules.stet):
 
@@ -174,8 +174,9 @@ not close even though it has no mismatches.
 **Proved, and not checked as the server runs:**
 
 - The check before an edition finds exactly the crossings that lack a partner, each once, whether
-  they're on an edge or near one, and never a marked end. Several lines may share one partner. The
-  check clears a map if and only if it finds none, and an edition can only be made from a cleared map.
+  they're on an edge or near one, and never a marked end. Several lines may share one partner. It
+  counts them all, and hands the report the stretch of them that it asks for. The check clears a map
+  if and only if it finds none, and an edition can only be made from a cleared map.
 - An edition has exactly the features of the map that was cleared, in one version each, whatever is
   merged later. So nothing in it leaves its sheet, and each crossing in it has its partner in it.
   This is about data that only this server's routes have written (src/editions_spec.stet). An
@@ -211,4 +212,5 @@ mismatch report's paging and guesses; that the check stays quick however the lin
 that data from before there were marks opens, and its editions give the same bytes and page breaks;
 sign-in and accounts; and surviving crashes, power failures and a full disk. The built server has
 checked 500,000 lines that all end on edges in under two seconds, and as many that all stop short in
-about three, even with a tolerance as wide as a sheet.
+about three, even with a tolerance as wide as a sheet. slow/large_maps.stet tries maps of up to
+1,200,000 lines, which takes minutes, so `stet test` leaves it out.

@@ -50,7 +50,7 @@ pub fn inspect(state: State) -> Verdict {
 
   layout = state.required_grid()
   unmatched = matching.unmatched_crossings(layout, state.features)
-  if not unmatched.is_empty() { return :blocked(mismatch_count: unmatched.size) }
+  if unmatched.total > 0 { return :blocked(mismatch_count: unmatched.total) }
   :cleared(Clearance {
     edition: state.editions.size() + 1,
     merge_count: state.merge_count,

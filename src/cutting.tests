@@ -184,6 +184,6 @@ test "a cut loses no point and makes no mismatch, even at a tolerance of 0" (see
     }
 
     expect found == line.size
-    expect matching.unmatched_crossings(layout, map) == []
+    expect matching.unmatched_crossings(layout, map).total == 0
   })
 }

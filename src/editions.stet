@@ -18,7 +18,10 @@ import ./paging { Cursor, Listing, PageSize }
 import ./state { Feature, State, database }
 
 pub fn add_routes(edit router: http.Router<Text>) {
-  router.with(mismatches.whole_map, group => group.write("POST /editions", close))
+  router.any_cpu(unlimited => {
+    unlimited.with(mismatches.whole_map, group => group.write("POST /editions", close))
+  })
+
   router.read("GET /editions", list)
   router.read("GET /editions/:number", show)
   router.read("GET /editions/:number/features", list_features)
@@ -44,18 +47,21 @@ data NewEdition is Json { title: Title }
 fn close(caller: Staff<Text>, request: Request, new: NewEdition) -> Response {
   claim before State.close_edition(_, _, _, title) { title == new.title }
 
-  verdict = database.read(request, state => clearance.inspect(state))
+  // The turn lasts until the edition is saved, so that the next close starts from it.
+  mismatches.in_turn(() => {
+    verdict = database.read(request, state => clearance.inspect(state))
 
-  // Refusing inside the write lets a repeat of a request that succeeded get its first reply.
-  database.write(request, caller, (state, tx) => match verdict {
-    :cleared(cleared) => {
-      edition = state.close_edition(tx, cleared, new.title)
-      http.json_of(201, view_of(cleared.edition, edition))
-    }
-    :blocked(count) => fail error.conflict(
-      "crossings without a partner: {count}. GET /mismatches lists them",
-      code: "mismatches",
-    )
+    // Refusing inside the write lets a repeat of a request that succeeded get its first reply.
+    database.write(request, caller, (state, tx) => match verdict {
+      :cleared(cleared) => {
+        edition = state.close_edition(tx, cleared, new.title)
+        http.json_of(201, view_of(cleared.edition, edition))
+      }
+      :blocked(count) => fail error.conflict(
+        "crossings without a partner: {count}. GET /mismatches lists them",
+        code: "mismatches",
+      )
+    })
   })
 }
 

@@ -136,12 +136,14 @@ test "a tolerance that's tightened during the close is never recorded as met" {
   })
 }
 
-test "editions that close together never share a number" {
+test "checks that are sent together each get their answer, and editions never share a number" {
   with_office(Office { sue, .. } => {
-    replies = simulate(only: [], () => tasks.map_index(3, _ => close_edition(sue)))
-    numbers = replies.filter(reply => reply.status() == 201).map(reply => reply.int_at("number"))
-    expect numbers.sorted() is [1] | [1, 2] | [1, 2, 3]
-    expect replies.all(reply => reply.status() == 201 or refusal(reply) == "409 overtaken")
+    replies = simulate(only: [], () => {
+      tasks.map_index(4, i => if i < 3 { close_edition(sue) } else { sue.get("/mismatches") })
+    })
+
+    expect replies.map(reply => reply.status()) == [201, 201, 201, 200]
+    expect replies[..3].map(reply => reply.int_at("number")).sorted() == [1, 2, 3]
   })
 }
 

@@ -2,6 +2,7 @@
 // `State.rules` in state_rules.stet holds every change to them.
 
 import cores
+import semaphore
 import settings
 import system
 import server/auth
@@ -47,7 +48,7 @@ fn main() {
 
   // Check the settings first, since opening the data may upgrade it, and that can't be undone.
   http_config.validate(host)
-  with saved_state.Store = database.open() {
+  with saved_state.Store = database.open(), mismatches.CheckTurns = semaphore.Semaphore.new(1) {
     members.add_admin_from_env("SUPERVISOR_NAME", "SUPERVISOR_PASSWORD", database, supervisor)
     cores.each(config.core_count(port), _ => {
       http.serve(

@@ -1,12 +1,17 @@
 // Edge matching. A line crosses an edge where it ends on or near another sheet, and its partner is
 // a line on such a sheet that ends within the tolerance, with the same type and name. An end that's
 // marked as a true end crosses nothing, but can still be a partner.
+//
+// The check has to fit in memory beside the map, so it never lists the map's ends. It goes through
+// them a sheet at a time, and remembers only what faces that sheet from its neighbors.
 import server/store
 import ./drawing { Drawing }
 import ./fronts { Spot, Turn, is_covered, is_tidy, meet_across }
 import ./grid { Grid, Point, SheetId, Side }
 import ./matching_spec { crosses_to, is_end_of, is_mismatch, is_on_map, is_partner, lies_on, meet }
 import ./state { Feature }
+
+pub type FeatureTable = store.Table<(SheetId, Text), Feature>
 
 pub data LineEnd {
   sheet: SheetId,
@@ -24,21 +29,20 @@ pub fn LineEnd.neighbors(self, layout: Grid) -> List<SheetId> {
   if @is_marked { [] } else { layout.neighbors_at(@sheet, @at) }
 }
 
-// Returns the crossings that have no partner, once each, in order of their sheets and features.
+// How many crossings have no partner, and the ones that were asked for. Only proofs have them all.
+pub data Unmatched { total: Size, shown: List<LineEnd>, all: ProofOnly<List<LineEnd>> }
+
+// Counts the crossings that have no partner, once each, in order of their sheets and features. It
+// shows up to `limit` of them, after the first `skip`.
 pub fn unmatched_crossings(
   layout: Grid,
-  features: store.Table<(SheetId, Text), Feature>,
-) -> List<LineEnd> {
-  claim every end: LineEnd { result.has(end) == is_mismatch(layout, features, end) }
-  claim every end: LineEnd { result.count_of(end) <= 1 }
-
-  prove every end: LineEnd {
-    every other: LineEnd {
-      if is_partner(layout, end, other) { layout.is_near_edge(other.sheet, other.at) }
-    }
-  } by {
-    partner_is_close(layout, end, other)
-  }
+  features: FeatureTable,
+  skip: Size = 0,
+  limit: Size = 0,
+) -> Unmatched {
+  claim every end: LineEnd { result.all.has(end) == is_mismatch(layout, features, end) }
+  claim every end: LineEnd { result.all.count_of(end) <= 1 }
+  claim result.is_window(skip, limit)
 
   prove every end: LineEnd {
     every neighbor: SheetId {
@@ -48,38 +52,60 @@ pub fn unmatched_crossings(
     crossing_is_close(layout, end, neighbor)
   }
 
-  without_partners(layout, ends_near_edges(layout, features))
-}
-
-// No other end can be a crossing or a partner.
-fn ends_near_edges(layout: Grid, features: store.Table<(SheetId, Text), Feature>) -> List<LineEnd> {
-  claim every end: LineEnd {
-    result.has(end) == (is_on_map(features, end) and layout.is_near_edge(end.sheet, end.at))
-  }
-
-  claim every end: LineEnd { result.count_of(end) <= 1 }
-
-  var ends = List<LineEnd>()
+  var unmatched = Unmatched { total: 0, shown: [], all: proof_only([]) }
+  var around = Surroundings {}
   for row in features.all() {
+    invariant around.is_true_to(layout, features) and unmatched.is_window(skip, limit)
+    invariant every end: LineEnd { unmatched.all.count_of(end) <= 1 }
     invariant every end: LineEnd {
       is_done = not _rest.rows_left().has((end.sheet, end.feature_id))
-      ends.has(end)
-        == (is_done and is_on_map(features, end) and layout.is_near_edge(end.sheet, end.at))
+      unmatched.all.has(end) == (is_done and is_mismatch(layout, features, end))
     }
 
     (sheet, feature_id) = row.key()
-    ends.append(
-      ends_of(sheet, feature_id, row.value()).filter(end => layout.is_near_edge(sheet, end.at))
-    )
+    ends = row.read(feature => ends_near_edges(layout, sheet, feature_id, feature))
+    spec earlier = unmatched.all
+    for done, end in ends {
+      invariant around.is_true_to(layout, features) and unmatched.is_window(skip, limit)
+      invariant every seen: LineEnd { unmatched.all.count_of(seen) <= 1 }
+      invariant every seen: LineEnd {
+        unmatched.all.has(seen)
+          == (earlier.has(seen) or (ends[..done].has(seen) and is_mismatch(layout, features, seen)))
+      }
+
+      if around.lacks_partner(layout, features, end) { unmatched.add(end, skip, limit) }
+    }
   }
 
-  ends
+  unmatched
 }
 
-fn ends_of(sheet: SheetId, feature_id: Str, feature: Feature) -> List<LineEnd> {
+spec fn Unmatched.is_window(self, skip: Size, limit: Size) -> Bool {
+  @total == @all.size and @shown == @all[min(skip, @total)..min(skip + limit, @total)]
+}
+
+fn Unmatched.add(edit self, end: LineEnd, skip: Size, limit: Size) {
+  claim @all == old @all + [end]
+  claim if (old self).is_window(skip, limit) { @is_window(skip, limit) }
+
+  if skip <= @total < skip + limit { @shown.push(end) }
+  @total += 1
+  @all = proof_only(@all + [end])
+}
+
+// No other end can be a crossing or a partner.
+fn ends_near_edges(
+  layout: Grid,
+  sheet: SheetId,
+  feature_id: Str,
+  feature: Feature,
+) -> List<LineEnd> {
   claim every end: LineEnd {
     result.has(end)
-      == (end.sheet == sheet and end.feature_id == feature_id and is_end_of(feature, end))
+      == (end.sheet == sheet
+        and end.feature_id == feature_id
+        and is_end_of(feature, end)
+        and layout.is_near_edge(sheet, end.at))
   }
 
   claim every end: LineEnd { result.count_of(end) <= 1 }
@@ -87,17 +113,19 @@ fn ends_of(sheet: SheetId, feature_id: Str, feature: Feature) -> List<LineEnd> {
   drawn = feature.drawing else return []
   Drawing { kind, name, geometry, .. } = drawn
   :line(points) = geometry else return []
-  first = LineEnd { sheet, feature_id, kind, name, at: points[0], is_marked: drawn.marks(:first) }
-  last = LineEnd { ..first, at: points[points.size - 1], is_marked: drawn.marks(:last) }
-  if last.at != first.at { return [first, last] }
-  [LineEnd { ..first, is_marked: first.is_marked or last.is_marked }]  // A ring's two ends are one.
-}
+  (first, last) = (points[0], points[points.size - 1])
+  var ends = List<LineEnd>()
+  if layout.is_near_edge(sheet, first) {
+    is_marked = drawn.marks(:first) or (last == first and drawn.marks(:last))
+    ends.push(LineEnd { sheet, feature_id, kind, name, at: first, is_marked })
+  }
 
-// One side of a sheet, for the lines of one type and name.
-data Lane { sheet: SheetId, side: Side, kind: Text, name: Text }
+  // A ring's two ends are one.
+  if last != first and layout.is_near_edge(sheet, last) {
+    ends.push(LineEnd { sheet, feature_id, kind, name, at: last, is_marked: drawn.marks(:last) })
+  }
 
-fn LineEnd.lane_on(self, sheet: SheetId, side: Side) -> Lane {
-  Lane { sheet, side, kind: @kind, name: @name }
+  ends
 }
 
 // Returns where the end is in relation to one side of a sheet, whether it's inside or outside.
@@ -105,56 +133,74 @@ fn LineEnd.spot_by(self, layout: Grid, sheet: SheetId, side: Side) -> Spot {
   Spot { along: side.position_of(@at), away: layout.inset(sheet, side, @at).abs() }
 }
 
-// For each lane, the ends on its sheet that could be partners across that side. Looking for one
-// takes a binary search, however many lines end nearby.
-type Reaches = Map<Lane, List<Turn>>
+type Label = (Text, Text)  // A line's type and name.
 
-fn without_partners(layout: Grid, ends: [LineEnd]) -> List<LineEnd> {
-  require ends.all(end => layout.covers(end.sheet, end.at))
-  claim every end: LineEnd {
-    result.has(end) == (ends.has(end) and lacks_partner(layout, ends, end))
-  }
+// For each label, the ends that reach over one side of a sheet. Looking for one that meets
+// a spot takes a binary search, however many lines end nearby.
+type Reaches = Map<Label, List<Turn>>
 
-  claim every end: LineEnd { result.count_of(end) <= ends.count_of(end) }
+// The reaches that the crossings of one sheet have needed so far, by neighbor and side.
+type Surroundings { sheet: SheetId? = none, reaches: Map<(SheetId, Side), Reaches> = Map() }
 
-  reaches = reaches_of(layout, ends)
-  var unmatched = List<LineEnd>()
-  for done, end in ends {
-    // It has the ends so far that lack a partner.
-    invariant every seen: LineEnd {
-      unmatched.has(seen) == (ends[..done].has(seen) and lacks_partner(layout, ends, seen))
-    }
-
-    // It has none more often than they came.
-    invariant every seen: LineEnd { unmatched.count_of(seen) <= ends[..done].count_of(seen) }
-
-    neighbors = end.neighbors(layout)
-    is_unmatched = not neighbors.is_empty()
-      and not neighbors.any(sheet => has_partner_on(layout, reaches, end, sheet))
-    prove every other in ends {
-      side = other.sheet.side_facing(end.sheet)
-      is_partner(layout, end, other)
-        == (neighbors.has(other.sheet)
-          and gets_to(
-            layout,
-            other,
-            end.lane_on(other.sheet, side),
-            end.spot_by(layout, other.sheet, side),
-          ))
-    } by {
-      meeting_is_across_side(layout, end, other)
-    }
-
-    prove is_unmatched == lacks_partner(layout, ends, end)
-    if is_unmatched { unmatched.push(end) }
-  }
-
-  unmatched
+spec fn Surroundings.is_true_to(self, layout: Grid, features: FeatureTable) -> Bool {
+  every key, reaches in @reaches { are_reaches_over(layout, features, key.0, key.1, reaches) }
 }
 
-spec fn lacks_partner(layout: Grid, ends: [LineEnd], end: LineEnd) -> Bool {
-  (any neighbor: SheetId { crosses_to(layout, end, neighbor) })
-    and not ends.any(other => is_partner(layout, end, other))
+// Returns whether the end is a crossing that has no partner.
+fn Surroundings.lacks_partner(
+  edit self,
+  layout: Grid,
+  features: FeatureTable,
+  end: LineEnd,
+) -> Bool {
+  proved require @is_true_to(layout, features)
+  claim @is_true_to(layout, features)
+  claim if is_on_map(features, end) { result == is_mismatch(layout, features, end) }
+
+  if @sheet != end.sheet { self = Surroundings { sheet: end.sheet } }
+
+  neighbors = end.neighbors(layout)
+  for done, sheet in neighbors {
+    invariant @is_true_to(layout, features)
+    invariant every other: LineEnd {
+      if neighbors[..done].has(other.sheet) {
+        not (is_on_map(features, other) and is_partner(layout, end, other))
+      }
+    }
+
+    if @has_partner_on(layout, features, end, sheet) { return false }
+  }
+
+  not neighbors.is_empty()
+}
+
+fn Surroundings.has_partner_on(
+  edit self,
+  layout: Grid,
+  features: FeatureTable,
+  crossing: LineEnd,
+  sheet: SheetId,
+) -> Bool {
+  proved require @is_true_to(layout, features) and crosses_to(layout, crossing, sheet)
+  claim @is_true_to(layout, features)
+  claim result == any other: LineEnd {
+    other.sheet == sheet and is_on_map(features, other) and is_partner(layout, crossing, other)
+  }
+
+  side = sheet.side_facing(crossing.sheet)
+  spot = crossing.spot_by(layout, sheet, side)
+  reaches =
+    @reaches.get_or_insert_by((sheet, side), () => reaches_over(layout, features, sheet, side))
+  prove every other: LineEnd {
+    if other.sheet == sheet and is_on_map(features, other) {
+      is_partner(layout, crossing, other)
+        == gets_to(layout, other, side, (crossing.kind, crossing.name), spot)
+    }
+  } by {
+    meeting_is_across_side(layout, crossing, other)
+  }
+
+  is_met(layout, reaches, crossing, spot)
 }
 
 // Ends on different sheets have a side between them, and can be measured from that.
@@ -192,101 +238,188 @@ proof fn crossing_is_close(layout: Grid, end: LineEnd, neighbor: SheetId) {
   }
 }
 
-proof fn partner_is_close(layout: Grid, end: LineEnd, other: LineEnd) {
-  claim if is_partner(layout, end, other) { layout.is_near_edge(other.sheet, other.at) }
+fn reaches_over(layout: Grid, features: FeatureTable, sheet: SheetId, side: Side) -> Reaches {
+  require layout.has_sheet(sheet)
+  claim are_reaches_over(layout, features, sheet, side, result)
 
-  if is_partner(layout, end, other) {
-    prove -layout.tolerance <= end.at.x - other.at.x <= layout.tolerance
-    prove -layout.tolerance <= end.at.y - other.at.y <= layout.tolerance
-  }
-}
-
-fn reaches_of(layout: Grid, ends: [LineEnd]) -> Reaches {
-  claim every _, front in result { is_tidy(layout.tolerance, front) }
-  claim every lane: Lane {
-    every at: Spot {
-      holds(layout, result, lane, at) == any end in ends { gets_to(layout, end, lane, at) }
-    }
+  rows = features.all().under(sheet)
+  prove every key: (SheetId, Text) {
+    rows.plan.rows.get(key) == if key.0 == sheet { features.row(key) } else { none }
   }
 
   var reaches = Reaches()
-  for done, end in ends {
-    invariant every lane: Lane {
+  for row in rows {
+    invariant every end: LineEnd {
+      is_done = end.sheet == sheet and not _rest.rows_left().has((sheet, end.feature_id))
+      if is_done and is_on_map(features, end) { lies_on(layout, sheet, end.at) }
+    }
+
+    invariant every label: Label {
       every at: Spot {
-        holds(layout, reaches, lane, at)
-          == any seen in ends[..done] { gets_to(layout, seen, lane, at) }
+        holds(layout, reaches, label, at) == any end: LineEnd {
+          end.sheet == sheet
+            and not _rest.rows_left().has((sheet, end.feature_id))
+            and is_on_map(features, end)
+            and gets_to(layout, end, side, label, at)
+        }
       }
     }
 
-    add_reaches(edit reaches, layout, end)
+    (_, feature_id) = row.key()
+    ends = row.read(feature => ends_near_edges(layout, sheet, feature_id, feature))
+    add_reaches(edit reaches, layout, side, ends)
+
+    // An end that was left out is within the sheet, and reaches nothing.
+    prove every end: LineEnd {
+      if end.sheet == sheet and end.feature_id == feature_id and is_on_map(features, end) {
+        lies_on(layout, sheet, end.at)
+          and (ends.has(end) or end.spot_by(layout, sheet, side).away > layout.tolerance)
+      }
+    }
   }
 
-  for _, edit front in reaches { fronts.tidy(layout.tolerance, edit front) }
+  tidy(layout, edit reaches)
   reaches
 }
 
-fn add_reaches(edit reaches: Reaches, layout: Grid, end: LineEnd) {
-  claim every lane: Lane {
+fn add_reaches(edit reaches: Reaches, layout: Grid, side: Side, ends: [LineEnd]) {
+  require ends.all(end => layout.covers(end.sheet, end.at))
+  claim every label: Label {
     every at: Spot {
-      holds(layout, reaches, lane, at)
-        == (holds(layout, old reaches, lane, at) or gets_to(layout, end, lane, at))
+      holds(layout, reaches, label, at)
+        == (holds(layout, old reaches, label, at)
+          or any end in ends { gets_to(layout, end, side, label, at) })
     }
   }
 
-  for side in Side.all {
-    spot = end.spot_by(layout, end.sheet, side)
-    if spot.away > layout.tolerance { continue }
-    reaches.get_or_insert(end.lane_on(end.sheet, side), []).push(Turn { end: spot })
+  for done, end in ends {
+    invariant every label: Label {
+      every at: Spot {
+        holds(layout, reaches, label, at)
+          == (holds(layout, old reaches, label, at)
+            or any seen in ends[..done] { gets_to(layout, seen, side, label, at) })
+      }
+    }
+
+    add_reach(edit reaches, layout, end, end.spot_by(layout, end.sheet, side))
   }
 }
 
-spec fn holds(layout: Grid, reaches: Reaches, lane: Lane, at: Spot) -> Bool {
-  reaches.get(lane) is some(front) and is_covered(layout.tolerance, front, at)
+fn add_reach(edit reaches: Reaches, layout: Grid, end: LineEnd, spot: Spot) {
+  claim every label: Label {
+    every at: Spot {
+      holds(layout, reaches, label, at)
+        == (holds(layout, old reaches, label, at)
+          or (label == (end.kind, end.name) and meet_across(layout.tolerance, spot, at)))
+    }
+  }
+
+  if spot.away > layout.tolerance { return }
+  reaches.get_or_insert((end.kind, end.name), []).push(Turn { end: spot })
 }
 
-spec fn gets_to(layout: Grid, end: LineEnd, lane: Lane, at: Spot) -> Bool {
-  lane.sheet == end.sheet
-    and lane.kind == end.kind
-    and lane.name == end.name
-    and meet_across(layout.tolerance, end.spot_by(layout, end.sheet, lane.side), at)
+fn tidy(layout: Grid, edit reaches: Reaches) {
+  claim every _, front in reaches { is_tidy(layout.tolerance, front) }
+  claim every label: Label {
+    every at: Spot {
+      holds(layout, reaches, label, at) == holds(layout, old reaches, label, at)
+    }
+  }
+
+  for _, edit front in reaches { fronts.tidy(layout.tolerance, edit front) }
 }
 
-fn has_partner_on(layout: Grid, reaches: Reaches, crossing: LineEnd, sheet: SheetId) -> Bool {
+// Returns whether an end with the same type and name as this one reaches the spot.
+fn is_met(layout: Grid, reaches: Reaches, end: LineEnd, spot: Spot) -> Bool {
   claim if (every _, front in reaches { is_tidy(layout.tolerance, front) }) {
-    facing = sheet.side_facing(crossing.sheet)
-    result == holds(
-      layout,
-      reaches,
-      crossing.lane_on(sheet, facing),
-      crossing.spot_by(layout, sheet, facing),
-    )
+    result == holds(layout, reaches, (end.kind, end.name), spot)
   }
 
-  side = sheet.side_facing(crossing.sheet)
-  reaches.get(crossing.lane_on(sheet, side)) is some(front)
-    and fronts.covers(layout.tolerance, front, crossing.spot_by(layout, sheet, side))
+  reaches.get((end.kind, end.name)) is some(front) and fronts.covers(layout.tolerance, front, spot)
 }
 
-// Returns the ends that come within the tolerance of an edge without crossing it, and that no
-// crossing has as its partner. They stand in no edition's way, but may have been meant as partners.
-pub fn spare_ends(layout: Grid, features: store.Table<(SheetId, Text), Feature>) -> List<LineEnd> {
-  var arrivals = Map<Lane, List<Turn>>(), spare = List<LineEnd>()
-  for end in take ends_near_edges(layout, features) {
-    neighbors = end.neighbors(layout)
-    for sheet in neighbors {
-      side = sheet.side_facing(end.sheet)
-      turn = Turn { end: end.spot_by(layout, sheet, side) }
-      arrivals.get_or_insert(end.lane_on(sheet, side), []).push(turn)
+// Whether they're ready to search, and reach just what the sheet's ends do over this side.
+spec fn are_reaches_over(
+  layout: Grid,
+  features: FeatureTable,
+  sheet: SheetId,
+  side: Side,
+  reaches: Reaches,
+) -> Bool {
+  (every _, front in reaches { is_tidy(layout.tolerance, front) })
+    and (every end: LineEnd {
+      if end.sheet == sheet and is_on_map(features, end) { lies_on(layout, sheet, end.at) }
+    })
+    and every label: Label {
+      every at: Spot {
+        holds(layout, reaches, label, at) == any end: LineEnd {
+          end.sheet == sheet and is_on_map(features, end) and gets_to(layout, end, side, label, at)
+        }
+      }
     }
+}
 
-    if neighbors.is_empty() { spare.push(end) }
+spec fn holds(layout: Grid, reaches: Reaches, label: Label, at: Spot) -> Bool {
+  reaches.get(label) is some(front) and is_covered(layout.tolerance, front, at)
+}
+
+spec fn gets_to(layout: Grid, end: LineEnd, side: Side, label: Label, at: Spot) -> Bool {
+  label == (end.kind, end.name)
+    and meet_across(layout.tolerance, end.spot_by(layout, end.sheet, side), at)
+}
+
+fn each_end(layout: Grid, features: FeatureTable, sheet: SheetId, visit: fn(LineEnd)) {
+  for row in features.all().under(sheet) {
+    (_, feature_id) = row.key()
+    for end in row.read(feature => ends_near_edges(layout, sheet, feature_id, feature)) {
+      visit(end)
+    }
+  }
+}
+
+// Visits the sheet's crossings that have no partner, in order of their features.
+pub fn each_unmatched_crossing(
+  layout: Grid,
+  features: FeatureTable,
+  sheet: SheetId,
+  visit: fn(LineEnd),
+) {
+  var around = Surroundings {}
+  each_end(layout, features, sheet, end => {
+    if around.lacks_partner(layout, features, end) { visit(end) }
+  })
+}
+
+// Visits the sheet's ends that come within the tolerance of an edge without crossing it, and that
+// no crossing has as its partner. They stand in no edition's way, but may have been meant as
+// partners.
+pub fn each_spare_end(layout: Grid, features: FeatureTable, sheet: SheetId, visit: fn(LineEnd)) {
+  var arrivals = Map<Side, Reaches>()
+  each_end(layout, features, sheet, end => {
+    is_spare = end.neighbors(layout).is_empty() and not Side.all.any(side => {
+      reaches = arrivals.get_or_insert_by(side, () => arrivals_at(layout, features, sheet, side))
+      is_met(layout, reaches, end, end.spot_by(layout, sheet, side))
+    })
+
+    if is_spare { visit(end) }
+  })
+}
+
+// Returns the reaches of the crossings that come to the sheet from beyond this side.
+fn arrivals_at(layout: Grid, features: FeatureTable, sheet: SheetId, side: Side) -> Reaches {
+  var reaches = Reaches()
+  for column in max(sheet.column - 1, 0)..min(sheet.column + 2, layout.columns) {
+    for row in max(sheet.row - 1, 0)..min(sheet.row + 2, layout.rows) {
+      other = SheetId { column, row }
+      if other == sheet or sheet.side_facing(other) != side { continue }
+      each_end(layout, features, other, end => {
+        if end.neighbors(layout).has(sheet) {
+          add_reach(edit reaches, layout, end, end.spot_by(layout, sheet, side))
+        }
+      })
+    }
   }
 
-  for _, edit front in arrivals { fronts.tidy(layout.tolerance, edit front) }
-  spare.retain(end => not Side.all.any(side => {
-    arrivals.get(end.lane_on(end.sheet, side)) is some(front)
-      and fronts.covers(layout.tolerance, front, end.spot_by(layout, end.sheet, side))
-  }))
-
-  spare
+  tidy(layout, edit reaches)
+  reaches
 }

@@ -26,9 +26,9 @@ fn unmatched(layout: Grid, strokes: [Stroke]) -> List<Int> {
     features.put((sheet, "{i}"), Feature { version: 1, drawing, proposal_id: "" })
   }
 
-  unmatched_crossings(layout, features)
-    .map(end => end.feature_id.to_int() else panic("it's a position"))
-    .sorted()
+  Unmatched { total, shown, .. } = unmatched_crossings(layout, features, limit: 2 * strokes.size)
+  expect total == shown.size
+  shown.map(end => end.feature_id.to_int() else panic("it's a position")).sorted()
 }
 
 const four_sheets = Grid { columns: 2, rows: 2, sheet_width: 100, sheet_height: 100, tolerance: 5 }

@@ -1,18 +1,33 @@
 // The report of what stands in the way of an edition.
+import error
 import json { Json }
+import semaphore
+import system
+import tasks
 import server/http { Request, Staff }
-import server/store
 import server/verbs { Verbs }
 import ./grid { Grid, Point, SheetId, Side }
-import ./matching { LineEnd }
+import ./matching { FeatureTable, LineEnd }
 import ./paging { PageSize }
-import ./state { Feature, database }
+import ./state { database }
 
-// The limits for a route that reads the whole map.
-pub const whole_map: http.Options = http.Options { time_limit: 5m, memory: 4 << 30 }
+// A route that checks the whole map takes as much time and memory as the map's size calls for. It
+// has to do that work in `database.read`, so that other requests go on meanwhile.
+pub const whole_map: http.Options = http.Options { time_limit: forever, memory: system.no_limit }
+
+// There's only memory for one check of the map at a time, so this has one permit.
+pub locked port CheckTurns = semaphore.Semaphore
+
+pub fn in_turn<Result: Owned>(check_map: fn() -> Result fails error.Error) -> Result {
+  semaphore.with_permit(CheckTurns, check_map) catch tasks.CancelReason(_) {
+    fail error.unavailable("the request was canceled while it waited for another check")
+  }
+}
 
 pub fn add_routes(edit router: http.Router<Text>) {
-  router.with(whole_map, group => group.read("GET /mismatches", list))
+  router.any_cpu(
+    unlimited => unlimited.with(whole_map, group => group.read("GET /mismatches", list))
+  )
 }
 
 type Problem = no_partner | too_far | type_differs | name_differs
@@ -25,41 +40,52 @@ data Report is Json { total: Int, items: List<Mismatch> }
 data Window is http.Query { skip: Size = 0, limit: PageSize = 100 }
 
 fn list(_: Staff<Text>, request: Request, window: Window) -> Report {
-  database.read(request, state => report_on(state.required_grid(), state.features, window))
+  in_turn(() => {
+    database.read(request, state => report_on(state.required_grid(), state.features, window))
+  })
 }
 
-fn report_on(
-  layout: Grid,
-  features: store.Table<(SheetId, Text), Feature>,
-  window: Window,
-) -> Report {
-  unmatched = matching.unmatched_crossings(layout, features)
-  shown = unmatched[min(window.skip, unmatched.size)..].first_items(window.limit)
-  if shown.is_empty() { return Report { total: unmatched.size, items: [] } }
+fn report_on(layout: Grid, features: FeatureTable, window: Window) -> Report {
+  unmatched = matching.unmatched_crossings(layout, features, window.skip, window.limit)
+  var searches =
+    unmatched.shown.map(crossing => { Search { crossing, neighbors: crossing.neighbors(layout) } })
 
-  var loose = unmatched.group_by(end => end.sheet)
-  for end in matching.spare_ends(layout, features) { loose.get_or_insert(end.sheet, []).push(end) }
+  for sheet in Set.of(searches.flat_map(search => search.neighbors)).keys().sorted() {
+    places = List.filled_by(searches.size, i => i).filter(i => searches[i].neighbors.has(sheet))
+    matching.each_unmatched_crossing(layout, features, sheet, end => {
+      for i in places { searches[i].consider(layout, end) }
+    })
 
-  Report { total: unmatched.size, items: shown.map(end => explain(layout, loose, end)) }
+    matching.each_spare_end(layout, features, sheet, end => {
+      for i in places { searches[i].consider(layout, end) }
+    })
+  }
+
+  Report { total: unmatched.total, items: searches.map(explain) }
 }
 
 // The candidate is a guess at the line that was meant to be the partner. It's the nearest loose end
 // on the other side that's either in the right place, or of the right type and name and within the
 // tolerance of the crossing's sheet.
-fn explain(layout: Grid, loose: Map<SheetId, List<LineEnd>>, crossing: LineEnd) -> Mismatch {
-  neighbors = crossing.neighbors(layout)
-  var candidates = List<read LineEnd>()
-  for sheet in neighbors {
-    for other in loose.get(sheet) else continue {
-      is_alike = other.kind == crossing.kind and other.name == crossing.name
-      if layout.is_within_tolerance(crossing.at, other.at)
-          or (is_alike and is_beside(layout, crossing.sheet, other.at)) {
-        candidates.push(other)
-      }
-    }
+data Search { crossing: LineEnd, neighbors: List<SheetId>, nearest: LineEnd? = none }
+
+// Of two that are as near, it keeps the first.
+fn Search.consider(edit self, layout: Grid, other: LineEnd) {
+  at = @crossing.at
+  if @nearest is some(best) and at.squared_distance(best.at) <= at.squared_distance(other.at) {
+    return
   }
 
-  nearest = candidates.min_by(other => crossing.at.squared_distance(other.at))
+  if layout.is_within_tolerance(at, other.at)
+      or (other.kind == @crossing.kind
+        and other.name == @crossing.name
+        and is_beside(layout, @crossing.sheet, other.at)) {
+    @nearest = other
+  }
+}
+
+fn explain(search: Search) -> Mismatch {
+  Search { crossing, neighbors, nearest } = search
   problem: Problem = match nearest {
     none => :no_partner
     some(other) if other.kind != crossing.kind => :type_differs

@@ -5,6 +5,7 @@ import ./office {
   Office, accept, close_edition, draw, grid_json, line, marked, propose_addition, propose_change,
   propose_removal, refusal, signed_in, with_office, with_server,
 }
+import ./state { Feature }
 
 with scenarios
 
@@ -283,7 +284,7 @@ test "the report takes less memory than the map's data, whatever the map is like
 
   // Each line runs right across its sheet, and misses the next. If the map is lopsided, the middle
   // sheet has all but one line for each of the nine, and only those lines can be marked.
-  var features = store.Table<(SheetId, Text), Feature>()
+  var features = FeatureTable()
   for i in 0..lines {
     is_piled = is_lopsided and i >= 9
     (column, row) = if is_piled { (1, 1) } else { (i % 3, i / 3 % 3) }
