@@ -1,11 +1,11 @@
-// Locking, merging and rejecting corrections.
+// Locking, merging, rejecting and withdrawing corrections.
 import tasks
 import server/scenarios { Reply, TestClient, kill, move_clock, start }
 import ./office {
   Office, accept, accept_correction, adding, changing, close_edition, draw, features_of, grid_json,
   id_of, lock, lock_correction, long_road, merge, merge_correction, parts_of, propose_change,
   propose_correction, propose_long_road, refusal, reject, reject_correction, removing, road,
-  with_office,
+  with_office, hire, line, uncut, withdraw, withdraw_correction,
 }
 
 with scenarios
@@ -163,6 +163,66 @@ test "a correction adds, changes and removes at once, and leaves an earlier edit
     expect later.int_at("items.size") == 2
     expect [0, 1].map(i => later.text_at("items.{i}.drawing.name")) == ["C", "D"]
     expect sam.get("/editions/1/features").body == earlier
+  })
+}
+
+test "a withdrawn correction takes all of its parts with it, and never reaches the map" {
+  with_office(Office { sue, sam, ed, eve } => {
+    sent = propose_correction(sam, [uncut(line("road", "Mil Road", [(500, 400), (2_500, 1_300)]))])
+    expect lock_correction(ed, sent).status() == 200 and not sent.contains("withdrawn_at")
+    (pending, sheets) = (parts_of(sam, sent), ["0-0", "1-0", "1-1", "2-1"])
+    locks = sheets.map(sheet => sam.get("/sheets/{sheet}").json_at("lock"))
+    move_clock(1m)
+    expect refusal(withdraw(sam, pending[1])) == "409 part_of_correction"
+
+    withdrawn = withdraw_correction(sam, sent)
+    expect withdrawn.status() == 200 and withdrawn.text_at("withdrawn_at").contains("T09:01")
+    expected = (pending + [sent]).map(reply => {
+      body = reply.body.replace(`"status":"pending"`, `"status":"withdrawn"`).trim_suffix("}")
+      "{body},\"withdrawn_at\":{withdrawn.json_at("withdrawn_at")}}"
+    })
+
+    expect withdrawn.body == expected[4]
+    if each(false, true) {
+      kill()
+      start([])
+    }
+
+    for editor in [ed, eve] { expect_all_refused(editor, sent, "409 already_decided") }
+    expect refusal(withdraw_correction(sam, sent)) == "409 already_decided"
+    expect refusal(withdraw(sam, pending[1])) == "409 already_decided"
+    expect refusal(merge(ed, pending[1])) == "409 already_decided"
+
+    expect sue.get("/corrections/{sent.text_at("id")}").body == withdrawn.body
+    expect sue.get("/corrections?status=withdrawn").json_at("items") == "[{withdrawn.body}]"
+    expect sue.get("/proposals?status=withdrawn").json_at("items") == "[{expected[..4].join(",")}]"
+    for status in ["pending", "merged", "rejected"] {
+      for list in ["proposals", "corrections"] {
+        expect sue.get("/{list}?status={status}").json_at("items") == "[]"
+      }
+    }
+
+    expect sheets.map(sheet => sam.get("/sheets/{sheet}").json_at("lock")) == locks
+    expect sheets.all(sheet => sam.get("/sheets/{sheet}/features").json_at("items") == "[]")
+  })
+}
+
+test "only its author withdraws a correction, and only while it's pending" {
+  with_office(Office { sue, sam, ed, .. } => {
+    (sent, sid) = (propose_long_road(sam), hire(sue, "sid", "surveyor"))
+    expect refusal(withdraw_correction(sid, sent)) == "403 not_author"
+    expect sam.post("/corrections/unknown/withdraw", "").status() == 404
+    for client in [sue, ed] {
+      expect refusal(withdraw_correction(client, sent)) == "403 wrong_role"
+      expect refusal(client.post("/corrections/unknown/withdraw", "")) == "403 wrong_role"
+    }
+
+    expect lock_correction(ed, sent).body == sent.body
+    is_merged = each(true, false)
+    decided = if is_merged { merge_correction(ed, sent) } else { reject_correction(ed, sent) }
+    expect decided.status() == 200 and not decided.contains("withdrawn_at")
+    expect refusal(withdraw_correction(sid, sent)) == "403 not_author"
+    expect refusal(withdraw_correction(sam, sent)) == "409 already_decided"
   })
 }
 

@@ -162,6 +162,10 @@ pub fn reject_correction(editor: TestClient, correction: Reply) -> Reply {
   editor.post("/corrections/{correction.text_at("id")}/reject", `{"reason":"not on the photo"}`)
 }
 
+pub fn withdraw_correction(surveyor: TestClient, correction: Reply) -> Reply {
+  surveyor.post("/corrections/{correction.text_at("id")}/withdraw", "")
+}
+
 // Has Ed lock the correction's sheets and merge it.
 pub fn accept_correction(office: Office, correction: Reply) {
   expect lock_correction(office.ed, correction).status() == 200
