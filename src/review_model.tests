@@ -5,7 +5,7 @@ import server/scenarios { Reply, TestClient, kill, move_clock, start }
 import ./office {
   Office, changing, close_edition, lock, merge, merge_correction, parts_of, propose_addition,
   propose_change, propose_correction, propose_removal, reject, reject_correction, road, uncut,
-  with_office, withdraw,
+  with_office, withdraw, withdraw_correction,
 }
 
 with scenarios
@@ -123,10 +123,13 @@ fn Model.take_step(edit self, office: Office, step: Step, name: Str) {
       Pending { reply, is_correction, .. } = @queue[at]
       if is_correction {
         for piece in parts_of(sam, reply) { expect withdraw(sam, piece).status() == 409 }
+        expect withdraw_correction(sam, reply).status() == 200
+        @withdrawn.append(parts_of(sam, reply))
       } else {
         @withdrawn.push(withdraw(sam, reply))
-        _ = @queue.remove(at)
       }
+
+      _ = @queue.remove(at)
     }
     :hand_over => {
       expect sue.delete("/sheets/0-0/lock").status() == 204
@@ -168,12 +171,16 @@ test "the map and every edition agree with the model" (steps: List<Step>) {
     var model = Model {}
     for number, step in opening + steps { model.take_step(office, step, "Road {number}") }
 
+    // Whatever is still waiting, stale or not, its author can take back.
+    expect queue_size(office.sam) == model.queue.sum(pending => pending.edits.size)
+    while not model.queue.is_empty() { model.take_step(office, :withdraw(0), "") }
+    expect queue_size(office.sam) == 0
     for reply in model.withdrawn {
+      expect reply.text_at("status") == "withdrawn"
       expect merge(office.ed, reply).text_at("error") == "already_decided"
       expect office.sam.get("/proposals/{reply.text_at("id")}").body == reply.body
     }
 
-    expect queue_size(office.sam) == model.queue.sum(pending => pending.edits.size)
     expect roads_at(office.sam, "/sheets/0-0/features") == model.roads
     for i, edition in model.editions {
       expect roads_at(office.sam, "/editions/{i + 1}/features") == edition
