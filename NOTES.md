@@ -2,10 +2,6 @@
 
 ## Open questions about the spec
 
-- Should a surveyor be able to withdraw a whole correction? The ticket on withdrawing covers any
-  pending proposal and doesn't mention corrections, but withdrawing a part would break rule 8. So a
-  pending part gets 409 `part_of_correction`, even if it's the only one, and a correction with a slip
-  still needs an editor to reject it.
 - Should withdrawn proposals be limited? They're kept whole and count toward no limit, so a surveyor
   who proposes and withdraws over and over can fill the server's memory with no editor's help.
 
@@ -25,14 +21,14 @@
    only once.
 6. What the service has acknowledged survives a crash.
 7. No accepted drawing leaves its surveyor with more than 1,000,000 pending points.
-8. A correction's parts are all pending, all merged or all rejected. No reply, edition or crash shows
-   it half done.
+8. A correction's parts are all pending, all merged, all rejected or all withdrawn. No reply,
+   edition or crash shows it half done.
 9. Only an editor who holds all of a correction's sheets decides it, and no part overwrites newer
    work.
 10. A cut line keeps every sent point, in order. Each piece stays within its sheet and begins exactly
     where the last ended, so a cut never makes a mismatch, even at a tolerance of 0.
-11. Only its author withdraws a proposal, and only while it's pending.
-12. A withdrawn proposal stays withdrawn, and never reaches the map.
+11. Only its author withdraws a proposal or a correction, and only while it's pending.
+12. A withdrawn proposal or correction stays withdrawn, and no part of it ever reaches the map.
 13. Withdrawing changes no feature, lock or edition.
 14. A map within README.md's memory advice can always have its mismatches listed, and closes if it has
     none.

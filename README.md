@@ -68,21 +68,22 @@ call $sam GET /editions/1/features
 
 ## Withdrawing
 
-A surveyor takes back a pending proposal of their own with `POST /proposals/:id/withdraw`, which has
-no body. It works whoever holds the sheet, and even if the proposal is stale.
+A surveyor takes back a pending proposal of their own with `POST /proposals/:id/withdraw`, or a whole
+correction with `POST /corrections/:id/withdraw`. Neither has a body. They work whoever holds the
+sheets, and even on what's stale.
 
-- **The reply** is the proposal, with `status` `withdrawn`, the time in `withdrawn_at`, and no
-  `decision`. It can still be read, but leaves the pending queue and stops counting toward the
-  surveyor's limits.
+- **The reply** is the proposal or the correction, with `status` `withdrawn`, the time in
+  `withdrawn_at`, and no `decision`. It can still be read, but leaves the pending queue and stops
+  counting as pending. A correction's parts are all withdrawn with it, at the same time.
 - **The refusals** are, in this order: 403 `wrong_role`, 404, 403 `not_author`, 409 `already_decided`
-  unless it's pending, and 409 `part_of_correction`. Neither a correction nor its parts can be
-  withdrawn.
-- **Merging or rejecting** a withdrawn proposal gets 409 `already_decided`.
+  unless it's pending, and 409 `part_of_correction` for a part by itself.
+- **Merging or rejecting** what's withdrawn gets 409 `already_decided`, as does locking a withdrawn
+  correction.
 
 ## Corrections
 
-A correction is a group of proposals, its parts, that are merged or rejected together. This one adds
-a road over four sheets:
+A correction is a group of proposals, its parts, that are merged, rejected or withdrawn together.
+This one adds a road over four sheets:
 
 ```sh
 id=$(call $sam POST /corrections '{"parts":[{"action":"add","drawing":{"type":"road",
@@ -125,8 +126,9 @@ Send the token from `/login` as `Authorization: Bearer TOKEN`. "Member" means an
 | `DELETE /sheets/:sheet/lock` | holder, supervisor | Releases or breaks it |
 | `POST /proposals/:id/merge` | holder | Puts it on the map, unless it `is_stale` |
 | `POST /proposals/:id/reject` | holder | `{reason}` |
-| `POST /corrections` | surveyor | `{parts}` and an optional `note`. Gives `{id, note, author, proposed_at, status, is_stale, sheets, proposal_ids}`, which later has a `decision` too |
-| `GET /corrections`, `GET /corrections/:id` | member | Oldest first. Takes `status`: `pending` (the default), `merged` or `rejected` |
+| `POST /corrections` | surveyor | `{parts}` and an optional `note`. Gives `{id, note, author, proposed_at, status, is_stale, sheets, proposal_ids}`, which later has a `decision` or a `withdrawn_at` too |
+| `GET /corrections`, `GET /corrections/:id` | member | Oldest first. Takes `status`: `pending` (the default), `merged`, `rejected` or `withdrawn` |
+| `POST /corrections/:id/withdraw` | its author | Takes back a pending correction, with every part |
 | `PUT /corrections/:id/lock` | editor | Takes or renews the locks on all of its sheets, or on none |
 | `POST /corrections/:id/merge` | holder of all its sheets | Merges every part, unless one is stale |
 | `POST /corrections/:id/reject` | holder of all its sheets | `{reason}` rejects every part |
@@ -160,12 +162,11 @@ a large map can be checked and closed within the advice on memory.
 - The map changes only by merging a proposal, exactly as it was saved, and only if the feature is
   still at the version that it was based on. That was the current version when it was proposed. A
   proposal is decided once.
-- Only its author withdraws a proposal, and only if it's pending and isn't part of a correction. It
-  then never changes again, and never reaches the map. Withdrawing changes no feature, lock or
-  edition.
-- A correction's parts are saved together, and later all merged or all rejected together. Whoever
-  decides it holds every part's sheet, and no part overwrites newer work. The parts reach the map at
-  the same moment, so no edition closes with only some of them merged.
+- Only its author withdraws a proposal or a correction, and only if it's pending. It then never
+  changes again, and never reaches the map. Withdrawing changes no feature, lock or edition.
+- A correction's parts are saved together, and later all merged, all rejected or all withdrawn
+  together. Whoever decides it holds every part's sheet, and no part overwrites newer work. The parts
+  reach the map at the same moment, so no edition closes with only some of them merged.
 - An edition takes the next number, and closes on the current grid and tolerance. No route alters
   its record, or the part of the map's history that it reads.
 - No drawing is accepted that leaves its surveyor's total of pending points over 1,000,000. That
@@ -198,9 +199,10 @@ takes that step, and neither refuses nor changes anything else, is only tested.
   the editor, the time and the reason. The lock's holder is refused only if the proposal is already
   decided, withdrawn, part of a correction or, for a merge, stale.
 - The same goes for a correction. An editor who holds all of its sheets is refused only if it's
-  already decided or, for a merge, has a stale part.
-- Withdrawing records the time on the proposal that was named, and leaves its other fields and all
-  other proposals alone. Its author is refused only if it isn't pending, or is part of a correction.
+  already decided, withdrawn or, for a merge, has a stale part.
+- Withdrawing records the time on the proposal that was named, or on the correction and each of its
+  parts, and leaves their other fields and all other proposals alone. Its author is refused only if
+  it isn't pending, or is a part by itself.
 - Closing records the title, the supervisor and the time. A supervisor's close of a cleared map is
   refused only if another edition closed or the grid changed since the check.
 

@@ -226,6 +226,45 @@ test "only its author withdraws a correction, and only while it's pending" {
   })
 }
 
+test "a stale correction can be withdrawn, and is then no longer stale" {
+  with_office(office => {
+    sam = office.sam
+    added = propose_long_road(sam)
+    accept_correction(office, added)
+    rivals = ["A", "B"].map(name => propose_rename(sam, added, name, [1, 1, 1, 1]))
+    accept_correction(office, rivals[0])
+    expect sam.get("/corrections").json_at("items.0.is_stale") == "true"
+    expect withdraw_correction(sam, rivals[1]).json_at("is_stale") == "false"
+    expect names_and_versions(sam, added).all(seen => seen == "A 2")
+  })
+}
+
+test "when a correction's withdrawal races with its merge, just one of them happens" {
+  with_office(Office { sam, ed, .. } => {
+    sent = propose_long_road(sam)
+    expect lock_correction(ed, sent).status() == 200
+    (withdrawn, merged) = simulate(only: [], () => {
+      tasks.all(() => withdraw_correction(sam, sent), () => merge_correction(ed, sent))
+    })
+
+    on_map = features_of(sam, sent).count(feature => feature.status() == 200)
+    expect (withdrawn.status(), merged.status(), on_map) is (200, 409, 0) | (409, 200, 4)
+  })
+}
+
+test "whatever fails, a correction is never left half withdrawn" {
+  set_time_limit(120s)
+  with_office(Office { sam, .. } => {
+    (sent, keyed) = (propose_long_road(sam), sam.with_header("idempotency-key", "withdraw"))
+    first = simulate(() => withdraw_correction(keyed, sent))
+    status = sam.get("/corrections/{sent.text_at("id")}").text_at("status")
+    if first.end is :status(200) { expect status == "withdrawn" }
+    expect parts_of(sam, sent).all(piece => piece.text_at("status") == status)
+    expect withdraw_correction(keyed, sent).status() == 200
+    expect sam.get("/proposals?status=withdrawn").int_at("items.size") == 4
+  })
+}
+
 test "when two editors lock a correction together, one gets every sheet" {
   with_office(Office { sam, ed, eve, .. } => {
     sent = propose_long_road(sam)

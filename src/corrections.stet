@@ -1,4 +1,4 @@
-// The routes for corrections, which are groups of proposals that are decided together.
+// The routes for corrections, which are groups of proposals that are decided or withdrawn together.
 import error
 import json { Json }
 import server/http { Request, Response, SignedIn }
@@ -10,7 +10,7 @@ import ./drawing { Drawing }
 import ./grid { SheetId }
 import ./paging { Listing, PageSize }
 import ./proposals { Action, DecisionView, NewProposal, Rejection, Version }
-import ./state { Correction, CorrectionStatus, Remark, State, database }
+import ./state { Correction, Remark, State, Status, database }
 
 const max_parts = 200
 
@@ -20,6 +20,7 @@ pub fn add_routes(edit router: http.Router<Text>) {
   router.write("PUT /corrections/:id/lock", lock_sheets)
   router.write("POST /corrections/:id/merge", merge)
   router.write("POST /corrections/:id/reject", reject)
+  router.write("POST /corrections/:id/withdraw", withdraw)
   router.with(proposals.large_body, group => group.write("POST /corrections", propose))
 }
 
@@ -28,33 +29,31 @@ data CorrectionView is Json {
   note: Text,
   author: Text,
   proposed_at: Moment,
-  status: CorrectionStatus,
-  is_stale: Bool,  // It's pending, but can only be rejected.
+  status: Status,
+  is_stale: Bool,  // It's pending, but can't be merged.
   sheets: List<SheetId>,
   proposal_ids: List<Text>,
   decision: DecisionView?,
+  withdrawn_at: Moment?,
 }
 
 fn view_of(state: State, id: Str, correction: Correction) -> CorrectionView {
-  Correction { proposal_ids, note, author, proposed_at, decision } = correction
+  Correction { proposal_ids, note, author, proposed_at, decision, withdrawn_at } = correction
   CorrectionView {
     id,
     note,
     author,
     proposed_at,
     status: correction.status(),
-    is_stale: decision is none and state.has_stale_part(correction),
+    is_stale: correction.status() is :pending and state.has_stale_part(correction),
     sheets: state.sheets_of(correction),
     proposal_ids,
     decision: decision.map(made => DecisionView(made)),
+    withdrawn_at,
   }
 }
 
-data Filter is http.Query {
-  status: CorrectionStatus = :pending,
-  from: Text = "",
-  limit: PageSize = 100,
-}
+data Filter is http.Query { status: Status = :pending, from: Text = "", limit: PageSize = 100 }
 
 fn list(_: SignedIn<Text>, request: Request, filter: Filter) -> Listing<CorrectionView> {
   database.read(request, state => {
@@ -225,5 +224,14 @@ fn reject(caller: SignedIn<Text>, request: Request, id: Str, sent: Rejection) ->
   database.write(request, caller, (state, tx) => {
     rejected = state.decide_correction(tx, id, is_merged: false, reason: sent.reason)
     http.json_of(200, view_of(state, id, rejected))
+  })
+}
+
+fn withdraw(caller: SignedIn<Text>, request: Request, id: Str) -> Response {
+  claim before State.withdraw_correction(_, _, named) { named == id }
+
+  database.write(request, caller, (state, tx) => {
+    withdrawn = state.withdraw_correction(tx, id)
+    http.json_of(200, view_of(state, id, withdrawn))
   })
 }

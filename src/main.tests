@@ -7,6 +7,7 @@ import ./office {
   Office, accept_correction, adding, changing, close_edition, draw, grid_json, hire, line, lock,
   marked, merge, propose_addition, propose_change, propose_correction, propose_removal, reject,
   reject_correction, removing, road, signed_in, with_office, with_server, withdraw,
+  withdraw_correction,
 }
 
 with scenarios
@@ -112,6 +113,8 @@ fn set_up_team(name: Str) -> Customer {
 
   accept_correction(team, propose_correction(sam, [adding("0-0", road(name))]))
   expect reject_correction(ed, propose_correction(sam, [removing("0-0", id, 2)])).status() == 200
+  slip = propose_correction(sam, [removing("0-0", id, 2)])
+  expect withdraw_correction(sam, slip).status() == 200
   expect close_edition(sue).status() == 201
   expect ed.delete("/sheets/0-0/lock").status() == 204
 
@@ -121,12 +124,13 @@ fn set_up_team(name: Str) -> Customer {
       (
         sam,
         "POST PUT DELETE /* except /login /logout /password /sheets/:sheet/proposals /corrections"
-          + " /proposals/:id/withdraw",
+          + " /proposals/:id/withdraw /corrections/:id/withdraw",
       ),
       (
         ed,
         "POST PUT DELETE /* except /login /logout /password /sheets/:sheet/lock /proposals/:id/merge"
-          + " /proposals/:id/reject /corrections/:id/*",
+          + " /proposals/:id/reject /corrections/:id/lock /corrections/:id/merge"
+          + " /corrections/:id/reject",
       ),
     ],
   }

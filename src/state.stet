@@ -36,12 +36,14 @@ pub data Proposal {
   withdrawn_at: Moment? = none,  // A withdrawn proposal never has a decision.
 }
 
-pub fn Proposal.status(self) -> Status {
-  match @decision {
-    none => if @withdrawn_at is none { :pending } else { :withdrawn }
+fn status_of(decision: Decision?, withdrawn_at: Moment?) -> Status {
+  match decision {
+    none => if withdrawn_at is none { :pending } else { :withdrawn }
     some(made) => if made.is_merged { :merged } else { :rejected }
   }
 }
+
+pub fn Proposal.status(self) -> Status { status_of(@decision, @withdrawn_at) }
 
 // Fails with 409 unless it can be merged, rejected or withdrawn by itself.
 fn Proposal.refuse_unless_pending_alone(self) {
@@ -70,21 +72,22 @@ pub ProposalIndexes is store.Indexes<Text, Proposal> {
   }
 }
 
-// A group of proposals, its parts, that are decided together.
+// A group of proposals, its parts, that are decided or withdrawn together.
 pub data Correction {
   proposal_ids: List<Text>,
   note: Remark,
   author: Text,
   proposed_at: Moment,
   decision: Decision? = none,
+  withdrawn_at: Moment? = none,  // A withdrawn correction never has a decision.
 }
 
-// A correction can't be withdrawn.
-pub type CorrectionStatus = pending | merged | rejected
+pub fn Correction.status(self) -> Status { status_of(@decision, @withdrawn_at) }
 
-pub fn Correction.status(self) -> CorrectionStatus {
-  made = @decision else return :pending
-  if made.is_merged { :merged } else { :rejected }
+fn Correction.refuse_unless_pending(self) {
+  if @status() is not :pending {
+    fail error.conflict("this correction is already {@status()}", code: "already_decided")
+  }
 }
 
 pub data CorrectionIndexes { status: store.Index<Text> }
@@ -171,19 +174,25 @@ pub fn State.refuse_if_stale(self, proposal: Proposal) {
   }
 }
 
-// Fails with 404 if there's no such correction, and with 409 if it's been decided.
+// Fails with 404 if there's no such correction, and with 409 if it's been decided or withdrawn.
 pub fn State.pending_correction(self, id: Str) -> Correction {
   correction = error.found(@corrections.get(id))
-  if correction.decision is not none {
-    fail error.conflict("this correction is already {correction.status()}", code: "already_decided")
-  }
-
+  correction.refuse_unless_pending()
   correction
 }
 
 // Reads a part of a correction without copying its drawing.
 fn State.read_part<Result: Owned>(self, id: Str, look: fn(Proposal) -> Result) -> Result {
   @proposals.read(id, look) else panic("a correction's parts are never removed")
+}
+
+fn State.pending_part(self, correction_id: Str, id: Str) -> Proposal {
+  proposal = @proposals.get(id) else panic("a correction's parts are never removed")
+  if proposal.status() is not :pending or proposal.correction_id != correction_id {
+    panic("a pending correction's parts are its own, and pending")
+  }
+
+  proposal
 }
 
 pub fn State.has_stale_part(self, correction: Correction) -> Bool {
@@ -342,11 +351,7 @@ pub fn State.decide_correction(
       identical(@features, old @features) and identical(@history, old @history)
     }
 
-    var proposal = @proposals.get(part_id) else panic("a correction's parts are never removed")
-    if proposal.status() is not :pending or proposal.correction_id != id {
-      panic("a pending correction's parts are its own, and pending")
-    }
-
+    var proposal = @pending_part(id, part_id)
     if is_merged { @put_on_map(part_id, proposal) }
     proposal.decision = decision
     @proposals.put(part_id, proposal)
@@ -361,9 +366,50 @@ spec fn State.may_decide_correction(self, tx: Tx, id: Text, is_merged: Bool) -> 
   @corrections.row(id) is some(correction)
     and tx.role == Role.editor.level
     and correction.decision is none
+    and correction.withdrawn_at is none
     and every part_id in correction.proposal_ids {
       @proposals.row(part_id) is some(proposal) and @is_ready(tx, proposal, is_merged)
     }
+}
+
+// Withdraws a correction and all of its parts as the user of `tx`, and returns it.
+pub fn State.withdraw_correction(edit self, tx: Tx, id: Str) -> Correction {
+  claim succeeds == (old self).may_withdraw_correction(tx, id)
+  claim if succeeds {
+    (old @corrections).row(id) is some(was)
+      and result == Correction { ..was, withdrawn_at: tx.now }
+      and @corrections.row(id) == result
+      and @corrections.differs_only_at(old @corrections, id)
+      and @has_withdrawn(old self, tx, id, was.proposal_ids)
+  }
+
+  access.permit(tx.role, :surveyor)
+  var correction = error.found(@corrections.get(id))
+  if correction.author != tx.user_id {
+    fail error.forbidden("only its author can withdraw a correction", code: "not_author")
+  }
+
+  correction.refuse_unless_pending()
+  for done, part_id in correction.proposal_ids {
+    invariant @has_withdrawn(old self, tx, id, correction.proposal_ids[..done])
+
+    var proposal = @pending_part(id, part_id)
+    if proposal.author != correction.author { panic("a correction's parts have its author") }
+    proposal.withdrawn_at = tx.now
+    @proposals.put(part_id, proposal)
+  }
+
+  correction.withdrawn_at = tx.now
+  @corrections.put(id, correction)
+  correction
+}
+
+spec fn State.may_withdraw_correction(self, tx: Tx, id: Text) -> Bool {
+  @corrections.row(id) is some(correction)
+    and tx.role == Role.surveyor.level
+    and correction.author == tx.user_id
+    and correction.decision is none
+    and correction.withdrawn_at is none
 }
 
 pub fn State.close_edition(edit self, tx: Tx, cleared: Clearance, take title: Title) -> Edition {

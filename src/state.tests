@@ -116,14 +116,15 @@ test "the rule about a proposal's life" {
 
 fn force_withdrawal(edit state: State, id: Str) {
   _ = state.proposals.update(id, proposal => { proposal.withdrawn_at = Moment.epoch() + 1s })
+  _ = state.corrections.update(id, correction => { correction.withdrawn_at = Moment.epoch() + 1s })
 }
 
 test "the rules about who withdraws what" {
   expect broken("sam", :surveyor, state => force_withdrawal(edit state, "fresh")) is none
   expect broken("sam", :surveyor, state => force_withdrawal(edit state, "a"))
-    == "a part is proposed and decided only with its correction"
+    == "a part is proposed, decided and withdrawn only with its correction"
 
-  rule = "only its author withdraws a proposal"
+  rule = "only its author withdraws a proposal or a correction"
   expect broken("sid", :surveyor, state => force_withdrawal(edit state, "fresh")) == rule
   expect broken("sam", :editor, state => force_withdrawal(edit state, "fresh")) == rule
 }
@@ -159,7 +160,7 @@ test "the rule that withdrawing changes nothing else" {
 }
 
 test "the rule about a correction's life" {
-  rule = "a surveyor's correction is decided once, and never rewritten"
+  rule = "a surveyor's correction is decided or withdrawn once, and never rewritten"
   expect broken("sam", :surveyor, state => force_correction(edit state, "new", ["c"])) is none
   expect broken("sam", :surveyor, state => force_correction(edit state, "new", [])) == rule
   expect broken("sam", :surveyor, state => force_correction(edit state, "pair", ["a"])) == rule
@@ -185,20 +186,48 @@ test "the rules that keep a correction whole" {
   expect broken_by_rejecting(["pair", "a", "b"], "eve")
     == "only the holder of a sheet's lock decides its proposals"
 
-  whole = "a correction is proposed and decided with all of its parts"
+  whole = "a correction is proposed, decided and withdrawn with all of its parts"
   expect broken_by_rejecting(["pair", "a"]) == whole
   for id in ["missing", "fresh", "a"] {
     expect broken("sam", :surveyor, state => state.corrections.put("new", correction_of([id])))
       == whole
   }
 
-  alone = "a part is proposed and decided only with its correction"
+  alone = "a part is proposed, decided and withdrawn only with its correction"
   expect broken_by_rejecting(["a"]) == alone
   expect broken_by_rejecting(["a", "b"]) == alone
   for id in ["missing", "pair"] {
     expect broken("sam", :surveyor, state => state.proposals.put("c", part_adding("c", id)))
       == alone
   }
+}
+
+// Like `broken`, for a change that withdraws just the corrections and proposals with these ids.
+fn broken_by_withdrawing(ids: [Str], surveyor: Str = "sam") -> Text? {
+  broken(surveyor, :surveyor, state => {
+    for id in ids { force_withdrawal(edit state, id) }
+  })
+}
+
+test "the rules about withdrawing a correction" {
+  expect broken_by_withdrawing(["pair", "a", "b"]) is none
+  expect broken_by_withdrawing(["pair", "a", "b"], "sid")
+    == "only its author withdraws a proposal or a correction"
+  expect broken_by_withdrawing(["pair", "a"])
+    == "a correction is proposed, decided and withdrawn with all of its parts"
+  expect broken_by_withdrawing(["a", "b"])
+    == "a part is proposed, decided and withdrawn only with its correction"
+
+  (id, is_decided) = each(("new", false), ("pair", true))
+  decision = Decision { is_merged: false, editor: "ed", decided_at: Moment.epoch() }
+  spoiled = Correction {
+    ..correction_of(["a", "b"]),
+    decision: if is_decided { decision } else { none },
+    withdrawn_at: Moment.epoch(),
+  }
+
+  expect broken("sam", :surveyor, state => state.corrections.put(id, spoiled))
+    == "a surveyor's correction is decided or withdrawn once, and never rewritten"
 }
 
 test "the rule about where a drawing lies" {

@@ -46,19 +46,19 @@ pub State is saved_state.Stored {
     proved require kept_proposals
 
     kept_corrections = tx.keeps_rule(
-      "a surveyor's correction is decided once, and never rewritten",
+      "a surveyor's correction is decided or withdrawn once, and never rewritten",
       are_corrections_in_order(before, after, tx),
     )
     proved require kept_corrections
 
     kept_whole = tx.keeps_rule(
-      "a correction is proposed and decided with all of its parts",
+      "a correction is proposed, decided and withdrawn with all of its parts",
       do_parts_follow(before, after),
     )
     proved require kept_whole
 
     kept_parts = tx.keeps_rule(
-      "a part is proposed and decided only with its correction",
+      "a part is proposed, decided and withdrawn only with its correction",
       is_no_part_alone(before, after),
     )
     proved require kept_parts
@@ -86,7 +86,7 @@ pub State is saved_state.Stored {
     proved require kept_holder
 
     kept_author = tx.keeps_rule(
-      "only its author withdraws a proposal",
+      "only its author withdraws a proposal or a correction",
       is_withdrawn_by_author(before, after, tx),
     )
     proved require kept_author
@@ -195,8 +195,11 @@ fn are_corrections_in_order(before: State, after: State, tx: Tx) -> Bool {
     (none, some(new)) => tx.role == Role.surveyor.level
       and new.author == tx.user_id
       and new.decision is none
+      and new.withdrawn_at is none
       and not new.proposal_ids.is_empty()
-    (some(pending), some(decided)) => Correction { ..decided, decision: none } == pending
+    (some(pending), some(ended)) => Correction { ..ended, decision: none, withdrawn_at: none }
+        == pending
+      and (ended.decision is none or ended.withdrawn_at is none)
     (_, none) => false
   })
 }
@@ -210,6 +213,7 @@ fn do_parts_follow(before: State, after: State) -> Bool {
       after.proposals.get(part_id) is some(proposal)
         and proposal.correction_id == id
         and proposal.decision == correction.decision
+        and proposal.withdrawn_at == correction.withdrawn_at
     })
   })
 }
@@ -221,7 +225,7 @@ fn is_no_part_alone(before: State, after: State) -> Bool {
     after.corrections.get(correction_id) is some(correction)
       and correction.proposal_ids.has(id)
       and correction.decision == proposal.decision
-      and proposal.withdrawn_at is none
+      and correction.withdrawn_at == proposal.withdrawn_at
   })
 }
 
@@ -269,6 +273,9 @@ fn is_withdrawn_by_author(before: State, after: State, tx: Tx) -> Bool {
     proposal.withdrawn_at is none
       or (tx.role == Role.surveyor.level and proposal.author == tx.user_id)
   })
+    and after.corrections.all_changes(before.corrections, (_, _, now) => {
+      now?.withdrawn_at is none or now?.author == tx.user_id
+    })
 }
 
 fn is_withdrawal_alone(before: State, after: State) -> Bool {

@@ -91,8 +91,8 @@ spec fn State.editions_are_past(self) -> Bool {
   }
 }
 
-// A correction's parts are just the proposals that name it, and each has the correction's decision.
-// None of them is withdrawn.
+// A correction's parts are just the proposals that name it, and each has the correction's decision,
+// or was withdrawn with it.
 spec fn State.corrections_are_whole(self) -> Bool {
   (every id: Text {
     if @corrections.row(id) is some(correction) {
@@ -104,7 +104,7 @@ spec fn State.corrections_are_whole(self) -> Bool {
         @corrections.row(id) is some(correction)
           and correction.proposal_ids.has(part_id)
           and correction.decision == proposal.decision
-          and proposal.withdrawn_at is none
+          and correction.withdrawn_at == proposal.withdrawn_at
       }
     }
 }
@@ -162,6 +162,22 @@ spec fn State.has_decided(
         and was.status() is :pending
         and was.correction_id == id
         and @proposals.row(part_id) == Proposal { ..was, decision }
+    } else {
+      @proposals.row(part_id) == earlier.proposals.row(part_id)
+    }
+  }
+}
+
+// Whether the user of `tx` has just withdrawn these pending parts of their correction, and no other
+// proposal has changed.
+spec fn State.has_withdrawn(self, earlier: State, tx: Tx, id: Text, part_ids: [Text]) -> Bool {
+  every part_id: Text {
+    if part_ids.has(part_id) {
+      earlier.proposals.row(part_id) is some(was)
+        and was.status() is :pending
+        and was.correction_id == id
+        and was.author == tx.user_id
+        and @proposals.row(part_id) == Proposal { ..was, withdrawn_at: tx.now }
     } else {
       @proposals.row(part_id) == earlier.proposals.row(part_id)
     }

@@ -127,7 +127,7 @@ test "a stale proposal can be withdrawn, and is then no longer stale" {
   })
 }
 
-test "a correction's part can't be withdrawn, even if it's the only one" {
+test "a correction's part can't be withdrawn alone, even if it's the only one" {
   with_office(office => {
     Office { sue, sam, .. } = office
     count = each(1, 2)
@@ -135,7 +135,7 @@ test "a correction's part can't be withdrawn, even if it's the only one" {
     first = parts_of(sam, sent)[0]
     expect refusal(withdraw(sam, first)) == "409 part_of_correction"
     expect refusal(withdraw(hire(sue, "sid", "surveyor"), first)) == "403 not_author"
-    expect sam.get("/corrections?status=withdrawn").status() == 400
+    expect sam.get("/corrections?status=withdrawn").json_at("items") == "[]"
 
     accept_correction(office, sent)
     expect refusal(withdraw(sam, first)) == "409 already_decided"
