@@ -4,6 +4,7 @@ part state_rules, state_spec
 
 import error
 import json { Json }
+import time { Date }
 import server/saved_state { Tx }
 import server/store
 import ./access { Role }
@@ -45,6 +46,8 @@ fn status_of(decision: Decision?, withdrawn_at: Moment?) -> Status {
 
 pub fn Proposal.status(self) -> Status { status_of(@decision, @withdrawn_at) }
 
+fn Proposal.point_count(self) -> Size { @drawing?.point_count() else 0 }
+
 // Fails with 409 unless it can be merged, rejected or withdrawn by itself.
 fn Proposal.refuse_unless_pending_alone(self) {
   if @status() is not :pending {
@@ -67,7 +70,7 @@ pub ProposalIndexes is store.Indexes<Text, Proposal> {
     @status.add(proposal.status().name)
     @sheet_and_status.add((proposal.sheet, proposal.status().name))
     if proposal.status() is :pending {
-      @pending_author.add_amount(proposal.author, proposal.drawing?.point_count() else 0)
+      @pending_author.add_amount(proposal.author, proposal.point_count())
     }
   }
 }
@@ -98,6 +101,9 @@ pub CorrectionIndexes is store.Indexes<Text, Correction> {
   }
 }
 
+// How much one surveyor has withdrawn in one day.
+pub data Withdrawn { proposals: Size = 0, points: Size = 0 }
+
 // A removed feature keeps its row, with no drawing, so that its version never starts again.
 pub data Feature { version: Int, drawing: Drawing?, proposal_id: Text }
 
@@ -112,6 +118,9 @@ pub type State {
 
   // Their ids are in that order too.
   pub corrections: store.Table<Text, Correction, store.InMemory, CorrectionIndexes> = store.Table(),
+
+  // By surveyor and UTC day. It leaves out what was withdrawn before there were daily limits.
+  pub readonly withdrawn: store.Table<(Text, Date), Withdrawn> = store.Table(),
 
   // The working map, by sheet and feature id.
   pub readonly features: store.Table<(SheetId, Text), Feature> = store.Table(),

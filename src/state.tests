@@ -114,9 +114,15 @@ test "the rule about a proposal's life" {
   expect broken("ed", :editor, state => state.proposals.remove("stale")) == rule
 }
 
+fn first_day() -> Date { time.date(Moment.epoch()) }
+
+// Withdraws a correction, or a proposal of one point, and counts that toward Sam's day.
 fn force_withdrawal(edit state: State, id: Str) {
-  _ = state.proposals.update(id, proposal => { proposal.withdrawn_at = Moment.epoch() + 1s })
   _ = state.corrections.update(id, correction => { correction.withdrawn_at = Moment.epoch() + 1s })
+  if state.proposals.update(id, proposal => { proposal.withdrawn_at = Moment.epoch() + 1s }) {
+    count = (state.withdrawn.get(("sam", first_day()))?.proposals else 0) + 1
+    state.withdrawn.put(("sam", first_day()), Withdrawn { proposals: count, points: count })
+  }
 }
 
 test "the rules about who withdraws what" {
@@ -157,6 +163,43 @@ test "the rule that withdrawing changes nothing else" {
   })
 
   expect verdict == "withdrawing changes no feature, lock or edition"
+}
+
+test "the rule that every withdrawal is counted" {
+  today = ("sam", first_day())
+  (key, totals) = each(
+    (today, Withdrawn { proposals: 0, points: 1 }),
+    (today, Withdrawn { proposals: 1, points: 0 }),
+    (today, Withdrawn { proposals: 2, points: 2 }),
+    (("sid", first_day()), Withdrawn { proposals: 1, points: 1 }),
+    (("sam", time.date(Moment.epoch() + 24h)), Withdrawn { proposals: 1, points: 1 }),
+  )
+
+  verdict = broken("sam", :surveyor, state => {
+    force_withdrawal(edit state, "fresh")
+    state.withdrawn.put(key, totals)
+  })
+
+  expect verdict == "a withdrawal counts toward its surveyor's day"
+}
+
+test "the rule about a day's withdrawals" {
+  (proposals, points) = (each(9_999, 10_000), each(999_999, 1_000_000))
+  var before = State { grid: one_sheet }
+  before.proposals.put("new", proposal_on(0))
+  before.withdrawn.put(("sam", first_day()), Withdrawn { proposals, points })
+
+  var after = copy before, tx = saved_state.fake_tx("sam", Moment.epoch(), Role.surveyor.level)
+  force_withdrawal(edit after, "new")
+  totals = Withdrawn { proposals: proposals + 1, points: points + 1 }
+  after.withdrawn.put(("sam", first_day()), totals)
+  saved_state.run_rules(before, after, edit tx)
+  verdict = tx.broken_rule.map(failure => "{failure.text()}")
+  if proposals < 10_000 and points < 1_000_000 {
+    expect verdict is none
+  } else {
+    expect verdict == "a surveyor withdraws at most 10,000 proposals and 1,000,000 points in a day"
+  }
 }
 
 test "the rule about a correction's life" {

@@ -14,6 +14,7 @@ pub State is saved_state.Stored {
       locks: _,
       proposals: _,
       corrections: _,
+      withdrawn: _,
       features: _,
       history: _,
       merge_count: _,
@@ -96,6 +97,18 @@ pub State is saved_state.Stored {
       is_withdrawal_alone(before, after),
     )
     proved require kept_rest
+
+    kept_counts = tx.keeps_rule(
+      "a withdrawal counts toward its surveyor's day",
+      are_withdrawals_counted(before, after, tx),
+    )
+    proved require kept_counts
+
+    kept_daily_limits = tx.keeps_rule(
+      "a surveyor withdraws at most 10,000 proposals and 1,000,000 points in a day",
+      are_withdrawals_limited(before, after),
+    )
+    proved require kept_daily_limits
 
     kept_merging = tx.keeps_rule(
       "the map changes only by merging a proposal",
@@ -283,6 +296,37 @@ fn is_withdrawal_alone(before: State, after: State) -> Bool {
     or (after.features.all_changes(before.features, (_, _, _) => false)
       and after.locks.all_changes(before.locks, (_, _, _) => false)
       and after.editions.all_changes(before.editions, (_, _, _) => false))
+}
+
+fn withdrawn_count(proposal: Proposal) -> Int {
+  if proposal.withdrawn_at is none { 0 } else { 1 }
+}
+
+fn withdrawn_points(proposal: Proposal) -> Int {
+  if proposal.withdrawn_at is none { return 0 }
+  match proposal.drawing?.geometry {
+    none => 0
+    some(:point(_)) => 1
+    some(:line(points)) => points.size
+  }
+}
+
+// The caller's totals for today grow by just what the change withdraws, and no others change.
+fn are_withdrawals_counted(before: State, after: State, tx: Tx) -> Bool {
+  today = (tx.user_id, time.date(tx.now))
+  was = before.withdrawn.get(today) else Withdrawn {}
+  now = after.withdrawn.get(today) else Withdrawn {}
+  after.withdrawn.all_changes(before.withdrawn, (key, _, _) => key == today)
+    and after.proposals.total_change(before.proposals, withdrawn_count)
+      == now.proposals - was.proposals
+    and after.proposals.total_change(before.proposals, withdrawn_points) == now.points - was.points
+}
+
+fn are_withdrawals_limited(before: State, after: State) -> Bool {
+  after.withdrawn.all_changes(before.withdrawn, (_, _, now) => {
+    totals = now else return false
+    totals.proposals <= 10_000 and totals.points <= 1_000_000
+  })
 }
 
 fn is_map_changed_by_merging(before: State, after: State) -> Bool {
