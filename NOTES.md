@@ -2,8 +2,7 @@
 
 ## Open questions about the spec
 
-- Should withdrawn proposals be limited? They're kept whole and count toward no limit, so a surveyor
-  who proposes and withdraws over and over can fill the server's memory with no editor's help.
+None.
 
 ## Rules that must always hold
 
@@ -32,6 +31,8 @@
 13. Withdrawing changes no feature, lock or edition.
 14. A map within README.md's memory advice can always have its mismatches listed, and closes if it has
     none.
+15. No withdrawal takes a surveyor past 10,000 withdrawn proposals, or 1,000,000 withdrawn points, in
+    one UTC day.
 
 ## Other rules that a user would notice
 
@@ -56,6 +57,8 @@
 - Pending points are counted over all sheets: each point of a line, one for a point feature and none
   for a removal. A proposal counts for as long as it's pending, even if it's stale, and a rejected
   or withdrawn one is still kept whole.
+- A withdrawal counts toward the day on which it's made, by the server's clock, whenever the proposal
+  was sent. Those from before there were daily limits don't count.
 - A proposal that's stale or leaves its sheet is refused for that, even if it also has too many
   points for the queue.
 - A surveyor whose saved proposals are already over the limit on points keeps them, and may still

@@ -76,7 +76,10 @@ sheets, and even on what's stale.
   `withdrawn_at`, and no `decision`. It can still be read, but leaves the pending queue and stops
   counting as pending. A correction's parts are all withdrawn with it, at the same time.
 - **The refusals** are, in this order: 403 `wrong_role`, 404, 403 `not_author`, 409 `already_decided`
-  unless it's pending, and 409 `part_of_correction` for a part by itself.
+  unless it's pending, 409 `part_of_correction` for a part by itself, and 409 `withdrawal_limit`.
+- **In one UTC day** a surveyor may withdraw 10,000 proposals, holding 1,000,000 points in all. Each
+  part of a correction counts, and points are counted as for pending proposals. A withdrawal that
+  would pass either limit changes nothing, and an editor can still reject the proposal.
 - **Merging or rejecting** what's withdrawn gets 409 `already_decided`, as does locking a withdrawn
   correction.
 
@@ -171,6 +174,8 @@ a large map can be checked and closed within the advice on memory.
   its record, or the part of the map's history that it reads.
 - No drawing is accepted that leaves its surveyor's total of pending points over 1,000,000. That
   holds because the total is checked on every proposal. Adding it up is only tested.
+- Whatever is withdrawn is added, with its points, to its author's totals for that UTC day, and no
+  day's totals pass 10,000 proposals or 1,000,000 points.
 
 **Proved, and not checked as the server runs:**
 
@@ -202,14 +207,14 @@ takes that step, and neither refuses nor changes anything else, is only tested.
   already decided, withdrawn or, for a merge, has a stale part.
 - Withdrawing records the time on the proposal that was named, or on the correction and each of its
   parts, and leaves their other fields and all other proposals alone. Its author is refused only if
-  it isn't pending, or is a part by itself.
+  it isn't pending, is a part by itself, or would take them past a daily limit.
 - Closing records the title, the supervisor and the time. A supervisor's close of a cleared map is
   refused only if another edition closed or the grid changed since the check.
 
 **Only tested:** reading requests and writing replies; that a close checks the saved map, and a read
 looks up the edition that was named; that valid proposals, corrections, locks and grids are
 accepted; that a correction's parts are the ones that were sent, and locking it takes all of its
-sheets or none; that withdrawing frees room under a surveyor's limits; the other lists, and the
+sheets or none; that withdrawing frees room under the limits on what's pending; the other lists, and the
 mismatch report's paging and guesses; that the check stays quick however the lines crowd together;
 that data from before there were marks opens, and its editions give the same bytes and page breaks;
 sign-in and accounts; and surviving crashes, power failures and a full disk. The built server has

@@ -16,6 +16,10 @@ import ./matching_spec { stays_on }
 // How long a lock lasts unless its holder renews it.
 const lock_lifetime = 30m
 
+// What one surveyor may withdraw in one UTC day.
+const max_daily_proposals = 10_000
+const max_daily_points = 1_000_000
+
 pub data Lock { holder: Text, expires_at: Moment }
 pub Lock is Json
 
@@ -283,6 +287,7 @@ pub fn State.withdraw(edit self, tx: Tx, id: Str) -> Proposal {
   }
 
   proposal.refuse_unless_pending_alone()
+  @count_withdrawal(tx, 1, proposal.point_count())
   proposal.withdrawn_at = tx.now
   @proposals.put(id, proposal)
   proposal
@@ -295,7 +300,30 @@ spec fn State.may_withdraw(self, tx: Tx, id: Text) -> Bool {
     and proposal.decision is none
     and proposal.withdrawn_at is none
     and proposal.correction_id is none
+    and @has_room_today(tx, 1, @points_of(id))
 }
+
+// Adds to the totals of the user of `tx`, or fails with 409 if that would pass a limit.
+fn State.count_withdrawal(edit self, tx: Tx, proposals: Size, points: Size) {
+  today = (tx.user_id, time.date(tx.now))
+  was = @withdrawn.get(today) else Withdrawn {}
+  totals = Withdrawn { proposals: was.proposals + proposals, points: was.points + points }
+  if totals.proposals > max_daily_proposals or totals.points > max_daily_points {
+    fail error.conflict(
+      "in one UTC day you may withdraw {max_daily_proposals} proposals, holding {max_daily_points} points in all",
+      code: "withdrawal_limit",
+    )
+  }
+
+  @withdrawn.put(today, totals)
+}
+
+spec fn State.has_room_today(self, tx: Tx, proposals: Int, points: Int) -> Bool {
+  was = @withdrawn.row((tx.user_id, time.date(tx.now))) else Withdrawn {}
+  was.proposals + proposals <= 10_000 and was.points + points <= 1_000_000
+}
+
+spec fn State.points_of(self, id: Text) -> Int { @proposals.row(id)?.point_count() else 0 }
 
 // Saves the feature's next version as part of the latest merge.
 fn State.put_on_map(edit self, id: Str, proposal: Proposal) {
@@ -399,15 +427,22 @@ pub fn State.withdraw_correction(edit self, tx: Tx, id: Str) -> Correction {
   }
 
   correction.refuse_unless_pending()
+  var points: Size = 0
   for done, part_id in correction.proposal_ids {
     invariant @has_withdrawn(old self, tx, id, correction.proposal_ids[..done])
+    invariant points == correction.proposal_ids[..done].sum(it => (old self).points_of(it))
+    invariant @proposals.sum_change(old @proposals, withdrawn_count) == done
+    invariant @proposals.sum_change(old @proposals, withdrawn_points) == points
 
     var proposal = @pending_part(id, part_id)
     if proposal.author != correction.author { panic("a correction's parts have its author") }
+    points += proposal.point_count()
     proposal.withdrawn_at = tx.now
     @proposals.put(part_id, proposal)
   }
 
+  // If this fails, so does the change, and the parts stay pending.
+  @count_withdrawal(tx, correction.proposal_ids.size, points)
   correction.withdrawn_at = tx.now
   @corrections.put(id, correction)
   correction
@@ -419,6 +454,11 @@ spec fn State.may_withdraw_correction(self, tx: Tx, id: Text) -> Bool {
     and correction.author == tx.user_id
     and correction.decision is none
     and correction.withdrawn_at is none
+    and @has_room_today(
+      tx,
+      correction.proposal_ids.size,
+      correction.proposal_ids.sum(it => @points_of(it)),
+    )
 }
 
 pub fn State.close_edition(edit self, tx: Tx, cleared: Clearance, take title: Title) -> Edition {

@@ -320,6 +320,16 @@ pub fn with_backlog(points: Int) -> State {
   saved
 }
 
+test "what was withdrawn before there were daily limits doesn't count" {
+  var saved = with_backlog(1_020_000)
+  for id in saved.proposals.all().after("0").keys() {
+    _ = saved.proposals.update(id, proposal => { proposal.withdrawn_at = Moment.epoch() })
+  }
+
+  sam = saved_state.fake_tx("sam", Moment.epoch(), Role.surveyor.level)
+  expect saved.withdraw(sam, "0").status() is :withdrawn
+}
+
 fn broken_with_backlog(points: Int, new: Proposal) -> Text? {
   before = with_backlog(points)
   var after = copy before, tx = saved_state.fake_tx(new.author, Moment.epoch(), Role.surveyor.level)

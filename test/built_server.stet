@@ -39,8 +39,8 @@ pub fn log_in(name: Str) -> web.Client {
   api
 }
 
-pub fn hire(supervisor: web.Client, role: Str) -> web.Client {
-  member = json.object().put("name", role).put("password", "a long password").put("role", role)
+pub fn hire(supervisor: web.Client, name: Str, role: Str) -> web.Client {
+  member = json.object().put("name", name).put("password", "a long password").put("role", role)
   _ = supervisor.post("/members", :json(member.finish()))
-  log_in(role)
+  log_in(name)
 }

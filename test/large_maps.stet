@@ -57,7 +57,7 @@ fn Trial.save_map(self) {
   server = start("large-map")
   supervisor = log_in("supervisor")
   set_tolerance(supervisor, @tolerance)
-  (surveyor, editor) = (hire(supervisor, "surveyor"), hire(supervisor, "editor"))
+  (surveyor, editor) = (hire(supervisor, "sam", "surveyor"), hire(supervisor, "ed", "editor"))
   _ = tasks.map_index(@lines / max_parts, max_tasks: 4, batch => {
     parts = List.filled_by(max_parts, i => @part_json(batch * max_parts + i))
     body = json.parse("\{\"parts\":[{parts.join(",")}]}").root().json()
@@ -79,7 +79,7 @@ fn report(supervisor: web.Client) -> Report { supervisor.get_json<Report>("/mism
 fn Trial.run(self) {
   @save_map()
   server = start("large-map", @memory_mib)
-  (supervisor, editor) = (log_in("supervisor"), log_in("editor"))
+  (supervisor, editor) = (log_in("supervisor"), log_in("ed"))
   if @is_staggered {
     set_tolerance(supervisor, 0)
     if close(supervisor) != 409 { panic("the close wasn't refused for its mismatches") }

@@ -96,17 +96,19 @@ fn main() {
   var server = start()
   supervisor = log_in("supervisor")
   set_grid(supervisor)
-  (surveyor, editor) = (hire(supervisor, "surveyor"), hire(supervisor, "editor"))
+  (surveyor, editor) = (hire(supervisor, "sam", "surveyor"), hire(supervisor, "ed", "editor"))
   for column in 0..columns {
     _ = editor.request("/sheets/{column}-0/lock", web.Request { method: "PUT" })
   }
 
+  // A full queue is as many proposals as one surveyor may withdraw in a day.
   withdraw_all(surveyor, fill_queue(surveyor, 0))
   for first in 0..lines by max_pending { merge_all(editor, fill_queue(surveyor, first)) }
   merge_largest_correction(surveyor, editor)
   longest = List.filled_by(longest_line, i => Point { x: 500_000 + i, y: 500_000 + i % 2 })
   merge_all(editor, [propose(surveyor, 0, longest)])
-  withdraw_all(surveyor, [propose(surveyor, 0, longest)])
+  other = hire(supervisor, "sid", "surveyor")
+  withdraw_all(other, [propose(other, 0, longest)])
   for _ in 0..max_pending_points by longest_line { _ = propose(surveyor, 0, copy longest) }
 
   began = Clock.monotonic()
