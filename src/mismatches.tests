@@ -116,7 +116,7 @@ test "ends that stop short are measured as they're drawn" {
   })
 }
 
-test "an end's neighbors are the sheets that it's on, or else those within the tolerance" {
+test "an end's neighbors are within the tolerance, and beyond the edge if it's on one" {
   (x, y, tolerance, neighbors) = each(
     (995, 400, 5, `["1-0"]`),
     (998, 0, 5, `["1-0"]`),
@@ -125,7 +125,13 @@ test "an end's neighbors are the sheets that it's on, or else those within the t
     (999, 400, 0, "[]"),
     (997, 796, 5, `["0-1","1-0","1-1"]`),
     (996, 796, 5, `["0-1","1-0"]`),
-    (1_000, 799, 5, `["1-0"]`),
+    (1_000, 799, 5, `["1-0","1-1"]`),
+    (1_000, 798, 5, `["1-0","1-1"]`),
+    (1_000, 795, 5, `["1-0","1-1"]`),
+    (1_000, 794, 5, `["1-0"]`),
+    (1_000, 798, 0, `["1-0"]`),
+    (998, 800, 5, `["0-1","1-1"]`),
+    (1_000, 800, 0, `["0-1","1-0","1-1"]`),
   )
 
   with_office(office => {
@@ -140,16 +146,35 @@ test "an end's neighbors are the sheets that it's on, or else those within the t
   })
 }
 
-test "an end near a corner may have its partner across it, unless it's exactly on an edge" {
+test "an end near a corner may have its partner across it, even if it's exactly on an edge" {
   with_office(office => {
     west = draw(office, "0-0", west_to(999, 799))
     _ = draw(office, "1-1", line("road", "Mill Road", [(1_001, 801), (1_500, 1_000)]))
     expect office.sue.get("/mismatches").int_at("total") == 0
 
     accept(office, propose_change(office.sam, "0-0", west, 1, west_to(1_000, 799)))
+    expect office.sue.get("/mismatches").int_at("total") == 0
+  })
+}
+
+test "a road that reaches the edge near a corner may go on across that corner" {
+  with_office(office => {
+    _ = draw(office, "0-0", west_to(1_000, 798))
+    _ = draw(office, "1-1", line("road", "Mill Road", [(1_002, each(801, 800)), (1_500, 1_200)]))
+    expect office.sue.get("/mismatches").int_at("total") == 0
+    expect close_edition(office.sue).status() == 201
+  })
+}
+
+test "a line on a sheet that isn't beyond the edge is no partner" {
+  with_office(office => {
+    _ = draw(office, "0-1", line("road", "Mill Road", [(500, 1_298), (998, 800)]))
+    _ = draw(office, "0-0", line("road", "Mill Road", [(998, 800), (1_000, 798)]))
     report = office.sue.get("/mismatches")
-    expect report.int_at("total") == 1 and report.text_at("items.0.crossing.feature_id") == west
-    expect report.json_at("items.0.neighbors") == `["1-0"]`
+    expect report.int_at("total") == 1
+    expect report.json_at("items.0.crossing.at") == `{"x":1000,"y":798}`
+    expect report.json_at("items.0.neighbors") == `["1-0","1-1"]`
+    expect refusal(close_edition(office.sue)) == "409 mismatches"
   })
 }
 
