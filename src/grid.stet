@@ -80,6 +80,22 @@ pub fn Grid.neighbors_at(self, sheet: SheetId, point: Point) -> List<SheetId> {
   require @covers(sheet, point)
   claim every other: SheetId { result.has(other) == is_neighbor(self, sheet, point, other) }
 
+  // A line may go on in any sheet that it has reached. Unless the tolerance spans a whole sheet, it
+  // may also go on across a corner that it's near, whether or not it has reached an edge.
+  claim every other: SheetId {
+    if other != sheet and lies_on(self, other, point) { result.has(other) }
+  }
+
+  claim every other: SheetId {
+    is_across_corner =
+      touch(sheet, other) and other.column != sheet.column and other.row != sheet.row
+    if is_across_corner
+        and comes_near(self, other, point)
+        and @tolerance < min(@sheet_width, @sheet_height) {
+      result.has(other)
+    }
+  }
+
   near = @sheets_near(sheet, point)
   sharing = near.filter(other => @covers(other, point))
   if sharing.is_empty() { near } else { sharing }
