@@ -55,9 +55,10 @@ call $sam GET /editions/1/features
 - **A line crosses an edge** where it ends on it, or within the tolerance of a sheet that touches its
   own by an edge or a corner. Only ends cross, so a point needs no partner, and nor does a line
   where it touches or follows an edge between its ends.
-- **A crossing's neighbors** are the other sheets that it lies on or, if there are none, all the
-  touching sheets whose nearest point is within the tolerance. Its partner is a line of the same
-  type and name on any of them, with an end no further away than the tolerance.
+- **A crossing's neighbors** are the touching sheets whose nearest point is within the tolerance. If
+  it's on a shared edge, only those beyond that edge count, and on a corner either edge will do. Its
+  partner is a line of the same type and name on any of them, with an end no further away than the
+  tolerance.
 - **A real dead end** is marked by the drawing's `true_ends`, a list of `"first"`, `"last"` or both.
   A marked end is never a crossing, but may be a partner. Any other word, a repeated word or a mark
   on a point gets 400. Replies list marks in that order, and leave the field out if there are none.
@@ -183,6 +184,8 @@ a large map can be checked and closed within the advice on memory.
   they're on an edge or near one, and never a marked end. Several lines may share one partner. It
   counts them all, and hands the report the stretch of them that it asks for. The check clears a map
   if and only if it finds none, and an edition can only be made from a cleared map.
+- A crossing's neighbors include every other sheet that it lies on. If the tolerance is less than a
+  sheet's sides, they also include the sheet across any corner that's within the tolerance.
 - An edition has exactly the features of the map that was cleared, in one version each, whatever is
   merged later. So nothing in it leaves its sheet, and each crossing in it has its partner in it.
   This is about data that only this server's routes have written (src/editions_spec.stet). An

@@ -1,7 +1,7 @@
 // The grid of sheets. Lengths are whole numbers in a unit of the office's choosing, so that whether
 // a point is on an edge is never a matter of rounding.
 import json { Json }
-import ./matching_spec { comes_near, is_neighbor, lies_on, meet, touch }
+import ./matching_spec { comes_near, is_beyond, is_neighbor, lies_on, meet, touch }
 
 pub type SheetCount = Int where 1 <= it <= 10_000
 pub type SheetSide = Int where 1 <= it <= 1_000_000_000
@@ -75,7 +75,7 @@ pub fn Grid.has_same_sheets(self, other: Grid) -> Bool {
 }
 
 // Returns the sheets that a line would cross to if it ended at this point of `sheet`. Those are the
-// others that share the point or, if none does, the ones around `sheet` that are near it.
+// ones around `sheet` that are near it and, if it's on a shared edge, beyond that edge.
 pub fn Grid.neighbors_at(self, sheet: SheetId, point: Point) -> List<SheetId> {
   require @covers(sheet, point)
   claim every other: SheetId { result.has(other) == is_neighbor(self, sheet, point, other) }
@@ -97,8 +97,35 @@ pub fn Grid.neighbors_at(self, sheet: SheetId, point: Point) -> List<SheetId> {
   }
 
   near = @sheets_near(sheet, point)
-  sharing = near.filter(other => @covers(other, point))
-  if sharing.is_empty() { near } else { sharing }
+  beyond = near.filter(other => @is_beyond_edge(sheet, point, other))
+
+  // An edge that has a sheet beyond it is shared with the next one in the same row or column.
+  prove every other in beyond {
+    in_row = SheetId { column: other.column, row: sheet.row }
+    in_column = SheetId { column: sheet.column, row: other.row }
+    (in_row != sheet and lies_on(self, in_row, point))
+      or (in_column != sheet and lies_on(self, in_column, point))
+  }
+
+  // A near sheet is no further than the tolerance in either direction.
+  prove every there: Point {
+    if meet(self, point, there) {
+      (point.x - there.x).abs() <= @tolerance and (point.y - there.y).abs() <= @tolerance
+    }
+  }
+
+  if beyond.is_empty() { near } else { beyond }
+}
+
+// Returns whether the point is on an edge of `sheet` that has the other sheet beyond it.
+fn Grid.is_beyond_edge(self, sheet: SheetId, point: Point, other: SheetId) -> Bool {
+  claim if touch(sheet, other) { result == is_beyond(self, sheet, point, other) }
+
+  Bounds { west, south, east, north } = @bounds(sheet)
+  (point.x == west and other.column < sheet.column)
+    or (point.x == east and other.column > sheet.column)
+    or (point.y == south and other.row < sheet.row)
+    or (point.y == north and other.row > sheet.row)
 }
 
 fn Grid.sheets_near(self, sheet: SheetId, point: Point) -> List<SheetId> {

@@ -210,10 +210,20 @@ fn are_close(tolerance: Int, a: (Int, Int), b: (Int, Int)) -> Bool {
 
 fn sheets_across(tolerance: Int, own: (Int, Int), end: (Int, Int)) -> List<(Int, Int)> {
   others = [(0, 0), (1, 0), (2, 0), (0, 1), (1, 1), (2, 1)].filter(sheet => sheet != own)
-  if others.any(sheet => is_on(sheet, end)) { return others.filter(sheet => is_on(sheet, end)) }
-  others.filter(((column, row)) => {
+  near = others.filter(((column, row)) => {
     points = List.filled_by(5 * 4, i => (column * 4 + i % 5, row * 3 + i / 5))
     (column - own.0).abs() <= 1 and points.any(point => are_close(tolerance, end, point))
+  })
+
+  // Each of these steps goes over a shared edge that the end is on.
+  steps = [(-1, 0), (1, 0), (0, -1), (0, 1)].filter(((east, north)) => {
+    next = (own.0 + east, own.1 + north)
+    others.has(next) and is_on(next, end)
+  })
+
+  if steps.is_empty() { return near }
+  near.filter(((column, row)) => {
+    steps.any(((east, north)) => (column - own.0) * east + (row - own.1) * north > 0)
   })
 }
 

@@ -56,12 +56,16 @@ pub spec fn comes_near(layout: Grid, sheet: SheetId, at: Point) -> Bool {
   any there: Point { lies_on(layout, sheet, there) and meet(layout, at, there) }
 }
 
+// A sheet is beyond an edge if it's in the column or the row that begins there.
+pub spec fn is_beyond(layout: Grid, sheet: SheetId, at: Point, other: SheetId) -> Bool {
+  (other.column != sheet.column and at.x == max(sheet.column, other.column) * layout.sheet_width)
+    or (other.row != sheet.row and at.y == max(sheet.row, other.row) * layout.sheet_height)
+}
+
 pub spec fn is_neighbor(layout: Grid, sheet: SheetId, at: Point, other: SheetId) -> Bool {
-  if is_on_shared_edge(layout, sheet, at) {
-    other != sheet and lies_on(layout, other, at)
-  } else {
-    touch(sheet, other) and comes_near(layout, other, at)
-  }
+  touch(sheet, other)
+    and comes_near(layout, other, at)
+    and (not is_on_shared_edge(layout, sheet, at) or is_beyond(layout, sheet, at, other))
 }
 
 pub spec fn crosses_to(layout: Grid, end: LineEnd, neighbor: SheetId) -> Bool {
