@@ -64,7 +64,7 @@ call $sam GET /editions/1/features
   on a point gets 400. Replies list marks in that order, and leave the field out if there are none.
 - **The outer border** needs no partners, except on or near the points where two sheets meet on it.
 - **A surveyor's pending proposals** may number 10,000, and hold 1,000,000 points in all. Past either
-  limit, a proposal gets 409 `queue_full`.
+  limit, a proposal gets 409 `queue_full`. The body of a proposal or a correction may have 2 MiB.
 - **A lock** runs out 30 minutes after it was taken or last renewed.
 
 ## Withdrawing
@@ -107,6 +107,10 @@ call $ed POST /corrections/$id/merge
 - **After cutting,** there must be 1 to 200 parts, no two about one feature, and they count toward the
   surveyor's limits. If a part is refused, the message names it, as in `parts[0]`, and nothing is
   saved.
+- **The request's body** may have 2 MiB (2,097,152 bytes), or it gets 413 `too_large`. That's room for
+  about 74,000 points in all if coordinates have 8 digits, or 100,000 if they have 4, in JSON with no
+  spaces. A change sends all of its feature's points again, so one correction can rename 7 lines of
+  10,000 such 8-digit points, but not 8.
 
 ## Routes
 

@@ -195,3 +195,16 @@ test "each piece counts toward a surveyor's 10,000 pending proposals" {
     expect refusal(propose_addition(sam, "0-0", road("A"))) == "409 queue_full"
   })
 }
+
+test "a correction's body may have 2 MiB, and not a byte more" {
+  set_time_limit(120s)
+  with_office(Office { sam, .. } => {
+    longest = adding("0-0", mill_road(List.filled_by(10_000, i => (100, 100 + i % 2))))
+    body = "\{\"parts\":[{List.filled(11, longest).join(",")}]}"
+    expect refusal(sam.post("/corrections", body.pad_end(2_097_153))) == "413 too_large"
+    for path in ["/proposals", "/corrections"] { expect sam.get(path).json_at("items") == "[]" }
+
+    sent = sam.post("/corrections", body.pad_end(2_097_152))
+    expect sent.status() == 201 and sent.int_at("proposal_ids.size") == 11
+  })
+}
