@@ -56,7 +56,6 @@ pub fn unmatched_crossings(
   var around = Surroundings {}
   for row in features.all() {
     invariant around.is_true_to(layout, features) and unmatched.is_window(skip, limit)
-    invariant every end: LineEnd { unmatched.all.count_of(end) <= 1 }
     invariant every end: LineEnd {
       is_done = not _rest.rows_left().has((end.sheet, end.feature_id))
       unmatched.all.has(end) == (is_done and is_mismatch(layout, features, end))
@@ -66,7 +65,6 @@ pub fn unmatched_crossings(
     ends = row.read(feature => ends_near_edges(layout, sheet, feature_id, feature))
     spec earlier = unmatched.all
     for done, end in ends {
-      invariant around.is_true_to(layout, features) and unmatched.is_window(skip, limit)
       invariant every seen: LineEnd { unmatched.all.count_of(seen) <= 1 }
       invariant every seen: LineEnd {
         unmatched.all.has(seen)
@@ -161,7 +159,6 @@ fn Surroundings.lacks_partner(
 
   neighbors = end.neighbors(layout)
   for done, sheet in neighbors {
-    invariant @is_true_to(layout, features)
     invariant every other: LineEnd {
       if neighbors[..done].has(other.sheet) {
         not (is_on_map(features, other) and is_partner(layout, end, other))
@@ -292,15 +289,7 @@ fn add_reaches(edit reaches: Reaches, layout: Grid, side: Side, ends: [LineEnd])
     }
   }
 
-  for done, end in ends {
-    invariant every label: Label {
-      every at: Spot {
-        holds(layout, reaches, label, at)
-          == (holds(layout, old reaches, label, at)
-            or any seen in ends[..done] { gets_to(layout, seen, side, label, at) })
-      }
-    }
-
+  for end in ends {
     add_reach(edit reaches, layout, end, end.spot_by(layout, end.sheet, side))
   }
 }
