@@ -14,7 +14,8 @@ start it with a name that's never been used, which adds another.
 
 The data has to fit in memory, and so does the check before an edition, which takes less than the
 data does. So keep the data under a third of `STET_MEMORY`, which is the machine's memory unless you
-set it. Closes and mismatch reports take turns, with no time limit, and other work goes on meanwhile.
+set it. Closes and mismatch reports take turns, with no time limit, and other work goes on
+meanwhile.
 
 This takes one road from a proposal to an edition:
 
@@ -185,9 +186,9 @@ a large map can be checked and closed within the advice on memory.
 **Proved, and not checked as the server runs:**
 
 - The check before an edition finds exactly the crossings that lack a partner, each once, whether
-  they're on an edge or near one, and never a marked end. Several lines may share one partner. It
-  counts them all, and hands the report the stretch of them that it asks for. The check clears a map
-  if and only if it finds none, and an edition can only be made from a cleared map.
+  they're on an edge or near one, and never a marked end. Several lines may share one partner. Its
+  total counts them all, and it gives the report nothing else. The check clears a map if and only if
+  it finds none, and an edition can only be made from a cleared map.
 - A crossing's neighbors include every other sheet that it lies on. If the tolerance is less than a
   sheet's sides, they also include the sheet across any corner that's within the tolerance.
 - An edition has exactly the features of the map that was cleared, in one version each, whatever is
@@ -221,10 +222,12 @@ takes that step, and neither refuses nor changes anything else, is only tested.
 **Only tested:** reading requests and writing replies; that a close checks the saved map, and a read
 looks up the edition that was named; that valid proposals, corrections, locks and grids are
 accepted; that a correction's parts are the ones that were sent, and locking it takes all of its
-sheets or none; that withdrawing frees room under the limits on what's pending; the other lists, and the
-mismatch report's paging and guesses; that the check stays quick however the lines crowd together;
-that data from before there were marks opens, and its editions give the same bytes and page breaks;
-sign-in and accounts; and surviving crashes, power failures and a full disk. The built server has
-checked 500,000 lines that all end on edges in under two seconds, and as many that all stop short in
-about three, even with a tolerance as wide as a sheet. slow/large_maps.stet tries maps of up to
-1,200,000 lines, which takes minutes, so `stet test` leaves it out.
+sheets or none; that withdrawing frees room under the limits on what's pending; the other lists,
+and the mismatch report's paging and guesses; that the check stays quick however the lines crowd
+together; that checks take turns; that data from before there were marks opens, and its editions give
+the same bytes and page breaks; sign-in and accounts; and surviving crashes, power failures and a
+full disk.
+
+The built server has checked 600,000 lines that all end on edges in about a second, and 4,500,000
+that are crowded on two sheets in about 30, with a tolerance as wide as a sheet. slow/large_maps.stet
+tries maps of up to 1,200,000 lines, which takes minutes, so `stet test` leaves it out.

@@ -133,8 +133,8 @@ fn LineEnd.spot_by(self, layout: Grid, sheet: SheetId, side: Side) -> Spot {
 
 type Label = (Text, Text)  // A line's type and name.
 
-// For each label, the ends that reach over one side of a sheet. Looking for one that meets
-// a spot takes a binary search, however many lines end nearby.
+// For each label, the ends that reach over one side of a sheet. Looking for one that meets a spot
+// takes a binary search, however many lines end nearby.
 type Reaches = Map<Label, List<Turn>>
 
 // The reaches that the crossings of one sheet have needed so far, by neighbor and side.

@@ -48,8 +48,9 @@ fn list(_: Staff<Text>, request: Request, window: Window) -> Report {
 fn report_on(layout: Grid, features: FeatureTable, window: Window) -> Report {
   unmatched = matching.unmatched_crossings(layout, features, window.skip, window.limit)
   var searches =
-    unmatched.shown.map(crossing => { Search { crossing, neighbors: crossing.neighbors(layout) } })
+    unmatched.shown.map(crossing => Search { crossing, neighbors: crossing.neighbors(layout) })
 
+  // Each neighbor's loose ends go past the searches that look there, so none has to be kept.
   for sheet in Set.of(searches.flat_map(search => search.neighbors)).keys().sorted() {
     places = List.filled_by(searches.size, i => i).filter(i => searches[i].neighbors.has(sheet))
     matching.each_unmatched_crossing(layout, features, sheet, end => {

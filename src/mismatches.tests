@@ -219,6 +219,21 @@ test "any partner that the check accepts is the candidate once it's misnamed or 
   })
 }
 
+test "the candidate is the nearest, then on the first neighbor, and then a crossing" {
+  // Each pair has the likelier candidate second.
+  (other, likelier) = each(
+    (("1-0", east_from(1_003, 798, "B")), ("1-1", line("lane", "", [(1_000, 800), (1_500, 900)]))),
+    (("1-1", line("lane", "", [(1_000, 800), (1_500, 900)])), ("1-0", east_from(1_002, 798, "B"))),
+    (("1-0", marked(east_from(1_002, 798, "B"), `["first"]`)), ("1-0", east_from(1_000, 796, "C"))),
+  )
+
+  with_office(office => {
+    _ = draw(office, "0-0", west_to(1_000, 798))
+    ids = [other, likelier].map(((sheet, drawing)) => draw(office, sheet, drawing))
+    expect office.sue.get("/mismatches?limit=1").text_at("items.0.candidate.feature_id") == ids[1]
+  })
+}
+
 test "a line that's already another's partner is no candidate" {
   with_office(office => {
     _ = draw_west_half(office)
