@@ -109,8 +109,19 @@ test "a merge that races with the close never puts a mismatch in the edition" {
   with_office(Office { sue, sam, ed, .. } => {
     loose_end = propose_addition(sam, "0-0", west_half())
     _ = lock(ed, "0-0")
-    (closed, merged) =
-      simulate(only: [], () => tasks.all(() => close_edition(sue), () => merge(ed, loose_end)))
+
+    // A close that's sent at the same moment nearly always reads the map first.
+    delay = each(0s, 1s)
+    (closed, merged) = simulate(only: [], () => {
+      tasks.all(
+        () => {
+          scenarios.wait(delay)
+          close_edition(sue)
+        },
+        () => merge(ed, loose_end),
+      )
+    })
+
     expect merged.status() == 200
     if closed.status() == 201 {
       expect names_in(sam, 1) == []
