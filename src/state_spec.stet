@@ -146,67 +146,3 @@ spec fn is_up_to(last: store.Prefix<HistoryKey>, key: HistoryKey) -> Bool {
 proof fn versions_are_in_order(sheet: SheetId, id: Text, merge: Int, key: HistoryKey) {
   claim if key.0 == sheet and key.1 == id { is_up_to((sheet, id, merge), key) == (key.2 <= merge) }
 }
-
-// Whether these pending parts of the correction have been given the decision, and no other proposal
-// has changed.
-spec fn State.has_decided(
-  self,
-  earlier: State,
-  id: Text,
-  part_ids: [Text],
-  decision: Decision,
-) -> Bool {
-  every part_id: Text {
-    if part_ids.has(part_id) {
-      earlier.proposals.row(part_id) is some(was)
-        and was.status() is :pending
-        and was.correction_id == id
-        and @proposals.row(part_id) == Proposal { ..was, decision }
-    } else {
-      @proposals.row(part_id) == earlier.proposals.row(part_id)
-    }
-  }
-}
-
-// Whether the user of `tx` has just withdrawn these pending parts of their correction, and no other
-// proposal has changed.
-spec fn State.has_withdrawn(self, earlier: State, tx: Tx, id: Text, part_ids: [Text]) -> Bool {
-  every part_id: Text {
-    if part_ids.has(part_id) {
-      earlier.proposals.row(part_id) is some(was)
-        and was.status() is :pending
-        and was.correction_id == id
-        and was.author == tx.user_id
-        and @proposals.row(part_id) == Proposal { ..was, withdrawn_at: tx.now }
-    } else {
-      @proposals.row(part_id) == earlier.proposals.row(part_id)
-    }
-  }
-}
-
-// Whether the latest merge put each of these proposals on the map.
-spec fn State.has_merged(self, earlier: State, ids: [Text]) -> Bool {
-  every id in ids {
-    earlier.proposals.row(id) is some(proposal)
-      and @features.row((proposal.sheet, proposal.feature_id))?.proposal_id == id
-      and @history.row((proposal.sheet, proposal.feature_id, @merge_count)) is not none
-  }
-}
-
-// Whether the map and its history differ from an earlier State's only by the latest merge.
-spec fn State.is_one_merge_after(self, earlier: State) -> Bool {
-  (every key: HistoryKey {
-    @history.row(key) == earlier.history.row(key)
-      or (key.2 == @merge_count
-        and earlier.history.row(key) is none
-        and @history.row(key) == @features.row((key.0, key.1)))
-  })
-    and every key: (SheetId, Text) {
-      @features.row(key) == earlier.features.row(key)
-        or (@features.row(key) is some(feature)
-          and @history.row((key.0, key.1, @merge_count)) == feature
-          and earlier.proposals.row(feature.proposal_id) is some(proposal)
-          and proposal.sheet == key.0
-          and proposal.drawing == feature.drawing)
-    }
-}
