@@ -234,7 +234,7 @@ test "a surveyor who was already over the limit may still propose removals" {
 
   var sam = saved_state.fake_tx("sam", now, Role.surveyor.level)
   change = NewProposal { action: :change, feature_id, base_version: 1, drawing }
-  _ = submit(edit saved, edit sam, sheet, NewProposal { ..change, action: :remove, drawing: none })
+  _ = saved.submit(edit sam, sheet, NewProposal { ..change, action: :remove, drawing: none })
   expect saved.proposals.count_by(it => it.pending_author, "sam") == 102
-  expect submit(edit saved, edit sam, sheet, change) fails error.Error { code: "queue_full", .. }
+  expect saved.submit(edit sam, sheet, change) fails error.Error { code: "queue_full", .. }
 }

@@ -8,13 +8,15 @@ part state_rules, state_spec, state_steps_spec
 import error
 import json { Json }
 import time { Date }
+import unicode
 import server/saved_state { Tx }
 import server/store
 import ./access { Role }
 import ./clearance { Clearance, Edition, Title }
-import ./drawing { Drawing }
+import ./drafts { NewCorrection, NewProposal, checked_drawing, drafts_of, in_part }
+import ./drawing { Drawing, End }
 import ./grid { Grid, SheetId }
-import ./matching_spec { stays_on }
+import ./matching_spec { is_marked, stays_on }
 
 pub data Lock { holder: Text, expires_at: Moment }
 pub Lock is Json

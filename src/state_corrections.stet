@@ -1,6 +1,40 @@
 // A correction's life, from proposing it to its merge, rejection or withdrawal. Its parts share it.
 part of state
 
+// Adds a correction and its parts to the queue, and returns it with its id.
+pub fn State.submit_correction(edit self, edit tx: Tx, new: NewCorrection) -> (Text, Correction) {
+  access.permit(tx.role, :surveyor)
+  drafts = drafts_of(self, new)
+  id = tx.new_id()
+  var proposal_ids = List<Text>()
+  for done, draft in drafts {
+    invariant proposal_ids.size == done
+    invariant every i in 0..done {
+      @proposals.row(proposal_ids[i]) is some(saved)
+        and saved.correction_id == id
+        and saved.status() is :pending
+        and (saved.drawing is none) == (drafts[i].body.drawing is none)
+    }
+
+    invariant every other: Text {
+      proposal_ids.has(other) or @proposals.row(other) == (old @proposals).row(other)
+    }
+
+    (part_id, _) = @submit(edit tx, draft.sheet, draft.body, id) catch e {
+      fail in_part(draft.place, e)
+    }
+
+    proposal_ids.push(part_id)
+  }
+
+  // Each drawing has passed this check, but a proof can't tell that a later removal adds nothing.
+  if drafts.any(draft => draft.body.drawing is not none) { @refuse_if_over_points(tx.user_id) }
+
+  correction = Correction { proposal_ids, note: new.note, author: tx.user_id, proposed_at: tx.now }
+  @corrections.insert(id, correction)
+  (id, correction)
+}
+
 fn Correction.refuse_unless_pending(self) {
   if @status() is not :pending {
     fail error.conflict("this correction is already {@status()}", code: "already_decided")

@@ -2,6 +2,26 @@
 // on purpose, down to its numbers, so that one slip can't change both. Nothing here runs.
 part of state
 
+spec fn is_as_sent(saved: Proposal, new: NewProposal) -> Bool {
+  has_same_target = match new.action {
+    :add => saved.base_version == 0
+    :change | :remove =>
+      new.feature_id == saved.feature_id and new.base_version == saved.base_version
+  }
+
+  has_same_drawing = match (saved.drawing, new.drawing) {
+    (none, none) => new.action is :remove
+    (some(kept), some(sent)) => new.action is not :remove
+      and kept.kind == sent.kind
+      and kept.geometry == sent.geometry
+      and kept.name == unicode.nfc(unicode.trim(sent.name))
+      and every end: End { is_marked(kept, end) == is_marked(sent, end) }
+    else => false
+  }
+
+  has_same_target and has_same_drawing and saved.note == new.note
+}
+
 spec fn State.may_decide(self, tx: Tx, id: Text, is_merged: Bool) -> Bool {
   @proposals.row(id) is some(proposal)
     and tx.role == Role.editor.level
