@@ -87,7 +87,7 @@ pub CorrectionIndexes is store.Indexes<Text, Correction> {
 }
 
 // How much one surveyor has withdrawn in one day.
-pub data Withdrawn { proposals: Size = 0, points: Size = 0 }
+pub data WithdrawalTotals { proposals: Size = 0, points: Size = 0 }
 
 // A removed feature keeps its row, with no drawing, so that its version never starts again.
 pub data Feature { version: Int, drawing: Drawing?, proposal_id: Text }
@@ -105,7 +105,7 @@ pub type State {
   pub corrections: store.Table<Text, Correction, store.InMemory, CorrectionIndexes> = store.Table(),
 
   // By surveyor and UTC day. It leaves out what was withdrawn before there were daily limits.
-  pub readonly withdrawn: store.Table<(Text, Date), Withdrawn> = store.Table(),
+  pub readonly withdrawal_totals: store.Table<(Text, Date), WithdrawalTotals> = store.Table(),
 
   // The working map, by sheet and feature id.
   pub readonly features: store.Table<(SheetId, Text), Feature> = store.Table(),
@@ -119,7 +119,7 @@ pub type State {
   pub readonly editions: store.Table<Int, Edition> = store.Table(),
 }
 
-pub State is store.Tables
+pub State is store.Tables { withdrawal_totals as "withdrawn" }
 
 pub const database = saved_state.Database<State>.new()
 

@@ -120,8 +120,11 @@ fn first_day() -> Date { time.date(Moment.epoch()) }
 fn force_withdrawal(edit state: State, id: Str) {
   _ = state.corrections.update(id, correction => { correction.withdrawn_at = Moment.epoch() + 1s })
   if state.proposals.update(id, proposal => { proposal.withdrawn_at = Moment.epoch() + 1s }) {
-    count = (state.withdrawn.get(("sam", first_day()))?.proposals else 0) + 1
-    state.withdrawn.put(("sam", first_day()), Withdrawn { proposals: count, points: count })
+    count = (state.withdrawal_totals.get(("sam", first_day()))?.proposals else 0) + 1
+    state.withdrawal_totals.put(("sam", first_day()), WithdrawalTotals {
+      proposals: count,
+      points: count,
+    })
   }
 }
 
@@ -168,16 +171,16 @@ test "the rule that withdrawing changes nothing else" {
 test "the rule that every withdrawal is counted" {
   today = ("sam", first_day())
   (key, totals) = each(
-    (today, Withdrawn { proposals: 0, points: 1 }),
-    (today, Withdrawn { proposals: 1, points: 0 }),
-    (today, Withdrawn { proposals: 2, points: 2 }),
-    (("sid", first_day()), Withdrawn { proposals: 1, points: 1 }),
-    (("sam", time.date(Moment.epoch() + 24h)), Withdrawn { proposals: 1, points: 1 }),
+    (today, WithdrawalTotals { proposals: 0, points: 1 }),
+    (today, WithdrawalTotals { proposals: 1, points: 0 }),
+    (today, WithdrawalTotals { proposals: 2, points: 2 }),
+    (("sid", first_day()), WithdrawalTotals { proposals: 1, points: 1 }),
+    (("sam", time.date(Moment.epoch() + 24h)), WithdrawalTotals { proposals: 1, points: 1 }),
   )
 
   verdict = broken("sam", :surveyor, state => {
     force_withdrawal(edit state, "fresh")
-    state.withdrawn.put(key, totals)
+    state.withdrawal_totals.put(key, totals)
   })
 
   expect verdict == "a withdrawal counts toward its surveyor's day"
@@ -187,12 +190,12 @@ test "the rule about a day's withdrawals" {
   (proposals, points) = (each(9_999, 10_000), each(999_999, 1_000_000))
   var before = State { grid: one_sheet }
   before.proposals.put("new", proposal_on(0))
-  before.withdrawn.put(("sam", first_day()), Withdrawn { proposals, points })
+  before.withdrawal_totals.put(("sam", first_day()), WithdrawalTotals { proposals, points })
 
   var after = copy before, tx = saved_state.fake_tx("sam", Moment.epoch(), Role.surveyor.level)
   force_withdrawal(edit after, "new")
-  totals = Withdrawn { proposals: proposals + 1, points: points + 1 }
-  after.withdrawn.put(("sam", first_day()), totals)
+  totals = WithdrawalTotals { proposals: proposals + 1, points: points + 1 }
+  after.withdrawal_totals.put(("sam", first_day()), totals)
   saved_state.run_rules(before, after, edit tx)
   verdict = tx.broken_rule.map(failure => "{failure.text()}")
   if proposals < 10_000 and points < 1_000_000 {

@@ -32,8 +32,8 @@ fn State.refuse_if_over_points(self, surveyor: Str) {
 // Adds to the totals of the user of `tx`, or fails with 409 if that would pass a limit.
 fn State.count_withdrawal(edit self, tx: Tx, proposals: Size, points: Size) {
   today = (tx.user_id, time.date(tx.now))
-  was = @withdrawn.get(today) else Withdrawn {}
-  totals = Withdrawn { proposals: was.proposals + proposals, points: was.points + points }
+  was = @withdrawal_totals.get(today) else WithdrawalTotals {}
+  totals = WithdrawalTotals { proposals: was.proposals + proposals, points: was.points + points }
   if totals.proposals > max_daily_proposals or totals.points > max_daily_points {
     fail error.conflict(
       "in one UTC day you may withdraw {max_daily_proposals} proposals, holding {max_daily_points} points in all",
@@ -41,5 +41,5 @@ fn State.count_withdrawal(edit self, tx: Tx, proposals: Size, points: Size) {
     )
   }
 
-  @withdrawn.put(today, totals)
+  @withdrawal_totals.put(today, totals)
 }

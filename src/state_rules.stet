@@ -14,7 +14,7 @@ pub State is saved_state.Stored {
       locks: _,
       proposals: _,
       corrections: _,
-      withdrawn: _,
+      withdrawal_totals: _,
       features: _,
       history: _,
       merge_count: _,
@@ -314,16 +314,16 @@ fn withdrawn_points(proposal: Proposal) -> Int {
 // The caller's totals for today grow by just what the change withdraws, and no others change.
 fn are_withdrawals_counted(before: State, after: State, tx: Tx) -> Bool {
   today = (tx.user_id, time.date(tx.now))
-  was = before.withdrawn.get(today) else Withdrawn {}
-  now = after.withdrawn.get(today) else Withdrawn {}
-  after.withdrawn.all_changes(before.withdrawn, (key, _, _) => key == today)
+  was = before.withdrawal_totals.get(today) else WithdrawalTotals {}
+  now = after.withdrawal_totals.get(today) else WithdrawalTotals {}
+  after.withdrawal_totals.all_changes(before.withdrawal_totals, (key, _, _) => key == today)
     and after.proposals.total_change(before.proposals, withdrawn_count)
       == now.proposals - was.proposals
     and after.proposals.total_change(before.proposals, withdrawn_points) == now.points - was.points
 }
 
 fn are_withdrawals_limited(before: State, after: State) -> Bool {
-  after.withdrawn.all_changes(before.withdrawn, (_, _, now) => {
+  after.withdrawal_totals.all_changes(before.withdrawal_totals, (_, _, now) => {
     totals = now else return false
     totals.proposals <= 10_000 and totals.points <= 1_000_000
   })

@@ -122,7 +122,7 @@ spec fn State.may_withdraw_correction(self, tx: Tx, id: Text) -> Bool {
 }
 
 spec fn State.has_room_today(self, tx: Tx, proposals: Int, points: Int) -> Bool {
-  was = @withdrawn.row((tx.user_id, time.date(tx.now))) else Withdrawn {}
+  was = @withdrawal_totals.row((tx.user_id, time.date(tx.now))) else WithdrawalTotals {}
   was.proposals + proposals <= 10_000 and was.points + points <= 1_000_000
 }
 
