@@ -58,7 +58,8 @@ test "only an editor who holds every sheet decides a correction, and only once" 
     sent = propose_long_road(sam)
     expect lock(eve, "1-1").status() == 200
     refused = lock_correction(ed, sent)
-    expect refusal(refused) == "409 locked" and refused.text_at("message").contains("1-1")
+    expect refusal(refused) == "409 locked"
+    expect refused.text_at("message") == "another editor holds the lock on sheet 1-1"
     expect sam.get("/sheets/0-0").json_at("lock") == "null"
 
     for sheet in ["0-0", "1-0", "2-1"] { expect lock(ed, sheet).status() == 200 }
@@ -67,6 +68,7 @@ test "only an editor who holds every sheet decides a correction, and only once" 
       expect refusal(reject_correction(editor, sent)) == "409 lock_not_held"
     }
 
+    expect merge_correction(ed, sent).text_at("message") == "you don't hold the lock on sheet 1-1"
     expect refusal(merge(eve, parts_of(sam, sent)[2])) == "409 part_of_correction"
     expect eve.delete("/sheets/1-1/lock").status() == 204
     for client in [sue, sam] { expect_all_refused(client, sent, "403 wrong_role") }

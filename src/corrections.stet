@@ -80,7 +80,7 @@ fn lock_sheets(caller: SignedIn<Text>, request: Request, id: Str) -> Response {
     for sheet in state.sheets_of(correction) {
       if state.take_lock(tx, sheet) is none {
         fail error.conflict(
-          "another editor holds the lock on sheet {sheet.column}-{sheet.row}",
+          "another editor holds the lock on sheet {sheet.in_words()}",
           code: "locked",
         )
       }

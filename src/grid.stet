@@ -1,5 +1,6 @@
 // The grid of sheets. Lengths are whole numbers in a unit of the office's choosing, so that whether
 // a point is on an edge is never a matter of rounding.
+import error
 import json { Json }
 import ./matching_spec { comes_near, is_beyond, is_neighbor, lies_on, meet, touch }
 
@@ -26,6 +27,10 @@ pub SheetId is Ordered
 pub SheetId is Shown {
   fn text(self) -> Text { "{@column}-{@row}" }
 }
+
+// Spells it for a refusal's message, which can't take `text()`. Messages are logged, so they may
+// hold numbers and the program's own words, but no Text.
+pub fn SheetId.in_words(self) -> error.Sentence { "{@column}-{@row}" }
 
 pub SheetId is FromText {
   misfit = "must be a column and a row, as in 3-0"

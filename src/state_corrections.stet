@@ -98,7 +98,7 @@ pub fn State.decide_correction(
   for sheet in @sheets_of(correction) {
     if @current_lock(sheet, tx.now)?.holder != tx.user_id {
       fail error.conflict(
-        "you don't hold the lock on sheet {sheet.column}-{sheet.row}",
+        "you don't hold the lock on sheet {sheet.in_words()}",
         code: "lock_not_held",
       )
     }
