@@ -13,15 +13,12 @@ import ./matching { LineEnd }
 import ./matching_spec {
   is_end_of, is_partner, is_on_map, is_mismatch, crosses_to, lies_on, stays_on, touch, comes_near,
 }
-import ./mismatches
 import ./paging { Cursor, Listing, PageSize }
 import ./state { Feature, State, database }
+import ./whole_map
 
 pub fn add_routes(edit router: http.Router<Text>) {
-  router.any_cpu(unlimited => {
-    unlimited.with(mismatches.whole_map, group => group.write("POST /editions", close))
-  })
-
+  whole_map.without_limits(edit router, group => group.write("POST /editions", close))
   router.read("GET /editions", list)
   router.read("GET /editions/:number", show)
   router.read("GET /editions/:number/features", list_features)
@@ -48,7 +45,7 @@ fn close(caller: Staff<Text>, request: Request, new: NewEdition) -> Response {
   claim before State.close_edition(_, _, _, title) { title == new.title }
 
   // The turn lasts until the edition is saved, so that the next close starts from it.
-  mismatches.in_turn(() => {
+  whole_map.in_turn(() => {
     verdict = database.read(request, state => clearance.inspect(state))
 
     // Refusing inside the write lets a repeat of a request that succeeded get its first reply.

@@ -19,6 +19,7 @@ import ./mismatches
 import ./proposals
 import ./sheets
 import ./state { database }
+import ./whole_map
 
 fn add_routes(edit router: http.Router<Text>) {
   accounts.add_routes(edit router)
@@ -48,7 +49,7 @@ fn main() {
 
   // Check the settings first, since opening the data may upgrade it, and that can't be undone.
   http_config.validate(host)
-  with saved_state.Store = database.open(), mismatches.CheckTurns = semaphore.Semaphore.new(1) {
+  with saved_state.Store = database.open(), whole_map.CheckTurns = semaphore.Semaphore.new(1) {
     members.add_admin_from_env("SUPERVISOR_NAME", "SUPERVISOR_PASSWORD", database, supervisor)
     cores.each(config.core_count(port), _ => {
       http.serve(

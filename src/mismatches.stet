@@ -1,33 +1,15 @@
 // The report of what stands in the way of an edition.
-import error
 import json { Json }
-import semaphore
-import system
-import tasks
 import server/http { Request, Staff }
 import server/verbs { Verbs }
 import ./grid { Grid, Point, SheetId, Side }
 import ./matching { FeatureTable, LineEnd }
 import ./paging { PageSize }
 import ./state { database }
-
-// A route that checks the whole map takes as much time and memory as the map's size calls for. It
-// has to do that work in `database.read`, so that other requests go on meanwhile.
-pub const whole_map: http.Options = http.Options { time_limit: forever, memory: system.no_limit }
-
-// There's only memory for one check of the map at a time, so this has one permit.
-pub locked port CheckTurns = semaphore.Semaphore
-
-pub fn in_turn<Result: Owned>(check_map: fn() -> Result fails error.Error) -> Result {
-  semaphore.with_permit(CheckTurns, check_map) catch tasks.CancelReason(_) {
-    fail error.unavailable("the request was canceled while it waited for another check")
-  }
-}
+import ./whole_map
 
 pub fn add_routes(edit router: http.Router<Text>) {
-  router.any_cpu(
-    unlimited => unlimited.with(whole_map, group => group.read("GET /mismatches", list))
-  )
+  whole_map.without_limits(edit router, group => group.read("GET /mismatches", list))
 }
 
 type Problem = no_partner | too_far | type_differs | name_differs
@@ -40,7 +22,7 @@ data Report is Json { total: Int, items: List<Mismatch> }
 data Window is http.Query { skip: Size = 0, limit: PageSize = 100 }
 
 fn list(_: Staff<Text>, request: Request, window: Window) -> Report {
-  in_turn(() => {
+  whole_map.in_turn(() => {
     database.read(request, state => report_on(state.required_grid(), state.features, window))
   })
 }
