@@ -138,20 +138,30 @@ fn Grid.sheets_near(self, sheet: SheetId, point: Point) -> List<SheetId> {
     result.has(other) == (touch(sheet, other) and comes_near(self, other, point))
   }
 
-  var near = List<SheetId>()
+  @touching_sheets(sheet, nearby => @is_near_sheet(nearby, point))
+}
+
+// Returns the wanted sheets that share an edge or a corner with this one, by column and then row.
+pub fn Grid.touching_sheets(self, sheet: SheetId, is_wanted: fn(SheetId) -> Bool) -> List<SheetId> {
+  claim every other: SheetId {
+    result.has(other) == (touch(sheet, other) and @has_sheet(other) and is_wanted(other))
+  }
+
+  var found = List<SheetId>()
   for column in max(sheet.column - 1, 0)..min(sheet.column + 2, @columns) {
     for row in max(sheet.row - 1, 0)..min(sheet.row + 2, @rows) {
       invariant every other: SheetId {
         is_done = other.column < column or (other.column == column and other.row < row)
-        near.has(other) == (touch(sheet, other) and comes_near(self, other, point) and is_done)
+        found.has(other)
+          == (touch(sheet, other) and @has_sheet(other) and is_wanted(other) and is_done)
       }
 
       nearby = SheetId { column, row }
-      if nearby != sheet and @is_near_sheet(nearby, point) { near.push(nearby) }
+      if nearby != sheet and is_wanted(nearby) { found.push(nearby) }
     }
   }
 
-  near
+  found
 }
 
 // Returns whether the sheet's nearest point is within the tolerance.

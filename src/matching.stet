@@ -4,6 +4,10 @@
 //
 // The check has to fit in memory beside the map, so it never lists the map's ends. It goes through
 // them a sheet at a time, and remembers only what faces that sheet from its neighbors.
+//
+// This file is the proved check. Its part has the report's search, which is only tested.
+part matching_candidates
+
 import server/store
 import ./drawing { Drawing }
 import ./fronts { Spot, Turn, is_covered, is_tidy, meet_across }
@@ -355,60 +359,4 @@ spec fn holds(layout: Grid, reaches: Reaches, label: Label, at: Spot) -> Bool {
 spec fn gets_to(layout: Grid, end: LineEnd, side: Side, label: Label, at: Spot) -> Bool {
   label == (end.kind, end.name)
     and meet_across(layout.tolerance, end.spot_by(layout, end.sheet, side), at)
-}
-
-fn each_end(layout: Grid, features: FeatureTable, sheet: SheetId, visit: fn(LineEnd)) {
-  for row in features.all().under(sheet) {
-    (_, feature_id) = row.key()
-    for end in row.read(feature => ends_near_edges(layout, sheet, feature_id, feature)) {
-      visit(end)
-    }
-  }
-}
-
-// Visits the sheet's crossings that have no partner, in order of their features.
-pub fn each_unmatched_crossing(
-  layout: Grid,
-  features: FeatureTable,
-  sheet: SheetId,
-  visit: fn(LineEnd),
-) {
-  var around = Surroundings {}
-  each_end(layout, features, sheet, end => {
-    if around.lacks_partner(layout, features, end) { visit(end) }
-  })
-}
-
-// Visits the sheet's ends that come within the tolerance of an edge without crossing it, and that
-// no crossing has as its partner. They stand in no edition's way, but may have been meant as
-// partners.
-pub fn each_spare_end(layout: Grid, features: FeatureTable, sheet: SheetId, visit: fn(LineEnd)) {
-  var arrivals = Map<Side, Reaches>()
-  each_end(layout, features, sheet, end => {
-    is_spare = end.neighbors(layout).is_empty() and not Side.all.any(side => {
-      reaches = arrivals.get_or_insert_by(side, () => arrivals_at(layout, features, sheet, side))
-      is_met(layout, reaches, end, end.spot_by(layout, sheet, side))
-    })
-
-    if is_spare { visit(end) }
-  })
-}
-
-// Returns the reaches of the crossings that come to the sheet from beyond this side.
-fn arrivals_at(layout: Grid, features: FeatureTable, sheet: SheetId, side: Side) -> Reaches {
-  var reaches = Reaches()
-  for column in max(sheet.column - 1, 0)..min(sheet.column + 2, layout.columns) {
-    for row in max(sheet.row - 1, 0)..min(sheet.row + 2, layout.rows) {
-      other = SheetId { column, row }
-      if other == sheet or sheet.side_facing(other) != side { continue }
-      each_end(layout, features, other, end => {
-        if end.neighbors(layout).has(sheet) {
-          add_reach(edit reaches, layout, end, end.spot_by(layout, sheet, side))
-        }
-      })
-    }
-  }
-
-  tidy(layout, edit reaches)
-  reaches
 }

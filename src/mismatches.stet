@@ -32,14 +32,10 @@ fn report_on(layout: Grid, features: FeatureTable, window: Window) -> Report {
   var searches =
     unmatched.shown.map(crossing => Search { crossing, neighbors: crossing.neighbors(layout) })
 
-  // Each neighbor's loose ends go past the searches that look there, so none has to be kept.
+  // Each neighbor's candidates go past the searches that look there, so none has to be kept.
   for sheet in Set.of(searches.flat_map(search => search.neighbors)).keys().sorted() {
     places = List.filled_by(searches.size, i => i).filter(i => searches[i].neighbors.has(sheet))
-    matching.each_unmatched_crossing(layout, features, sheet, end => {
-      for i in places { searches[i].consider(layout, end) }
-    })
-
-    matching.each_spare_end(layout, features, sheet, end => {
+    matching.each_candidate(layout, features, sheet, end => {
       for i in places { searches[i].consider(layout, end) }
     })
   }
@@ -47,7 +43,7 @@ fn report_on(layout: Grid, features: FeatureTable, window: Window) -> Report {
   Report { total: unmatched.total, items: searches.map(explain) }
 }
 
-// The candidate is a guess at the line that was meant to be the partner. It's the nearest loose end
+// The candidate is a guess at the line that was meant to be the partner. It's the nearest free end
 // on the other side that's either in the right place, or of the right type and name and within the
 // tolerance of the crossing's sheet.
 data Search { crossing: LineEnd, neighbors: List<SheetId>, nearest: LineEnd? = none }
