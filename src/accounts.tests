@@ -1,6 +1,6 @@
 import tasks
 import server/scenarios { anonymous, as_user }
-import ./office { hire, id_of, signed_in, member_json, refusal, try_login, with_server }
+import ./office { hire, id_of, member_json, refusal, signed_in, try_login, with_server }
 
 with scenarios
 

@@ -2,11 +2,11 @@
 import tasks
 import server/scenarios { Reply, TestClient, kill, move_clock, start }
 import ./office {
-  Office, accept, accept_correction, adding, changing, close_edition, draw, features_of, grid_json,
-  id_of, lock, lock_correction, long_road, merge, merge_correction, parts_of, propose_change,
-  propose_correction, propose_long_road, refusal, reject, reject_correction, removing, road,
-  with_office, hire, line, uncut, withdraw, withdraw_correction,
+  Office, accept, accept_correction, close_edition, draw, features_of, grid_json, hire, id_of, lock,
+  lock_correction, merge, merge_correction, parts_of, propose_change, propose_correction,
+  propose_long_road, refusal, reject, reject_correction, with_office, withdraw, withdraw_correction,
 }
+import ./samples { adding, addition, changing, line, long_road, removing, road }
 
 with scenarios
 
@@ -170,7 +170,8 @@ test "a correction adds, changes and removes at once, and leaves an earlier edit
 
 test "a withdrawn correction takes all of its parts with it, and never reaches the map" {
   with_office(Office { sue, sam, ed, eve } => {
-    sent = propose_correction(sam, [uncut(line("road", "Mil Road", [(500, 400), (2_500, 1_300)]))])
+    sent =
+      propose_correction(sam, [addition(line("road", "Mil Road", [(500, 400), (2_500, 1_300)]))])
     expect lock_correction(ed, sent).status() == 200 and not sent.contains("withdrawn_at")
     (pending, sheets) = (parts_of(sam, sent), ["0-0", "1-0", "1-1", "2-1"])
     locks = sheets.map(sheet => sam.get("/sheets/{sheet}").json_at("lock"))

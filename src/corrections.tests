@@ -1,16 +1,15 @@
 // Proposing corrections, and reading them.
 import server/scenarios
 import ./office {
-  Office, accept_correction, adding, changing, draw, hire, id_of, line, marked, mill_road, parts_of,
-  propose_addition, propose_correction, refusal, removing, road, signed_in, uncut, with_office,
-  with_server,
+  Office, accept_correction, draw, hire, id_of, parts_of, propose_addition, propose_correction,
+  refusal, signed_in, with_office, with_server,
+}
+import ./samples {
+  adding, addition, change, changing, correction_of, line, marked, mill_road, noted, removal,
+  removing, road, well, zigzag,
 }
 
 with scenarios
-
-fn well(x: Int, y: Int) -> Text {
-  "\{\"type\":\"well\",\"geometry\":\{\"point\":\{\"x\":{x},\"y\":{y}}}}"
-}
 
 test "a correction's parts join the queue in order" {
   with_office(office => {
@@ -54,7 +53,7 @@ test "a correction's parts join the queue in order" {
 test "corrections are listed and paged like the queue" {
   with_office(Office { sue, sam, .. } => {
     first = propose_correction(sam, [adding("0-0", road("A"))])
-    second = sam.post("/corrections", "\{\"parts\":[{adding("0-0", road("B"))}]}")
+    second = sam.post("/corrections", correction_of([adding("0-0", road("B"))]))
     expect second.text_at("note") == ""
 
     page = sue.get("/corrections?limit=1")
@@ -78,7 +77,7 @@ test "a part that would be refused alone is named, and nothing is saved" {
       (`{"sheet":"0-0","action":"add"}`, "400 bad_request"),
       (adding("0-0", road("a".repeat(401))), "400 bad_request"),
       (adding("0-0", road("\u{958}".repeat(100))), "400 bad_request"),
-      (adding("0-0", "{road("B")},\"note\":\"its own\""), "400 unknown_name"),
+      (noted(adding("0-0", road("B")), "its own"), "400 unknown_name"),
     ] {
       refused = propose_correction(sam, [adding("0-0", road("B")), bad])
       expect refusal(refused) == expected
@@ -93,20 +92,21 @@ test "a correction has 1 to 200 parts, which are about different features" {
   with_office(office => {
     sam = office.sam
     id = draw(office, "0-0", road("A"))
-    addition = adding("0-0", road("B"))
-    rivals = [changing("0-0", id, 1, road("B")), addition, removing("0-0", id, 1)]
+    extra = adding("0-0", road("B"))
+    rivals = [changing("0-0", id, 1, road("B")), extra, removing("0-0", id, 1)]
     expect propose_correction(sam, rivals).status() == 400
     expect propose_correction(sam, []).status() == 400
-    expect propose_correction(sam, List.filled(201, addition)).status() == 400
+    expect propose_correction(sam, List.filled(201, extra)).status() == 400
     expect sam.get("/proposals").json_at("items") == "[]"
-    expect propose_correction(sam, List.filled(200, addition)).int_at("proposal_ids.size") == 200
+    expect propose_correction(sam, List.filled(200, extra)).int_at("proposal_ids.size") == 200
   })
 }
 
 test "a line's pieces take its place among the parts" {
   with_office(Office { sam, .. } => {
     stream = line("stream", " Beck ", [(1_500, 400), (500, 400)])
-    sent = propose_correction(sam, [adding("0-1", well(5, 900)), uncut(stream), uncut(road("A"))])
+    sent =
+      propose_correction(sam, [adding("0-1", well(5, 900)), addition(stream), addition(road("A"))])
     saved = parts_of(sam, sent)
     expect saved.map(reply => reply.text_at("sheet")) == ["0-1", "1-0", "0-0", "0-0"]
     expect saved[1..].map(reply => reply.json_at("drawing")) == [
@@ -115,7 +115,7 @@ test "a line's pieces take its place among the parts" {
       road("A"),
     ]
 
-    refused = propose_correction(sam, [uncut(stream), adding("1-0", road("A"))])
+    refused = propose_correction(sam, [addition(stream), adding("1-0", road("A"))])
     expect refused.text_at("message").starts_with("parts[1]: ")
   })
 }
@@ -125,7 +125,7 @@ test "only a cut line's outer ends are marked" {
     is_ring = each(false, true)
     lead: List<(Int, Int)> = if is_ring { [(998, 500)] } else { [] }
     whole = mill_road(lead + [(900, 100), (1_100, 100), (1_100, 300), (900, 300), (998, 500)])
-    sent = propose_correction(office.sam, [uncut(marked(whole, `["last"]`))])
+    sent = propose_correction(office.sam, [addition(marked(whole, `["last"]`))])
     expect sent.json_at("sheets") == `["0-0","1-0"]`
 
     (saved, first) = (parts_of(office.sam, sent), mill_road(lead + [(900, 100), (1_000, 100)]))
@@ -145,16 +145,15 @@ test "a part without a sheet has to add a line that's within the grid" {
   with_office(office => {
     sam = office.sam
     id = draw(office, "0-0", road("A"))
-    sheet = `"sheet":"0-0",`
     for (bad, expected) in [
-      (uncut(mill_road([(2_500, 400), (3_001, 400)])), "422 off_sheet"),
-      (uncut(mill_road([(500, 400), (-1, 400)])), "400 bad_request"),
-      (uncut(well(5, 5)), "400 bad_request"),
-      (uncut("{road("B")},\"base_version\":1"), "400 bad_request"),
-      (changing("0-0", id, 1, road("B")).replace(sheet, ""), "400 bad_request"),
-      (removing("0-0", id, 1).replace(sheet, ""), "400 bad_request"),
+      (addition(mill_road([(2_500, 400), (3_001, 400)])), "422 off_sheet"),
+      (addition(mill_road([(500, 400), (-1, 400)])), "400 bad_request"),
+      (addition(well()), "400 bad_request"),
+      (addition("{road("B")},\"base_version\":1"), "400 bad_request"),
+      (change(id, 1, road("B")), "400 bad_request"),
+      (removal(id, 1), "400 bad_request"),
     ] {
-      refused = propose_correction(sam, [uncut(mill_road([(500, 400), (2_500, 1_300)])), bad])
+      refused = propose_correction(sam, [addition(mill_road([(500, 400), (2_500, 1_300)])), bad])
       expect refusal(refused) == expected and refused.text_at("message").starts_with("parts[1]")
     }
 
@@ -165,13 +164,13 @@ test "a part without a sheet has to add a line that's within the grid" {
 test "a line can't be cut before there's a grid" {
   with_server(() => {
     sam = hire(signed_in("sue"), "sam", "surveyor")
-    expect refusal(propose_correction(sam, [uncut(road("A"))])) == "409 no_grid"
+    expect refusal(propose_correction(sam, [addition(road("A"))])) == "409 no_grid"
   })
 }
 
 // Returns a part that's cut into as many pieces as it has points.
 fn weave(points: Int) -> Text {
-  uncut(mill_road(List.filled_by(points, i => (900 + i % 2 * 200, 10 + i))))
+  addition(mill_road(List.filled_by(points, i => (900 + i % 2 * 200, 10 + i))))
 }
 
 test "parts are counted after cutting" {
@@ -199,8 +198,8 @@ test "each piece counts toward a surveyor's 10,000 pending proposals" {
 test "a correction's body may have 2 MiB, and not a byte more" {
   set_time_limit(120s)
   with_office(Office { sam, .. } => {
-    longest = adding("0-0", mill_road(List.filled_by(10_000, i => (100, 100 + i % 2))))
-    body = "\{\"parts\":[{List.filled(11, longest).join(",")}]}"
+    longest = adding("0-0", zigzag(10_000, y: 100, name: "Mill Road"))
+    body = correction_of(List.filled(11, longest))
     expect refusal(sam.post("/corrections", body.pad_end(2_097_153))) == "413 too_large"
     for path in ["/proposals", "/corrections"] { expect sam.get(path).json_at("items") == "[]" }
 

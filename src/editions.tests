@@ -1,14 +1,12 @@
 import tasks
 import server/scenarios { TestClient, move_clock, power_loss, start }
 import ./office {
-  Office, accept, close_edition, draw, grid_json, id_of, line, lock, merge, propose_addition,
-  propose_change, propose_removal, refusal, road, with_office,
+  Office, accept, close_edition, draw, grid_json, id_of, lock, merge, propose_addition,
+  propose_change, propose_removal, refusal, with_office,
 }
+import ./samples { east_half, line, road, west_half }
 
 with scenarios
-
-fn west_half() -> Text { line("road", "Mill Road", [(500, 400), (1_000, 400)]) }
-fn east_half() -> Text { line("road", "Mill Road", [(1_000, 403), (1_500, 400)]) }
 
 // Returns the names of an edition's features, which it reads one to a page.
 fn names_in(client: TestClient, number: Int) -> List<Text> {
@@ -29,7 +27,7 @@ test "an edition closes only while every crossing has its partner" {
     expect refusal(close_edition(sue)) == "409 mismatches"
     expect sam.get("/editions/1").status() == 404
 
-    east = draw(office, "1-0", east_half())
+    east = draw(office, "1-0", east_half(y: 403))
     closed = close_edition(sue)
     expect closed.status() == 201 and closed.int_at("number") == 1
 
@@ -133,7 +131,7 @@ test "a merge that races with the close never puts a mismatch in the edition" {
 
 test "a tolerance that's tightened during the close is never recorded as met" {
   with_office(office => {
-    _ = (draw(office, "0-0", west_half()), draw(office, "1-0", east_half()))
+    _ = (draw(office, "0-0", west_half()), draw(office, "1-0", east_half(y: 403)))
     sue = office.sue
     (closed, _) = simulate(
       only: [],

@@ -2,8 +2,9 @@
 // That covers what the proofs stop short of: reading a request, paging, and writing a reply.
 import server/scenarios { TestClient }
 import ./office {
-  Office, accept, close_edition, draw, line, propose_change, propose_removal, with_office,
+  Office, accept, close_edition, draw, propose_change, propose_removal, with_office,
 }
+import ./samples { line }
 
 with scenarios
 

@@ -3,8 +3,9 @@ import tasks
 import server/scenarios { move_clock }
 import ./office {
   Office, draw, lock, merge, propose_addition, propose_change, propose_removal, refusal, reject,
-  road, with_office,
+  with_office,
 }
+import ./samples { road }
 
 with scenarios
 

@@ -4,11 +4,11 @@ import server/access_test { Customer }
 import server/request_search
 import server/scenarios { Reply, TestClient, move_clock }
 import ./office {
-  Office, accept_correction, adding, changing, close_edition, draw, grid_json, hire, line, lock,
-  marked, merge, propose_addition, propose_change, propose_correction, propose_removal, reject,
-  reject_correction, removing, road, signed_in, with_office, with_server, withdraw,
-  withdraw_correction,
+  Office, accept_correction, close_edition, draw, grid_json, hire, lock, merge, propose_addition,
+  propose_change, propose_correction, propose_removal, reject, reject_correction, send_proposal,
+  signed_in, with_office, with_server, withdraw, withdraw_correction,
 }
+import ./samples { adding, addition, changing, line, marked, noted, removing, road, well }
 
 with scenarios
 
@@ -97,10 +97,9 @@ fn set_up_team(name: Str) -> Customer {
   for drawing in [
     line("stream", name, [(500, 400), (1_000, 400)]),
     marked(road(name), `["last"]`),
-    `{"type":"well","geometry":{"point":{"x":5,"y":5}}}`,
+    well(),
   ] {
-    noted = "\{\"action\":\"add\",\"drawing\":{drawing},\"note\":\"seen by {name}\"}"
-    expect sam.post("/sheets/0-0/proposals", noted).status() == 201
+    expect send_proposal(sam, "0-0", noted(addition(drawing), "seen by {name}")).status() == 201
   }
 
   for sent in [

@@ -2,22 +2,19 @@ import tasks
 import server/scenarios { kill, start }
 import ./drawing { Drawing }
 import ./office {
-  Office, accept, close_edition, draw, grid_json, line, marked, propose_addition, propose_change,
-  propose_removal, refusal, signed_in, with_office, with_server,
+  Office, accept, close_edition, draw, grid_json, propose_addition, propose_change, propose_removal,
+  refusal, signed_in, with_office, with_server,
 }
+import ./samples { east_half, line, marked, mill_road, west_half }
 import ./state { Feature }
 
 with scenarios
 
-fn draw_west_half(office: Office) -> Text {
-  draw(office, "0-0", line("road", "Mill Road", [(500, 400), (1_000, 400)]))
-}
-
 test "a lone crossing is reported, whatever is waiting in the queue" {
   with_office(office => {
     expect office.sue.get("/mismatches").body == `{"total":0,"items":[]}`
-    id = draw_west_half(office)
-    _ = propose_addition(office.sam, "1-0", line("road", "Mill Road", [(1_000, 400), (1_500, 400)]))
+    id = draw(office, "0-0", west_half())
+    _ = propose_addition(office.sam, "1-0", east_half())
 
     report = office.sue.get("/mismatches")
     expect report.int_at("total") == 1
@@ -45,8 +42,8 @@ test "a near miss is reported from both sides, with what's wrong" {
       ("road", "Mill Lane", 406, "no_partner"),
     )
 
-    west = draw_west_half(office)
-    east = draw(office, "1-0", line(kind, name, [(1_000, y), (1_500, 400)]))
+    west = draw(office, "0-0", west_half())
+    east = draw(office, "1-0", east_half(1_000, y, name, kind))
     for skip, other in [east, west] {
       report = office.sue.get("/mismatches?skip={skip}&limit=1")
       expect report.int_at("total") == 2 and report.int_at("items.size") == 1
@@ -68,8 +65,8 @@ test "a near miss that stops just short of the edge is reported with what's wron
       ("road", "Mill Road", 405, "too_far"),
     )
 
-    _ = draw_west_half(office)
-    east = draw(office, "1-0", line(kind, name, [(1_002, y), (1_500, 400)]))
+    _ = draw(office, "0-0", west_half())
+    east = draw(office, "1-0", east_half(1_002, y, name, kind))
     report = office.sue.get("/mismatches")
     expect report.int_at("total") == 2
     expect report.text_at("items.0.problem") == problem
@@ -77,17 +74,11 @@ test "a near miss that stops just short of the edge is reported with what's wron
   })
 }
 
-fn west_to(x: Int, y: Int) -> Text { line("road", "Mill Road", [(500, 400), (x, y)]) }
-
-fn east_from(x: Int, y: Int, name: Str = "Mill Road") -> Text {
-  line("road", name, [(x, y), (1_500, 400)])
-}
-
 test "two halves that each stop short of the edge have to agree" {
   with_office(office => {
     Office { sue, sam, .. } = office
-    west = draw(office, "0-0", west_to(999, 400))
-    east = draw(office, "1-0", east_from(1_001, 400, "Mill Rd"))
+    west = draw(office, "0-0", west_half(999, 400))
+    east = draw(office, "1-0", east_half(1_001, 400, "Mill Rd"))
     report = sue.get("/mismatches")
     expect report.int_at("total") == 2
     for i, other in [east, west] {
@@ -96,7 +87,7 @@ test "two halves that each stop short of the edge have to agree" {
     }
 
     expect refusal(close_edition(sue)) == "409 mismatches"
-    accept(office, propose_change(sam, "1-0", east, 1, east_from(1_001, 400)))
+    accept(office, propose_change(sam, "1-0", east, 1, east_half(1_001, 400)))
     expect sue.get("/mismatches").int_at("total") == 0
     expect close_edition(sue).status() == 201
   })
@@ -104,14 +95,14 @@ test "two halves that each stop short of the edge have to agree" {
 
 test "ends that stop short are measured as they're drawn" {
   with_office(office => {
-    west = draw(office, "0-0", west_to(996, 400))
-    east = draw(office, "1-0", east_from(1_004, 400))
+    west = draw(office, "0-0", west_half(996, 400))
+    east = draw(office, "1-0", east_half(1_004, 400))
     report = office.sue.get("/mismatches")
     expect report.int_at("total") == 2
     for i in 0..2 { expect report.text_at("items.{i}.problem") == "too_far" }
 
-    accept(office, propose_change(office.sam, "0-0", west, 1, west_to(998, 400)))
-    accept(office, propose_change(office.sam, "1-0", east, 1, east_from(1_001, 404)))
+    accept(office, propose_change(office.sam, "0-0", west, 1, west_half(998, 400)))
+    accept(office, propose_change(office.sam, "1-0", east, 1, east_half(1_001, 404)))
     expect office.sue.get("/mismatches").int_at("total") == 0
   })
 }
@@ -135,7 +126,7 @@ test "an end's neighbors are within the tolerance, and beyond the edge if it's o
   )
 
   with_office(office => {
-    _ = draw(office, "0-0", west_to(x, y))
+    _ = draw(office, "0-0", west_half(x, y))
     expect office.sue.put("/grid", grid_json(tolerance: tolerance)).status() == 200
     report = office.sue.get("/mismatches")
     expect report.int_at("total") == if neighbors == "[]" { 0 } else { 1 }
@@ -148,19 +139,19 @@ test "an end's neighbors are within the tolerance, and beyond the edge if it's o
 
 test "an end near a corner may have its partner across it, even if it's exactly on an edge" {
   with_office(office => {
-    west = draw(office, "0-0", west_to(999, 799))
-    _ = draw(office, "1-1", line("road", "Mill Road", [(1_001, 801), (1_500, 1_000)]))
+    west = draw(office, "0-0", west_half(999, 799))
+    _ = draw(office, "1-1", mill_road([(1_001, 801), (1_500, 1_000)]))
     expect office.sue.get("/mismatches").int_at("total") == 0
 
-    accept(office, propose_change(office.sam, "0-0", west, 1, west_to(1_000, 799)))
+    accept(office, propose_change(office.sam, "0-0", west, 1, west_half(1_000, 799)))
     expect office.sue.get("/mismatches").int_at("total") == 0
   })
 }
 
 test "a road that reaches the edge near a corner may go on across that corner" {
   with_office(office => {
-    _ = draw(office, "0-0", west_to(1_000, 798))
-    _ = draw(office, "1-1", line("road", "Mill Road", [(1_002, each(801, 800)), (1_500, 1_200)]))
+    _ = draw(office, "0-0", west_half(1_000, 798))
+    _ = draw(office, "1-1", mill_road([(1_002, each(801, 800)), (1_500, 1_200)]))
     expect office.sue.get("/mismatches").int_at("total") == 0
     expect close_edition(office.sue).status() == 201
   })
@@ -168,8 +159,8 @@ test "a road that reaches the edge near a corner may go on across that corner" {
 
 test "a line on a sheet that isn't beyond the edge is no partner" {
   with_office(office => {
-    _ = draw(office, "0-1", line("road", "Mill Road", [(500, 1_298), (998, 800)]))
-    _ = draw(office, "0-0", line("road", "Mill Road", [(998, 800), (1_000, 798)]))
+    _ = draw(office, "0-1", mill_road([(500, 1_298), (998, 800)]))
+    _ = draw(office, "0-0", mill_road([(998, 800), (1_000, 798)]))
     report = office.sue.get("/mismatches")
     expect report.int_at("total") == 1
     expect report.json_at("items.0.crossing.at") == `{"x":1000,"y":798}`
@@ -222,13 +213,13 @@ test "any partner that the check accepts is the candidate once it's misnamed or 
 test "the candidate is the nearest, then on the first neighbor, and then a crossing" {
   // Each pair has the likelier candidate second.
   (other, likelier) = each(
-    (("1-0", east_from(1_003, 798, "B")), ("1-1", line("lane", "", [(1_000, 800), (1_500, 900)]))),
-    (("1-1", line("lane", "", [(1_000, 800), (1_500, 900)])), ("1-0", east_from(1_002, 798, "B"))),
-    (("1-0", marked(east_from(1_002, 798, "B"), `["first"]`)), ("1-0", east_from(1_000, 796, "C"))),
+    (("1-0", east_half(1_003, 798, "B")), ("1-1", line("lane", "", [(1_000, 800), (1_500, 900)]))),
+    (("1-1", line("lane", "", [(1_000, 800), (1_500, 900)])), ("1-0", east_half(1_002, 798, "B"))),
+    (("1-0", marked(east_half(1_002, 798, "B"), `["first"]`)), ("1-0", east_half(1_000, 796, "C"))),
   )
 
   with_office(office => {
-    _ = draw(office, "0-0", west_to(1_000, 798))
+    _ = draw(office, "0-0", west_half(1_000, 798))
     ids = [other, likelier].map(((sheet, drawing)) => draw(office, sheet, drawing))
     expect office.sue.get("/mismatches?limit=1").text_at("items.0.candidate.feature_id") == ids[1]
   })
@@ -236,9 +227,8 @@ test "the candidate is the nearest, then on the first neighbor, and then a cross
 
 test "a line that's already another's partner is no candidate" {
   with_office(office => {
-    _ = draw_west_half(office)
-    onward = [(each(1_000, 1_003), each(396, 400, 404)), (1_500, 400)]
-    _ = draw(office, "1-0", line("road", "Mill Road", onward))
+    _ = draw(office, "0-0", west_half())
+    _ = draw(office, "1-0", east_half(each(1_000, 1_003), each(396, 400, 404)))
     _ = draw(office, "0-0", line("stream", "Mill Race", [(500, 300), (1_000, 400)]))
     report = office.sue.get("/mismatches")
     expect report.int_at("total") == 1 and report.text_at("items.0.problem") == "no_partner"
@@ -248,7 +238,7 @@ test "a line that's already another's partner is no candidate" {
 test "a marked end is no crossing but may be a partner, and an edition keeps its mark" {
   with_office(office => {
     Office { sue, sam, .. } = office
-    west = line("road", "Mill Road", [(500, 400), (1_000, 400)])
+    west = west_half()
     id = draw(office, "0-0", marked(west, `["first"]`))
     expect sue.get("/mismatches").int_at("total") == 1
 
@@ -258,7 +248,7 @@ test "a marked end is no crossing but may be a partner, and an edition keeps its
     expect close_edition(sue).status() == 201
     expect sam.get("/editions/1/features").json_at("items.0.drawing") == dead_end
 
-    east = draw(office, "1-0", line("road", "Mill Road", [(1_002, 400), (1_500, 400)]))
+    east = draw(office, "1-0", east_half(1_002, 400))
     expect sue.get("/mismatches").int_at("total") == 0
 
     accept(office, propose_removal(sam, "1-0", east, 1))
@@ -274,7 +264,7 @@ test "a boundary along an edge can have both ends marked, and either word marks 
   with_office(office => {
     boundary = line("boundary", "", [(1_000, 100), (1_000, 700)])
     x = each(998, 1_000)
-    ring = line("road", "Mill Road", [(x, 400), (900, 300), (900, 500), (x, 400)])
+    ring = mill_road([(x, 400), (900, 300), (900, 500), (x, 400)])
     _ = draw(office, "0-0", marked(boundary, `["last","first"]`))
     _ = draw(office, "0-0", marked(ring, each(`["first"]`, `["last"]`)))
     expect office.sue.get("/mismatches").int_at("total") == 0
@@ -283,8 +273,8 @@ test "a boundary along an edge can have both ends marked, and either word marks 
 
 test "a marked end can be a candidate" {
   with_office(office => {
-    _ = draw_west_half(office)
-    misnamed = line("road", "Mill Rd", [(each(1_000, 1_002), 400), (1_500, 400)])
+    _ = draw(office, "0-0", west_half())
+    misnamed = east_half(each(1_000, 1_002), 400, "Mill Rd")
     east = draw(office, "1-0", marked(misnamed, `["first"]`))
     report = office.sue.get("/mismatches")
     expect report.int_at("total") == 1 and report.text_at("items.0.problem") == "name_differs"
@@ -294,8 +284,8 @@ test "a marked end can be a candidate" {
 
 test "the report goes by the office's current tolerance" {
   with_office(office => {
-    _ = draw_west_half(office)
-    _ = draw(office, "1-0", line("road", "Mill Road", [(1_000, 405), (1_500, 400)]))
+    _ = draw(office, "0-0", west_half())
+    _ = draw(office, "1-0", east_half(1_000, 405))
     expect office.sue.get("/mismatches").int_at("total") == 0
     expect office.sue.put("/grid", grid_json(tolerance: 4)).status() == 200
     expect office.sue.get("/mismatches").int_at("total") == 2

@@ -1,7 +1,9 @@
-// What the scenario tests share. They run the real server on a simulated network, disk and clock.
+// The requests that the scenario tests share. They run the real server on a simulated network, disk
+// and clock. samples.tests has the drawings that they send.
 import json
 import server/scenarios { Reply, TestClient, anonymous, as_user }
 import ./main
+import ./samples { addition, change, correction_of, mill_road, noted, removal }
 
 pub fn with_server(scene: fn()) {
   settings: List<Text> = ["SUPERVISOR_NAME=sue", "SUPERVISOR_PASSWORD=sue password"]
@@ -56,22 +58,26 @@ pub fn with_office(scene: fn(Office)) {
 
 pub fn lock(editor: TestClient, sheet: Str) -> Reply { editor.put("/sheets/{sheet}/lock", "") }
 
-// Returns the JSON for a drawing of a line.
-pub fn line(kind: Str, name: Str, points: [(Int, Int)]) -> Text {
-  written = points.map(((x, y)) => "\{\"x\":{x},\"y\":{y}}").join(",")
-  "\{\"type\":\"{kind}\",\"name\":\"{name}\",\"geometry\":\{\"line\":[{written}]}}"
+pub fn send_proposal(surveyor: TestClient, sheet: Str, body: Str) -> Reply {
+  surveyor.post("/sheets/{sheet}/proposals", body)
 }
-
-// Returns the drawing with this JSON as its `true_ends`.
-pub fn marked(drawing: Str, true_ends: Str) -> Text {
-  "{drawing.trim_suffix("}")},\"true_ends\":{true_ends}}"
-}
-
-// Returns a road in the middle of sheet 0-0.
-pub fn road(name: Str) -> Text { line("road", name, [(100, 100), (200, 200)]) }
 
 pub fn propose_addition(surveyor: TestClient, sheet: Str, drawing: Str) -> Reply {
-  surveyor.post("/sheets/{sheet}/proposals", "\{\"action\":\"add\",\"drawing\":{drawing}}")
+  send_proposal(surveyor, sheet, addition(drawing))
+}
+
+pub fn propose_change(
+  surveyor: TestClient,
+  sheet: Str,
+  id: Str,
+  version: Int,
+  drawing: Str,
+) -> Reply {
+  send_proposal(surveyor, sheet, change(id, version, drawing))
+}
+
+pub fn propose_removal(surveyor: TestClient, sheet: Str, id: Str, version: Int) -> Reply {
+  send_proposal(surveyor, sheet, removal(id, version))
 }
 
 pub fn merge(editor: TestClient, proposal: Reply) -> Reply {
@@ -84,25 +90,6 @@ pub fn reject(editor: TestClient, proposal: Reply) -> Reply {
 
 pub fn withdraw(surveyor: TestClient, proposal: Reply) -> Reply {
   surveyor.post("/proposals/{proposal.text_at("id")}/withdraw", "")
-}
-
-pub fn propose_change(
-  surveyor: TestClient,
-  sheet: Str,
-  id: Str,
-  version: Int,
-  drawing: Str,
-) -> Reply {
-  target = "\"feature_id\":\"{id}\",\"base_version\":{version}"
-  surveyor.post(
-    "/sheets/{sheet}/proposals",
-    "\{\"action\":\"change\",{target},\"drawing\":{drawing}}",
-  )
-}
-
-pub fn propose_removal(surveyor: TestClient, sheet: Str, id: Str, version: Int) -> Reply {
-  body = json.object().put("action", "remove").put("feature_id", id).put("base_version", version)
-  surveyor.post("/sheets/{sheet}/proposals", body.finish())
 }
 
 // Has Ed lock the proposal's sheet and merge it.
@@ -122,25 +109,8 @@ pub fn close_edition(supervisor: TestClient) -> Reply {
   supervisor.post("/editions", `{"title":"Spring"}`)
 }
 
-// These return the JSON for a part of a correction.
-pub fn adding(sheet: Str, drawing: Str) -> Text {
-  "\{\"sheet\":\"{sheet}\",\"action\":\"add\",\"drawing\":{drawing}}"
-}
-
-pub fn uncut(drawing: Str) -> Text { "\{\"action\":\"add\",\"drawing\":{drawing}}" }
-
-pub fn changing(sheet: Str, id: Str, version: Int, drawing: Str) -> Text {
-  target = "\"feature_id\":\"{id}\",\"base_version\":{version}"
-  "\{\"sheet\":\"{sheet}\",\"action\":\"change\",{target},\"drawing\":{drawing}}"
-}
-
-pub fn removing(sheet: Str, id: Str, version: Int) -> Text {
-  target = "\"feature_id\":\"{id}\",\"base_version\":{version}"
-  "\{\"sheet\":\"{sheet}\",\"action\":\"remove\",{target}}"
-}
-
 pub fn propose_correction(surveyor: TestClient, parts: [Text]) -> Reply {
-  surveyor.post("/corrections", "\{\"parts\":[{parts.join(",")}],\"note\":\"walked it\"}")
+  surveyor.post("/corrections", noted(correction_of(parts), "walked it"))
 }
 
 // Reads each of a correction's parts as it is now.
@@ -172,20 +142,8 @@ pub fn accept_correction(office: Office, correction: Reply) {
   expect merge_correction(office.ed, correction).status() == 200
 }
 
-pub fn mill_road(points: [(Int, Int)]) -> Text { line("road", "Mill Road", points) }
-
-// Returns the sheet and the drawing of each piece of a road from (500,400) to (2500,1300).
-pub fn long_road(name: Str) -> List<(Text, Text)> {
-  [
-    ("0-0", line("road", name, [(500, 400), (1_000, 625)])),
-    ("1-0", line("road", name, [(1_000, 625), (1_389, 800)])),
-    ("1-1", line("road", name, [(1_389, 800), (2_000, 1_075)])),
-    ("2-1", line("road", name, [(2_000, 1_075), (2_500, 1_300)])),
-  ]
-}
-
 pub fn propose_long_road(surveyor: TestClient) -> Reply {
-  propose_correction(surveyor, [uncut(mill_road([(500, 400), (2_500, 1_300)]))])
+  propose_correction(surveyor, [addition(mill_road([(500, 400), (2_500, 1_300)]))])
 }
 
 // Reads the feature that each of a correction's parts is about.

@@ -4,13 +4,12 @@ import server/scenarios { TestClient, kill, start }
 import ./access { Role }
 import ./grid { Point }
 import ./office {
-  Office, accept, draw, grid_json, hire, line, lock, marked, mill_road, propose_addition,
-  propose_change, propose_correction, propose_removal, refusal, road, uncut, with_office,
+  Office, accept, draw, grid_json, hire, lock, propose_addition, propose_change, propose_correction,
+  propose_removal, refusal, send_proposal, with_office,
 }
+import ./samples { addition, line, marked, mill_road, road, well, zigzag }
 
 with scenarios
-
-const one_point = `{"type":"well","geometry":{"point":{"x":5,"y":5}}}`
 
 test "a surveyor's proposals join the queue in order" {
   with_office(Office { sue, sam, ed, .. } => {
@@ -21,8 +20,7 @@ test "a surveyor's proposals join the queue in order" {
     first = propose_addition(sam, "0-0", road("A"))
     expect first.status() == 201 and first.json_at("drawing") == road("A")
     expect ed.get("/proposals/{first.text_at("id")}").body == first.body
-    well = `{"type":"well","geometry":{"point":{"x":1500,"y":5}}}`
-    second = propose_addition(sam, "1-0", well)
+    second = propose_addition(sam, "1-0", well(1_500, 5))
 
     page = ed.get("/proposals?limit=1")
     expect page.json_at("items") == "[{first.body}]"
@@ -43,8 +41,7 @@ test "a drawing may reach its sheet's edges, and no further" {
       expect refusal(propose_addition(sam, "1-1", detour)) == "422 off_sheet"
     }
 
-    well = `{"type":"well","geometry":{"point":{"x":5,"y":5}}}`
-    expect refusal(propose_addition(sam, "1-1", well)) == "422 off_sheet"
+    expect refusal(propose_addition(sam, "1-1", well())) == "422 off_sheet"
   })
 }
 
@@ -62,7 +59,7 @@ test "a malformed drawing is refused" {
       marked(road("A"), `["last","last"]`),
       marked(road("A"), `["first","last","first"]`),
       marked(road("A"), `"first"`),
-      marked(one_point, `["first"]`),
+      marked(well(), `["first"]`),
     ] {
       expect propose_addition(sam, "0-0", drawing).status() == 400
     }
@@ -87,7 +84,7 @@ test "marks read back in order, and are left out if there are none" {
       expect propose_addition(sam, "0-0", marked(road("A"), sent)).json_at("drawing") == shown
     }
 
-    unmarked = propose_addition(sam, "0-0", marked(one_point, "[]"))
+    unmarked = propose_addition(sam, "0-0", marked(well(), "[]"))
     expect unmarked.status() == 201 and not unmarked.contains("true_ends")
   })
 }
@@ -131,13 +128,9 @@ test "each action takes just its own fields" {
       "\"action\":\"remove\",{id}",
       "\"action\":\"remove\",{id},{version},{drawing}",
     ] {
-      expect office.sam.post("/sheets/0-0/proposals", "\{{fields}}").status() == 400
+      expect send_proposal(office.sam, "0-0", "\{{fields}}").status() == 400
     }
   })
-}
-
-fn zigzag(points: Int, x: Int = 100) -> Text {
-  line("road", "", List.filled_by(points, i => (x, i % 2)))
 }
 
 // Leaves the surveyor with room for 10,000 more points.
@@ -157,15 +150,15 @@ test "a surveyor may have 1,000,000 points pending over all sheets" {
     expect propose_addition(sam, "0-0", zigzag(9_999)).status() == 201
 
     // Three race for the last point.
-    statuses = tasks.map_index(3, _ => propose_addition(sam, "0-0", one_point).status())
+    statuses = tasks.map_index(3, _ => propose_addition(sam, "0-0", well()).status())
     expect statuses.sorted() == [201, 409, 409]
 
     kill()
     start([])
-    refused = propose_addition(sam, "0-0", one_point)
+    refused = propose_addition(sam, "0-0", well())
     expect refusal(refused) == "409 queue_full"
     expect refused.text_at("message") == "your pending proposals may hold 1000000 points in all"
-    expect refusal(propose_change(sam, "0-0", id, 1, one_point)) == "409 queue_full"
+    expect refusal(propose_change(sam, "0-0", id, 1, well())) == "409 queue_full"
     expect ed.get("/proposals?sheet=0-0").int_at("items.size") == 2
     expect propose_removal(sam, "0-0", id, 1).status() == 201
     expect propose_addition(hire(sue, "sid", "surveyor"), "0-0", road("B")).status() == 201
@@ -176,7 +169,7 @@ test "a surveyor may have 1,000,000 points pending over all sheets" {
     expect ed.post("{path}/reject", `{"reason":""}`).status() == 200
     expect ed.get(path).json_at("drawing") == longest.json_at("items.0.drawing")
     expect propose_addition(sam, "0-0", zigzag(10_000)).status() == 201
-    expect refusal(propose_addition(sam, "0-0", one_point)) == "409 queue_full"
+    expect refusal(propose_addition(sam, "0-0", well())) == "409 queue_full"
   })
 }
 
@@ -186,7 +179,7 @@ test "a correction's points are counted after cutting" {
     room = each(3, 4)
     nearly_fill_queue(sam)
     expect propose_addition(sam, "0-0", zigzag(10_000 - room)).status() == 201
-    reply = propose_correction(sam, [uncut(mill_road([(500, 400), (1_500, 400)]))])
+    reply = propose_correction(sam, [addition(mill_road([(500, 400), (1_500, 400)]))])
     if room == 4 {
       expect reply.status() == 201
     } else {
@@ -218,10 +211,10 @@ test "withdrawing frees a proposal's points at once" {
   with_office(Office { sam, .. } => {
     nearly_fill_queue(sam)
     last = propose_addition(sam, "0-0", zigzag(10_000))
-    expect refusal(propose_addition(sam, "0-0", one_point)) == "409 queue_full"
+    expect refusal(propose_addition(sam, "0-0", well())) == "409 queue_full"
     expect sam.post("/proposals/{last.text_at("id")}/withdraw", "").status() == 200
     expect propose_addition(sam, "0-0", zigzag(10_000)).status() == 201
-    expect refusal(propose_addition(sam, "0-0", one_point)) == "409 queue_full"
+    expect refusal(propose_addition(sam, "0-0", well())) == "409 queue_full"
   })
 }
 

@@ -3,10 +3,11 @@
 import json
 import server/scenarios { Reply, TestClient, kill, move_clock, start }
 import ./office {
-  Office, changing, close_edition, lock, merge, merge_correction, parts_of, propose_addition,
-  propose_change, propose_correction, propose_removal, reject, reject_correction, road, uncut,
-  with_office, withdraw, withdraw_correction,
+  Office, close_edition, lock, merge, merge_correction, parts_of, propose_addition, propose_change,
+  propose_correction, propose_removal, reject, reject_correction, with_office, withdraw,
+  withdraw_correction,
 }
+import ./samples { addition, changing, road }
 
 with scenarios
 
@@ -86,7 +87,7 @@ fn Model.merge_at(edit self, editor: TestClient, at: Int) {
 
 // Proposes a correction that adds a road, and renames some of the others.
 fn Model.correct(edit self, surveyor: TestClient, pick: u8, name: Str) {
-  var parts: List<Text> = [uncut(road(name))], edits: List<Edit> = [Edit { base: none, name }]
+  var parts: List<Text> = [addition(road(name))], edits: List<Edit> = [Edit { base: none, name }]
   for base in @roads[Int(pick) % (@roads.size + 1)..] {
     parts.push(changing("0-0", base.id, base.version, road(name)))
     edits.push(Edit { base, name })

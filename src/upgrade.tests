@@ -3,9 +3,10 @@
 import server/scenarios { TestClient }
 import ./main
 import ./office {
-  close_edition, draw, hire, line, lock_correction, merge_correction, mill_road, propose_correction,
-  refusal, removing, signed_in, uncut, with_office,
+  close_edition, draw, hire, lock_correction, merge_correction, propose_correction, refusal,
+  signed_in, with_office,
 }
+import ./samples { addition, mill_road, removing, zigzag }
 
 with scenarios
 
@@ -47,7 +48,7 @@ test "a correction mends the earlier release's map, and leaves its edition alone
     sent = propose_correction(sid, [
       removing("0-0", "0664651c038478df0406e55fbba8420a", 1),
       removing("1-0", "0664651c0394186885d543217dafda09", 1),
-      uncut(mill_road([(500, 400), (1_500, 400)])),
+      addition(mill_road([(500, 400), (1_500, 400)])),
     ])
     expect lock_correction(eli, sent).status() == 200
     expect merge_correction(eli, sent).status() == 200
@@ -60,8 +61,7 @@ test "a correction mends the earlier release's map, and leaves its edition alone
 test "a page of long lines ends where it did in the earlier release" {
   set_time_limit(120s)
   with_office(office => {
-    zigzag = line("road", "", List.filled_by(60, i => (100, i % 2)))
-    for _ in 0..850 { _ = draw(office, "0-0", zigzag) }
+    for _ in 0..850 { _ = draw(office, "0-0", zigzag(60)) }
     expect close_edition(office.sue).status() == 201
     expect office.sam.get("/editions/1/features?limit=1000").int_at("items.size") == 830
   })

@@ -3,10 +3,11 @@ import tasks
 import time
 import server/scenarios { Reply, TestClient, anonymous, kill, move_clock, start }
 import ./office {
-  Office, accept, accept_correction, adding, draw, hire, line, lock, merge, parts_of,
-  propose_addition, propose_change, propose_correction, propose_removal, refusal, reject,
-  with_office, withdraw,
+  Office, accept, accept_correction, draw, hire, lock, merge, parts_of, propose_addition,
+  propose_change, propose_correction, propose_removal, refusal, reject, send_proposal, with_office,
+  withdraw,
 }
+import ./samples { adding, addition, line, noted }
 
 with scenarios
 
@@ -24,8 +25,7 @@ fn time_at(reply: Reply, field: Str) -> Moment {
 
 test "a withdrawn proposal leaves the queue, and can still be read after a restart" {
   with_office(Office { sue, sam, ed, .. } => {
-    body = "\{\"action\":\"add\",\"drawing\":{the_road("Mil Road")},\"note\":\"walked it\"}"
-    sent = sam.post("/sheets/0-0/proposals", body)
+    sent = send_proposal(sam, "0-0", noted(addition(the_road("Mil Road")), "walked it"))
     expect not sent.contains("withdrawn_at") and not sent.contains("decision")
 
     move_clock(1h)

@@ -2,22 +2,17 @@
 import tasks
 import server/scenarios { Reply, TestClient, kill, move_clock, start }
 import ./office {
-  Office, adding, draw, hire, line, lock, parts_of, propose_addition, propose_correction,
-  propose_removal, refusal, reject, road, with_office, withdraw, withdraw_correction,
+  Office, draw, hire, lock, parts_of, propose_addition, propose_correction, propose_removal,
+  refusal, reject, with_office, withdraw, withdraw_correction,
 }
+import ./samples { adding, road, well, zigzag }
 
 with scenarios
 
-const well = `{"type":"well","geometry":{"point":{"x":5,"y":5}}}`
-
-fn propose_well(surveyor: TestClient) -> Reply { propose_addition(surveyor, "0-0", well) }
+fn propose_well(surveyor: TestClient) -> Reply { propose_addition(surveyor, "0-0", well()) }
 
 fn propose_wells(surveyor: TestClient, count: Int) -> Reply {
-  propose_correction(surveyor, List.filled(count, adding("0-0", well)))
-}
-
-fn propose_line(surveyor: TestClient, points: Int) -> Reply {
-  propose_addition(surveyor, "0-0", line("road", "", List.filled_by(points, i => (100, i % 2))))
+  propose_correction(surveyor, List.filled(count, adding("0-0", well())))
 }
 
 fn status_of(client: TestClient, proposal: Reply) -> Text {
@@ -30,10 +25,10 @@ test "a surveyor may withdraw 1,000,000 points in one UTC day" {
     sam = office.sam
     id = draw(office, "0-0", road("A"))
     for points in List.filled(99, 10_000) + [9_999] {
-      expect withdraw(sam, propose_line(sam, points)).status() == 200
+      expect withdraw(sam, propose_addition(sam, "0-0", zigzag(points))).status() == 200
     }
 
-    (short, pair) = (propose_line(sam, 2), propose_wells(sam, 2))
+    (short, pair) = (propose_addition(sam, "0-0", zigzag(2)), propose_wells(sam, 2))
     refused = withdraw(sam, short)
     expect refusal(refused) == "409 withdrawal_limit" and status_of(sam, short) == "pending"
     expect refused.text_at("message")
@@ -51,7 +46,7 @@ test "a surveyor may withdraw 1,000,000 points in one UTC day" {
     expect refusal(withdraw(sam, propose_well(sam))) == "409 withdrawal_limit"
     expect withdraw(sam, propose_removal(sam, "0-0", id, 1)).status() == 200
     sid = hire(office.sue, "sid", "surveyor")
-    expect withdraw(sid, propose_line(sid, 2)).status() == 200
+    expect withdraw(sid, propose_addition(sid, "0-0", zigzag(2))).status() == 200
 
     move_clock(14h + 50m)
     expect refusal(withdraw(sam, short)) == "409 withdrawal_limit"
