@@ -2,9 +2,10 @@
 import tasks
 import server/scenarios { Reply, TestClient, kill, move_clock, start }
 import ./office {
-  Office, accept, accept_correction, close_edition, draw, features_of, grid_json, hire, id_of, lock,
-  lock_correction, merge, merge_correction, parts_of, propose_change, propose_correction,
-  propose_long_road, refusal, reject, reject_correction, with_office, withdraw, withdraw_correction,
+  Office, accept, accept_correction, close_edition, draw, features_of, grid_json, hire, id_of,
+  keyed, lock, lock_correction, merge, merge_correction, parts_of, propose_change,
+  propose_correction, propose_long_road, refusal, reject, reject_correction, reread_correction,
+  with_office, withdraw, withdraw_correction,
 }
 import ./samples { adding, addition, changing, line, long_road, removing, road }
 
@@ -196,7 +197,7 @@ test "a withdrawn correction takes all of its parts with it, and never reaches t
     expect refusal(withdraw(sam, pending[1])) == "409 already_decided"
     expect refusal(merge(ed, pending[1])) == "409 already_decided"
 
-    expect sue.get("/corrections/{sent.text_at("id")}").body == withdrawn.body
+    expect reread_correction(sue, sent).body == withdrawn.body
     expect sue.get("/corrections?status=withdrawn").json_at("items") == "[{withdrawn.body}]"
     expect sue.get("/proposals?status=withdrawn").json_at("items") == "[{expected[..4].join(",")}]"
     for status in ["pending", "merged", "rejected"] {
@@ -258,12 +259,12 @@ test "when a correction's withdrawal races with its merge, just one of them happ
 test "whatever fails, a correction is never left half withdrawn" {
   set_time_limit(120s)
   with_office(Office { sam, .. } => {
-    (sent, keyed) = (propose_long_road(sam), sam.with_header("idempotency-key", "withdraw"))
-    first = simulate(() => withdraw_correction(keyed, sent))
-    status = sam.get("/corrections/{sent.text_at("id")}").text_at("status")
+    (sent, retrier) = (propose_long_road(sam), keyed(sam, "withdraw"))
+    first = simulate(() => withdraw_correction(retrier, sent))
+    status = reread_correction(sam, sent).text_at("status")
     if first.end is :status(200) { expect status == "withdrawn" }
     expect parts_of(sam, sent).all(piece => piece.text_at("status") == status)
-    expect withdraw_correction(keyed, sent).status() == 200
+    expect withdraw_correction(retrier, sent).status() == 200
     expect sam.get("/proposals?status=withdrawn").int_at("items.size") == 4
   })
 }
@@ -326,13 +327,13 @@ test "whatever fails, a correction is never left half done, and a retry does not
       long_road("").count(((sheet, _)) => sam.get("/sheets/{sheet}").json_at("lock") != "null")
     expect locks == 4 or (locks == 0 and replies[0].end is not :status(200))
 
-    status = sam.get("/corrections/{sent.text_at("id")}").text_at("status")
+    status = reread_correction(sam, sent).text_at("status")
     if replies[1].end is :status(200) { expect status == "merged" }
     expect parts_of(sam, sent).all(piece => piece.text_at("status") == status)
     expect features_of(sam, sent).all(feature => (feature.status() == 200) == (status == "merged"))
 
     if replies[2].end is :status(201) {
-      expect sam.get("/corrections/{replies[2].text_at("id")}").body == replies[2].body
+      expect reread_correction(sam, replies[2]).body == replies[2].body
     }
 
     expect sam.get("/proposals").int_at("items.size")
@@ -344,8 +345,8 @@ test "whatever fails, a correction is never left half done, and a retry does not
 
 fn review_and_propose(office: Office, correction: Reply) -> List<Reply> {
   [
-    lock_correction(office.ed.with_header("idempotency-key", "lock"), correction),
-    merge_correction(office.ed.with_header("idempotency-key", "merge"), correction),
-    propose_long_road(office.sam.with_header("idempotency-key", "propose")),
+    lock_correction(keyed(office.ed, "lock"), correction),
+    merge_correction(keyed(office.ed, "merge"), correction),
+    propose_long_road(keyed(office.sam, "propose")),
   ]
 }

@@ -2,7 +2,7 @@
 import server/scenarios
 import ./office {
   Office, accept_correction, draw, hire, id_of, parts_of, propose_addition, propose_correction,
-  refusal, signed_in, with_office, with_server,
+  refusal, reread_correction, signed_in, with_office, with_server,
 }
 import ./samples {
   adding, addition, change, changing, correction_of, line, marked, mill_road, noted, removal,
@@ -39,7 +39,7 @@ test "a correction's parts join the queue in order" {
         .put("sheets", ["0-0", "0-1", "1-0"])
         .put("proposal_ids", saved.map(reply => reply.text_at("id")))
         .finish()
-    expect ed.get("/corrections/{sent.text_at("id")}").body == sent.body
+    expect reread_correction(ed, sent).body == sent.body
 
     expect saved.map(reply => reply.text_at("action")) == ["add", "change", "add", "remove"]
     expect saved[1].json_at("drawing") == road("C")

@@ -1,8 +1,8 @@
 import tasks
 import server/scenarios { TestClient, move_clock, power_loss, start }
 import ./office {
-  Office, accept, close_edition, draw, grid_json, id_of, lock, merge, propose_addition,
-  propose_change, propose_removal, refusal, with_office,
+  Office, accept, close_edition, draw, grid_json, id_of, keyed, lock, merge, propose_addition,
+  propose_change, propose_removal, refusal, reread, with_office,
 }
 import ./samples { east_half, line, road, west_half }
 
@@ -76,10 +76,10 @@ test "an edition and the proposals in it say who did what, and when" {
     move_clock(1h)
     accept(office, proposal)
     move_clock(1h)
-    expect sue.post("/editions", `{"title":"Autumn"}`).status() == 201
+    expect close_edition(sue, "Autumn").status() == 201
 
     // The simulated clock starts just after 09:00.
-    merged = sam.get("/proposals/{proposal.text_at("id")}")
+    merged = reread(sam, proposal)
     expect merged.text_at("author") == id_of("sam")
     expect merged.text_at("proposed_at").starts_with("2027-03-01T09:00")
     expect merged.text_at("decision.editor") == id_of("ed")
@@ -158,7 +158,7 @@ test "checks that are sent together each get their answer, and editions never sh
 
 test "a repeated close gets its first reply, even if the map no longer matches" {
   with_office(office => {
-    sue = office.sue.with_header("idempotency-key", "spring")
+    sue = keyed(office.sue, "spring")
     first = close_edition(sue)
     _ = draw(office, "0-0", west_half())
     expect first.status() == 201 and close_edition(sue).body == first.body

@@ -4,15 +4,13 @@ import server/access_test { Customer }
 import server/request_search
 import server/scenarios { Reply, TestClient, move_clock }
 import ./office {
-  Office, accept_correction, close_edition, draw, grid_json, hire, lock, merge, propose_addition,
-  propose_change, propose_correction, propose_removal, reject, reject_correction, send_proposal,
-  signed_in, with_office, with_server, withdraw, withdraw_correction,
+  Office, accept_correction, close_edition, draw, grid_json, hire, keyed, lock, merge,
+  propose_addition, propose_change, propose_correction, propose_removal, reject, reject_correction,
+  reread, send_proposal, signed_in, with_office, with_server, withdraw, withdraw_correction,
 }
 import ./samples { adding, addition, changing, line, marked, noted, removing, road, well }
 
 with scenarios
-
-fn keyed(client: TestClient, key: Str) -> TestClient { client.with_header("idempotency-key", key) }
 
 // This runs many times, with a crash, a power loss, a full disk or a failed sync at each write.
 test "whatever fails, what was acknowledged is kept and a retry does nothing twice" {
@@ -22,9 +20,7 @@ test "whatever fails, what was acknowledged is kept and a retry does nothing twi
     id = draw(office, "0-0", road("Old"))
     change = propose_change(sam, "0-0", id, 1, road("New"))
     replies = simulate(() => work(office, change))
-    if replies[0].end is :status(201) {
-      expect sam.get("/proposals/{replies[0].text_at("id")}").body == replies[0].body
-    }
+    if replies[0].end is :status(201) { expect reread(sam, replies[0]).body == replies[0].body }
 
     if replies[1].end is :status(200) {
       expect sam.get("/sheets/0-0/features/{id}").int_at("version") == 2
@@ -69,9 +65,7 @@ test "whatever fails, an acknowledged lock, rejection, tolerance or disabling is
     )
 
     if locked.end is :status(200) { expect sam.get("/sheets/1-0").json_at("lock") == locked.body }
-    if rejected.end is :status(200) {
-      expect sam.get("/proposals/{proposal.text_at("id")}").body == rejected.body
-    }
+    if rejected.end is :status(200) { expect reread(sam, proposal).body == rejected.body }
 
     if loosened.end is :status(200) { expect sam.get("/grid").body == loosened.body }
     if disabled.end is :status(204) { expect eve.get("/grid").status() == 401 }

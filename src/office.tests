@@ -40,6 +40,11 @@ pub fn hire(supervisor: TestClient, name: Str, role: Str) -> TestClient {
   signed_in(name)
 }
 
+// Returns the client with an idempotency key, so that it can safely send a request again.
+pub fn keyed(client: TestClient, key: Str) -> TestClient {
+  client.with_header("idempotency-key", key)
+}
+
 // Returns a refusal's status and code, as in "409 stale".
 pub fn refusal(reply: Reply) -> Text { "{reply.status()} {reply.text_at("error")}" }
 
@@ -80,12 +85,18 @@ pub fn propose_removal(surveyor: TestClient, sheet: Str, id: Str, version: Int) 
   send_proposal(surveyor, sheet, removal(id, version))
 }
 
+// Reads a proposal as it is now.
+pub fn reread(client: TestClient, proposal: Reply) -> Reply {
+  client.get("/proposals/{proposal.text_at("id")}")
+}
+
 pub fn merge(editor: TestClient, proposal: Reply) -> Reply {
   editor.post("/proposals/{proposal.text_at("id")}/merge", "")
 }
 
-pub fn reject(editor: TestClient, proposal: Reply) -> Reply {
-  editor.post("/proposals/{proposal.text_at("id")}/reject", `{"reason":"not on the photo"}`)
+pub fn reject(editor: TestClient, proposal: Reply, reason: Str = "not on the photo") -> Reply {
+  body = json.object().put("reason", reason).finish()
+  editor.post("/proposals/{proposal.text_at("id")}/reject", body)
 }
 
 pub fn withdraw(surveyor: TestClient, proposal: Reply) -> Reply {
@@ -105,12 +116,16 @@ pub fn draw(office: Office, sheet: Str, drawing: Str) -> Text {
   proposal.text_at("feature_id")
 }
 
-pub fn close_edition(supervisor: TestClient) -> Reply {
-  supervisor.post("/editions", `{"title":"Spring"}`)
+pub fn close_edition(supervisor: TestClient, title: Str = "Spring") -> Reply {
+  supervisor.post("/editions", json.object().put("title", title).finish())
 }
 
 pub fn propose_correction(surveyor: TestClient, parts: [Text]) -> Reply {
   surveyor.post("/corrections", noted(correction_of(parts), "walked it"))
+}
+
+pub fn reread_correction(client: TestClient, correction: Reply) -> Reply {
+  client.get("/corrections/{correction.text_at("id")}")
 }
 
 // Reads each of a correction's parts as it is now.

@@ -5,7 +5,7 @@ import ./access { Role }
 import ./grid { Point }
 import ./office {
   Office, accept, draw, grid_json, hire, lock, propose_addition, propose_change, propose_correction,
-  propose_removal, refusal, send_proposal, with_office,
+  propose_removal, refusal, reread, send_proposal, with_office,
 }
 import ./samples { addition, line, marked, mill_road, road, well, zigzag }
 
@@ -19,7 +19,7 @@ test "a surveyor's proposals join the queue in order" {
 
     first = propose_addition(sam, "0-0", road("A"))
     expect first.status() == 201 and first.json_at("drawing") == road("A")
-    expect ed.get("/proposals/{first.text_at("id")}").body == first.body
+    expect reread(ed, first).body == first.body
     second = propose_addition(sam, "1-0", well(1_500, 5))
 
     page = ed.get("/proposals?limit=1")

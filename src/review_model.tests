@@ -4,7 +4,7 @@ import json
 import server/scenarios { Reply, TestClient, kill, move_clock, start }
 import ./office {
   Office, close_edition, lock, merge, merge_correction, parts_of, propose_addition, propose_change,
-  propose_correction, propose_removal, reject, reject_correction, with_office, withdraw,
+  propose_correction, propose_removal, reject, reject_correction, reread, with_office, withdraw,
   withdraw_correction,
 }
 import ./samples { addition, changing, road }
@@ -179,7 +179,7 @@ test "the map and every edition agree with the model" (steps: List<Step>) {
     for reply in model.withdrawn {
       expect reply.text_at("status") == "withdrawn"
       expect merge(office.ed, reply).text_at("error") == "already_decided"
-      expect office.sam.get("/proposals/{reply.text_at("id")}").body == reply.body
+      expect reread(office.sam, reply).body == reply.body
     }
 
     expect roads_at(office.sam, "/sheets/0-0/features") == model.roads

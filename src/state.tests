@@ -6,7 +6,7 @@ import ./grid { Point }
 const sheet = SheetId { column: 0, row: 0 }
 const one_sheet = Grid { columns: 1, rows: 1, sheet_width: 9, sheet_height: 9, tolerance: 0 }
 
-fn well(name: Str) -> Drawing {
+fn drawing_named(name: Str) -> Drawing {
   Drawing { kind: "well", name, geometry: :point(Point { x: 1, y: 1 }) }
 }
 
@@ -15,7 +15,7 @@ fn proposal_on(base_version: Size) -> Proposal {
     sheet,
     feature_id: "f",
     base_version,
-    drawing: well("On {base_version}"),
+    drawing: drawing_named("On {base_version}"),
     note: "",
     author: "sam",
     proposed_at: Moment.epoch(),
@@ -53,9 +53,23 @@ fn force_correction(edit state: State, id: Str, part_ids: List<Text>) {
   state.corrections.put(id, correction_of(part_ids))
 }
 
-// Returns the first rule that the edit breaks. Beforehand, Ed holds the lock for an hour, the one
-// feature is at version 1 and in edition 1, and proposals "fresh" and "stale" are pending. So is
-// the correction "pair", whose parts are "a" and "b". Sam has withdrawn the proposal "slip".
+// Returns the first rule that's broken if the user makes this edit to `before`.
+fn first_broken_rule(
+  before: State,
+  user: Str,
+  role: Role,
+  make_edit: fn(edit State),
+  elapsed: Duration = 0s,
+) -> Text? {
+  var after = copy before, tx = saved_state.fake_tx(user, Moment.epoch() + elapsed, role.level)
+  make_edit(edit after)
+  saved_state.run_rules(before, after, edit tx)
+  tx.broken_rule.map(failure => "{failure.text()}")
+}
+
+// The same, from the data that most tests need. Ed holds the lock for an hour, the one feature is
+// at version 1 and in edition 1, and proposals "fresh" and "stale" are pending. So is the
+// correction "pair", whose parts are "a" and "b". Sam has withdrawn the proposal "slip".
 fn broken(user: Str, role: Role, make_edit: fn(edit State), elapsed: Duration = 0s) -> Text? {
   var before = State { grid: one_sheet }
   before.locks.put(sheet, Lock { holder: "ed", expires_at: Moment.epoch() + 1h })
@@ -66,11 +80,7 @@ fn broken(user: Str, role: Role, make_edit: fn(edit State), elapsed: Duration = 
   force_merge(edit before, "ed", "first")
   before.editions.put(1, edition_at(1))
   force_correction(edit before, "pair", ["a", "b"])
-
-  var after = copy before, tx = saved_state.fake_tx(user, Moment.epoch() + elapsed, role.level)
-  make_edit(edit after)
-  saved_state.run_rules(before, after, edit tx)
-  tx.broken_rule.map(failure => "{failure.text()}")
+  first_broken_rule(before, user, role, make_edit, elapsed)
 }
 
 test "the rules about the grid" {
@@ -192,12 +202,12 @@ test "the rule about a day's withdrawals" {
   before.proposals.put("new", proposal_on(0))
   before.withdrawal_totals.put(("sam", first_day()), WithdrawalTotals { proposals, points })
 
-  var after = copy before, tx = saved_state.fake_tx("sam", Moment.epoch(), Role.surveyor.level)
-  force_withdrawal(edit after, "new")
-  totals = WithdrawalTotals { proposals: proposals + 1, points: points + 1 }
-  after.withdrawal_totals.put(("sam", first_day()), totals)
-  saved_state.run_rules(before, after, edit tx)
-  verdict = tx.broken_rule.map(failure => "{failure.text()}")
+  verdict = first_broken_rule(before, "sam", :surveyor, state => {
+    force_withdrawal(edit state, "new")
+    totals = WithdrawalTotals { proposals: proposals + 1, points: points + 1 }
+    state.withdrawal_totals.put(("sam", first_day()), totals)
+  })
+
   if proposals < 10_000 and points < 1_000_000 {
     expect verdict is none
   } else {
@@ -288,7 +298,12 @@ test "the rule about where a drawing lies" {
 }
 
 fn broken_by_drawing(on: SheetId, geometry: Geometry) -> Text? {
-  proposal = Proposal { ..proposal_on(1), sheet: on, drawing: Drawing { ..well(""), geometry } }
+  proposal = Proposal {
+    ..proposal_on(1),
+    sheet: on,
+    drawing: Drawing { ..drawing_named(""), geometry },
+  }
+
   broken("sam", :surveyor, state => state.proposals.put("new", proposal))
 }
 
@@ -309,6 +324,11 @@ test "the rule about pending points" {
   expect broken_with_backlog(1_000_000, proposal_on(0)) == rule
   expect broken_with_backlog(1_000_002, Proposal { ..proposal_on(0), drawing: none }) is none
   expect broken_with_backlog(1_000_002, Proposal { ..proposal_on(0), author: "sid" }) is none
+}
+
+fn broken_with_backlog(points: Int, new: Proposal) -> Text? {
+  before = with_backlog(points)
+  first_broken_rule(before, new.author, :surveyor, state => state.proposals.put("new", new))
 }
 
 // Returns an empty map of one sheet, on which Sam has this many points pending.
@@ -333,14 +353,6 @@ test "what was withdrawn before there were daily limits doesn't count" {
   expect saved.withdraw(sam, "0").status() is :withdrawn
 }
 
-fn broken_with_backlog(points: Int, new: Proposal) -> Text? {
-  before = with_backlog(points)
-  var after = copy before, tx = saved_state.fake_tx(new.author, Moment.epoch(), Role.surveyor.level)
-  after.proposals.put("new", new)
-  saved_state.run_rules(before, after, edit tx)
-  tx.broken_rule.map(failure => "{failure.text()}")
-}
-
 test "the rule about who merges" {
   rule = "only the holder of a sheet's lock decides its proposals"
   expect broken("ed", :editor, state => force_merge(edit state, "ed", "fresh")) is none
@@ -363,10 +375,10 @@ test "the rules about the map" {
 
   rule = "the map changes only by merging a proposal"
   expect broken("ed", :editor, state => state.features.remove((sheet, "f"))) == rule
-  retouched = Feature { version: 2, drawing: well("Retouched"), proposal_id: "fresh" }
+  retouched = Feature { version: 2, drawing: drawing_named("Retouched"), proposal_id: "fresh" }
   expect broken_by_merge(state => state.features.put((sheet, "f"), retouched)) == rule
 
-  unchanged = Feature { version: 1, drawing: well("On 0"), proposal_id: "first" }
+  unchanged = Feature { version: 1, drawing: drawing_named("On 0"), proposal_id: "first" }
   expect broken_by_merge(state => state.features.put((sheet, "f"), unchanged))
     == "a merged proposal reaches the map"
 }
@@ -376,7 +388,7 @@ test "the rules about editions" {
     == "each change to the map is recorded in its history"
 
   fixed_past = "history grows only by the merge that's being made"
-  late = Feature { version: 1, drawing: well("Late"), proposal_id: "first" }
+  late = Feature { version: 1, drawing: drawing_named("Late"), proposal_id: "first" }
   expect broken_by_merge(state => state.history.remove((sheet, "f", 1))) == fixed_past
   expect broken_by_merge(state => state.history.put((sheet, each("f", "g"), 1), late)) == fixed_past
   expect broken("sue", :supervisor, state => state.merge_count = 0) == fixed_past

@@ -3,9 +3,9 @@ import tasks
 import time
 import server/scenarios { Reply, TestClient, anonymous, kill, move_clock, start }
 import ./office {
-  Office, accept, accept_correction, draw, hire, lock, merge, parts_of, propose_addition,
-  propose_change, propose_correction, propose_removal, refusal, reject, send_proposal, with_office,
-  withdraw,
+  Office, accept, accept_correction, draw, hire, keyed, lock, merge, parts_of, propose_addition,
+  propose_change, propose_correction, propose_removal, refusal, reject, reread, send_proposal,
+  with_office, withdraw,
 }
 import ./samples { adding, addition, line, noted }
 
@@ -14,10 +14,6 @@ with scenarios
 fn the_road(name: Str = "Mill Road") -> Text { line("road", name, [(100, 100), (500, 400)]) }
 
 fn propose_road(surveyor: TestClient) -> Reply { propose_addition(surveyor, "0-0", the_road()) }
-
-fn reread(client: TestClient, proposal: Reply) -> Reply {
-  client.get("/proposals/{proposal.text_at("id")}")
-}
 
 fn time_at(reply: Reply, field: Str) -> Moment {
   time.parse(reply.text_at(field)) else panic("the field is a time")
@@ -160,11 +156,11 @@ test "when a withdrawal races with a merge, just one of them happens" {
 test "whatever fails, an acknowledged withdrawal is kept, and a retry gets the same reply" {
   set_time_limit(120s)
   with_office(Office { sam, .. } => {
-    (sent, keyed) = (propose_road(sam), sam.with_header("idempotency-key", "withdraw"))
-    first = simulate(() => withdraw(keyed, sent))
+    (sent, retrier) = (propose_road(sam), keyed(sam, "withdraw"))
+    first = simulate(() => withdraw(retrier, sent))
     if first.end is :status(200) { expect reread(sam, sent).body == first.body }
 
-    retried = withdraw(keyed, sent)
+    retried = withdraw(retrier, sent)
     expect retried.status() == 200
     if first.end is :status(200) { expect retried.body == first.body }
     expect sam.get("/proposals?status=withdrawn").json_at("items") == "[{retried.body}]"

@@ -3,7 +3,7 @@ import tasks
 import server/scenarios { Reply, TestClient, kill, move_clock, start }
 import ./office {
   Office, draw, hire, lock, parts_of, propose_addition, propose_correction, propose_removal,
-  refusal, reject, with_office, withdraw, withdraw_correction,
+  refusal, reject, reread, with_office, withdraw, withdraw_correction,
 }
 import ./samples { adding, road, well, zigzag }
 
@@ -13,10 +13,6 @@ fn propose_well(surveyor: TestClient) -> Reply { propose_addition(surveyor, "0-0
 
 fn propose_wells(surveyor: TestClient, count: Int) -> Reply {
   propose_correction(surveyor, List.filled(count, adding("0-0", well())))
-}
-
-fn status_of(client: TestClient, proposal: Reply) -> Text {
-  client.get("/proposals/{proposal.text_at("id")}").text_at("status")
 }
 
 test "a surveyor may withdraw 1,000,000 points in one UTC day" {
@@ -30,7 +26,8 @@ test "a surveyor may withdraw 1,000,000 points in one UTC day" {
 
     (short, pair) = (propose_addition(sam, "0-0", zigzag(2)), propose_wells(sam, 2))
     refused = withdraw(sam, short)
-    expect refusal(refused) == "409 withdrawal_limit" and status_of(sam, short) == "pending"
+    expect refusal(refused) == "409 withdrawal_limit"
+    expect reread(sam, short).text_at("status") == "pending"
     expect refused.text_at("message")
       == "in one UTC day you may withdraw 10000 proposals, holding 1000000 points in all"
     expect refusal(withdraw_correction(sam, pair)) == "409 withdrawal_limit"
