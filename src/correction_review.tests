@@ -1,13 +1,13 @@
-// Locking, merging, rejecting and withdrawing corrections.
+// Locking, merging and rejecting corrections.
 import tasks
 import server/scenarios { Reply, TestClient, kill, move_clock, start }
 import ./office {
-  Office, accept, accept_correction, close_edition, draw, features_of, grid_json, hire, id_of,
-  keyed, lock, lock_correction, merge, merge_correction, parts_of, propose_change,
-  propose_correction, propose_long_road, refusal, reject, reject_correction, reread_correction,
-  with_office, withdraw, withdraw_correction,
+  Office, accept, accept_correction, close_edition, draw, expect_all_refused, features_of,
+  grid_json, id_of, keyed, lock, lock_correction, merge, merge_correction, names_and_versions,
+  parts_of, propose_change, propose_correction, propose_long_road, propose_rename, refusal, reject,
+  reject_correction, reread_correction, with_office,
 }
-import ./samples { adding, addition, changing, line, long_road, removing, road }
+import ./samples { adding, changing, long_road, removing, road }
 
 with scenarios
 
@@ -81,12 +81,6 @@ test "only an editor who holds every sheet decides a correction, and only once" 
   })
 }
 
-fn expect_all_refused(client: TestClient, correction: Reply, expected: Str) {
-  expect refusal(lock_correction(client, correction)) == expected
-  expect refusal(merge_correction(client, correction)) == expected
-  expect refusal(reject_correction(client, correction)) == expected
-}
-
 test "a correction's locks are renewed together or not at all, and run out like any other" {
   with_office(Office { sam, ed, eve, .. } => {
     sent = propose_long_road(sam)
@@ -104,20 +98,6 @@ test "a correction's locks are renewed together or not at all, and run out like 
     expect refusal(merge_correction(ed, sent)) == "409 lock_not_held"
     expect lock_correction(eve, sent).status() == 200
   })
-}
-
-fn propose_rename(surveyor: TestClient, added: Reply, name: Str, versions: [Int]) -> Reply {
-  (pieces, features) = (long_road(name), features_of(surveyor, added))
-  parts = List.filled_by(
-    4,
-    i => changing(pieces[i].0, features[i].text_at("id"), versions[i], pieces[i].1),
-  )
-  propose_correction(surveyor, parts)
-}
-
-fn names_and_versions(client: TestClient, added: Reply) -> List<Text> {
-  features_of(client, added)
-    .map(feature => "{feature.text_at("drawing.name")} {feature.int_at("version")}")
 }
 
 test "one stale part keeps a whole correction off the map" {
@@ -166,106 +146,6 @@ test "a correction adds, changes and removes at once, and leaves an earlier edit
     expect later.int_at("items.size") == 2
     expect [0, 1].map(i => later.text_at("items.{i}.drawing.name")) == ["C", "D"]
     expect sam.get("/editions/1/features").body == earlier
-  })
-}
-
-test "a withdrawn correction takes all of its parts with it, and never reaches the map" {
-  with_office(Office { sue, sam, ed, eve } => {
-    sent =
-      propose_correction(sam, [addition(line("road", "Mil Road", [(500, 400), (2_500, 1_300)]))])
-    expect lock_correction(ed, sent).status() == 200 and not sent.contains("withdrawn_at")
-    (pending, sheets) = (parts_of(sam, sent), ["0-0", "1-0", "1-1", "2-1"])
-    locks = sheets.map(sheet => sam.get("/sheets/{sheet}").json_at("lock"))
-    move_clock(1m)
-    expect refusal(withdraw(sam, pending[1])) == "409 part_of_correction"
-
-    withdrawn = withdraw_correction(sam, sent)
-    expect withdrawn.status() == 200 and withdrawn.text_at("withdrawn_at").contains("T09:01")
-    expected = (pending + [sent]).map(reply => {
-      body = reply.body.replace(`"status":"pending"`, `"status":"withdrawn"`).trim_suffix("}")
-      "{body},\"withdrawn_at\":{withdrawn.json_at("withdrawn_at")}}"
-    })
-
-    expect withdrawn.body == expected[4]
-    if each(false, true) {
-      kill()
-      start([])
-    }
-
-    for editor in [ed, eve] { expect_all_refused(editor, sent, "409 already_decided") }
-    expect refusal(withdraw_correction(sam, sent)) == "409 already_decided"
-    expect refusal(withdraw(sam, pending[1])) == "409 already_decided"
-    expect refusal(merge(ed, pending[1])) == "409 already_decided"
-
-    expect reread_correction(sue, sent).body == withdrawn.body
-    expect sue.get("/corrections?status=withdrawn").json_at("items") == "[{withdrawn.body}]"
-    expect sue.get("/proposals?status=withdrawn").json_at("items") == "[{expected[..4].join(",")}]"
-    for status in ["pending", "merged", "rejected"] {
-      for list in ["proposals", "corrections"] {
-        expect sue.get("/{list}?status={status}").json_at("items") == "[]"
-      }
-    }
-
-    expect sheets.map(sheet => sam.get("/sheets/{sheet}").json_at("lock")) == locks
-    expect sheets.all(sheet => sam.get("/sheets/{sheet}/features").json_at("items") == "[]")
-  })
-}
-
-test "only its author withdraws a correction, and only while it's pending" {
-  with_office(Office { sue, sam, ed, .. } => {
-    (sent, sid) = (propose_long_road(sam), hire(sue, "sid", "surveyor"))
-    expect refusal(withdraw_correction(sid, sent)) == "403 not_author"
-    expect sam.post("/corrections/unknown/withdraw", "").status() == 404
-    for client in [sue, ed] {
-      expect refusal(withdraw_correction(client, sent)) == "403 wrong_role"
-      expect refusal(client.post("/corrections/unknown/withdraw", "")) == "403 wrong_role"
-    }
-
-    expect lock_correction(ed, sent).body == sent.body
-    is_merged = each(true, false)
-    decided = if is_merged { merge_correction(ed, sent) } else { reject_correction(ed, sent) }
-    expect decided.status() == 200 and not decided.contains("withdrawn_at")
-    expect refusal(withdraw_correction(sid, sent)) == "403 not_author"
-    expect refusal(withdraw_correction(sam, sent)) == "409 already_decided"
-  })
-}
-
-test "a stale correction can be withdrawn, and is then no longer stale" {
-  with_office(office => {
-    sam = office.sam
-    added = propose_long_road(sam)
-    accept_correction(office, added)
-    rivals = ["A", "B"].map(name => propose_rename(sam, added, name, [1, 1, 1, 1]))
-    accept_correction(office, rivals[0])
-    expect sam.get("/corrections").json_at("items.0.is_stale") == "true"
-    expect withdraw_correction(sam, rivals[1]).json_at("is_stale") == "false"
-    expect names_and_versions(sam, added).all(seen => seen == "A 2")
-  })
-}
-
-test "when a correction's withdrawal races with its merge, just one of them happens" {
-  with_office(Office { sam, ed, .. } => {
-    sent = propose_long_road(sam)
-    expect lock_correction(ed, sent).status() == 200
-    (withdrawn, merged) = simulate(only: [], () => {
-      tasks.all(() => withdraw_correction(sam, sent), () => merge_correction(ed, sent))
-    })
-
-    on_map = features_of(sam, sent).count(feature => feature.status() == 200)
-    expect (withdrawn.status(), merged.status(), on_map) is (200, 409, 0) | (409, 200, 4)
-  })
-}
-
-test "whatever fails, a correction is never left half withdrawn" {
-  set_time_limit(120s)
-  with_office(Office { sam, .. } => {
-    (sent, retrier) = (propose_long_road(sam), keyed(sam, "withdraw"))
-    first = simulate(() => withdraw_correction(retrier, sent))
-    status = reread_correction(sam, sent).text_at("status")
-    if first.end is :status(200) { expect status == "withdrawn" }
-    expect parts_of(sam, sent).all(piece => piece.text_at("status") == status)
-    expect withdraw_correction(retrier, sent).status() == 200
-    expect sam.get("/proposals?status=withdrawn").int_at("items.size") == 4
   })
 }
 

@@ -3,7 +3,9 @@
 import json
 import server/scenarios { Reply, TestClient, anonymous, as_user }
 import ./main
-import ./samples { addition, change, correction_of, mill_road, noted, removal }
+import ./samples {
+  addition, change, changing, correction_of, long_road, mill_road, noted, removal, zigzag,
+}
 
 pub fn with_server(scene: fn()) {
   settings: List<Text> = ["SUPERVISOR_NAME=sue", "SUPERVISOR_PASSWORD=sue password"]
@@ -166,4 +168,35 @@ pub fn features_of(client: TestClient, correction: Reply) -> List<Reply> {
   parts_of(client, correction).map(proposal => {
     client.get("/sheets/{proposal.text_at("sheet")}/features/{proposal.text_at("feature_id")}")
   })
+}
+
+// Expects this refusal of locking, merging and rejecting it.
+pub fn expect_all_refused(client: TestClient, correction: Reply, expected: Str) {
+  expect refusal(lock_correction(client, correction)) == expected
+  expect refusal(merge_correction(client, correction)) == expected
+  expect refusal(reject_correction(client, correction)) == expected
+}
+
+// Proposes a new name for each piece of the long road, which `added` put on the map.
+pub fn propose_rename(surveyor: TestClient, added: Reply, name: Str, versions: [Int]) -> Reply {
+  (pieces, features) = (long_road(name), features_of(surveyor, added))
+  parts = List.filled_by(
+    4,
+    i => changing(pieces[i].0, features[i].text_at("id"), versions[i], pieces[i].1),
+  )
+  propose_correction(surveyor, parts)
+}
+
+// Returns each of the correction's features as in "Mill Road 1".
+pub fn names_and_versions(client: TestClient, added: Reply) -> List<Text> {
+  features_of(client, added)
+    .map(feature => "{feature.text_at("drawing.name")} {feature.int_at("version")}")
+}
+
+// Leaves the surveyor with room for 10,000 more points.
+pub fn nearly_fill_queue(surveyor: TestClient) {
+  longest = zigzag(10_000, x: 1_100)
+  for _ in 0..99 {
+    expect propose_addition(surveyor, "1-0", longest).status() == 201
+  }
 }

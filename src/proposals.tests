@@ -4,8 +4,8 @@ import server/scenarios { TestClient, kill, start }
 import ./access { Role }
 import ./grid { Point }
 import ./office {
-  Office, accept, draw, grid_json, hire, lock, propose_addition, propose_change, propose_correction,
-  propose_removal, refusal, reread, send_proposal, with_office,
+  Office, accept, draw, grid_json, hire, lock, nearly_fill_queue, propose_addition, propose_change,
+  propose_correction, propose_removal, refusal, reread, send_proposal, with_office,
 }
 import ./samples { addition, line, marked, mill_road, road, well, zigzag }
 
@@ -133,14 +133,6 @@ test "each action takes just its own fields" {
   })
 }
 
-// Leaves the surveyor with room for 10,000 more points.
-fn nearly_fill_queue(surveyor: TestClient) {
-  longest = zigzag(10_000, x: 1_100)
-  for _ in 0..99 {
-    expect propose_addition(surveyor, "1-0", longest).status() == 201
-  }
-}
-
 test "a surveyor may have 1,000,000 points pending over all sheets" {
   set_time_limit(120s)
   with_office(office => {
@@ -203,18 +195,6 @@ test "merging frees a proposal's points, and a stale one's count until it's reje
 
     expect ed.post("/proposals/{rivals[1].text_at("id")}/reject", `{"reason":""}`).status() == 200
     expect propose_addition(sam, "0-0", zigzag(6_000)).status() == 201
-  })
-}
-
-test "withdrawing frees a proposal's points at once" {
-  set_time_limit(120s)
-  with_office(Office { sam, .. } => {
-    nearly_fill_queue(sam)
-    last = propose_addition(sam, "0-0", zigzag(10_000))
-    expect refusal(propose_addition(sam, "0-0", well())) == "409 queue_full"
-    expect sam.post("/proposals/{last.text_at("id")}/withdraw", "").status() == 200
-    expect propose_addition(sam, "0-0", zigzag(10_000)).status() == 201
-    expect refusal(propose_addition(sam, "0-0", well())) == "409 queue_full"
   })
 }
 

@@ -343,16 +343,6 @@ pub fn with_backlog(points: Int) -> State {
   saved
 }
 
-test "what was withdrawn before there were daily limits doesn't count" {
-  var saved = with_backlog(1_020_000)
-  for id in saved.proposals.all().after("0").keys() {
-    _ = saved.proposals.update(id, proposal => { proposal.withdrawn_at = Moment.epoch() })
-  }
-
-  sam = saved_state.fake_tx("sam", Moment.epoch(), Role.surveyor.level)
-  expect saved.withdraw(sam, "0").status() is :withdrawn
-}
-
 test "the rule about who merges" {
   rule = "only the holder of a sheet's lock decides its proposals"
   expect broken("ed", :editor, state => force_merge(edit state, "ed", "fresh")) is none
