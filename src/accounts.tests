@@ -1,3 +1,4 @@
+// Members, tokens and passwords.
 import tasks
 import server/scenarios { anonymous, as_user }
 import ./office { hire, id_of, member_json, refusal, signed_in, try_login, with_server }

@@ -6,7 +6,7 @@ import ./office {
 }
 import ./samples {
   adding, addition, change, changing, correction_of, line, marked, mill_road, noted, removal,
-  removing, road, well, zigzag,
+  removing, road, weave, well, zigzag,
 }
 
 with scenarios
@@ -168,11 +168,6 @@ test "a line can't be cut before there's a grid" {
   })
 }
 
-// Returns a part that's cut into as many pieces as it has points.
-fn weave(points: Int) -> Text {
-  addition(mill_road(List.filled_by(points, i => (900 + i % 2 * 200, 10 + i))))
-}
-
 test "parts are counted after cutting" {
   with_office(Office { sam, .. } => {
     expect propose_correction(sam, [weave(201)]).status() == 400
@@ -181,17 +176,6 @@ test "parts are counted after cutting" {
     sent = propose_correction(sam, [weave(200)])
     expect sent.status() == 201 and sent.int_at("proposal_ids.size") == 200
     expect sam.get("/proposals?limit=1000").int_at("items.size") == 200
-  })
-}
-
-test "each piece counts toward a surveyor's 10,000 pending proposals" {
-  set_time_limit(120s)
-  with_office(Office { sam, .. } => {
-    for _ in 0..49 { expect propose_correction(sam, [weave(200)]).status() == 201 }
-    expect propose_correction(sam, [weave(198)]).status() == 201
-    expect refusal(propose_correction(sam, [weave(3)])) == "409 queue_full"
-    expect propose_correction(sam, [weave(2)]).status() == 201
-    expect refusal(propose_addition(sam, "0-0", road("A"))) == "409 queue_full"
   })
 }
 

@@ -1,3 +1,4 @@
+// Cutting lines, on chosen cases and against a slow model.
 import random
 import server/store
 import ./matching

@@ -1,3 +1,4 @@
+// Closing editions, and reading them.
 import tasks
 import server/scenarios { TestClient, move_clock, power_loss, start }
 import ./office {

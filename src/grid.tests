@@ -1,3 +1,4 @@
+// How a sheet's id is spelled.
 test "a sheet's id reads back" (sheet: SheetId) { expect SheetId.read("{sheet}") == sheet }
 
 test "a sheet's id has only one spelling" {

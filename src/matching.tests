@@ -1,3 +1,4 @@
+// The edge check by itself, on chosen lines, on crowds of them, and against a slow model.
 import tasks
 import ./drawing { Drawing, End }
 

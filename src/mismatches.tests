@@ -1,3 +1,4 @@
+// What the report lists, and which candidate it offers.
 import tasks
 import server/scenarios { kill, start }
 import ./drawing { Drawing }
@@ -138,20 +139,18 @@ test "an end's neighbors are within the tolerance, and beyond the edge if it's o
 }
 
 test "an end near a corner may have its partner across it, even if it's exactly on an edge" {
+  (y, onward) = each(
+    (799, mill_road([(1_001, 801), (1_500, 1_000)])),
+    (798, mill_road([(1_002, 801), (1_500, 1_200)])),
+    (798, mill_road([(1_002, 800), (1_500, 1_200)])),
+  )
+
   with_office(office => {
     west = draw(office, "0-0", west_half(999, 799))
-    _ = draw(office, "1-1", mill_road([(1_001, 801), (1_500, 1_000)]))
+    _ = draw(office, "1-1", onward)
     expect office.sue.get("/mismatches").int_at("total") == 0
 
-    accept(office, propose_change(office.sam, "0-0", west, 1, west_half(1_000, 799)))
-    expect office.sue.get("/mismatches").int_at("total") == 0
-  })
-}
-
-test "a road that reaches the edge near a corner may go on across that corner" {
-  with_office(office => {
-    _ = draw(office, "0-0", west_half(1_000, 798))
-    _ = draw(office, "1-1", mill_road([(1_002, each(801, 800)), (1_500, 1_200)]))
+    accept(office, propose_change(office.sam, "0-0", west, 1, west_half(1_000, y)))
     expect office.sue.get("/mismatches").int_at("total") == 0
     expect close_edition(office.sue).status() == 201
   })

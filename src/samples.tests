@@ -80,3 +80,8 @@ pub fn correction_of(parts: [Text]) -> Text { "\{\"parts\":[{parts.join(",")}]}"
 
 // Returns the body of a proposal or a correction with a note.
 pub fn noted(body: Str, note: Str) -> Text { with_field(body, "note", "\"{note}\"") }
+
+// Returns a part that's cut into as many pieces as it has points.
+pub fn weave(points: Int) -> Text {
+  addition(mill_road(List.filled_by(points, i => (900 + i % 2 * 200, 10 + i))))
+}

@@ -1,6 +1,10 @@
+// The grid, its sheets and their locks.
 import tasks
 import server/scenarios { anonymous, kill, move_clock, start }
-import ./office { Office, grid_json, lock, refusal, signed_in, with_office, with_server }
+import ./office {
+  Office, grid_json, lock, propose_addition, refusal, signed_in, with_office, with_server,
+}
+import ./samples { road }
 
 with scenarios
 
@@ -25,6 +29,15 @@ test "everyone can read the grid and its sheets" {
       expect sam.get("/sheets/{sheet}").status() == 404
       expect lock(ed, sheet).status() == 404
     }
+  })
+}
+
+test "once there's a proposal, only the grid's tolerance can change" {
+  with_office(Office { sue, sam, .. } => {
+    expect sue.put("/grid", grid_json(columns: 4)).status() == 200
+    expect propose_addition(sam, "0-0", road("A")).status() == 201
+    expect refusal(sue.put("/grid", grid_json(columns: 3))) == "409 grid_in_use"
+    expect sue.put("/grid", grid_json(columns: 4, tolerance: 0)).status() == 200
   })
 }
 

@@ -1,4 +1,4 @@
-// How reviewing proposals changes the working map.
+// Merging and rejecting proposals, and what that does to the working map.
 import tasks
 import server/scenarios { move_clock }
 import ./office {
