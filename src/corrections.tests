@@ -88,6 +88,24 @@ test "a part that would be refused alone is named, and nothing is saved" {
   })
 }
 
+test "two parts about one feature are refused first, and otherwise the first faulty part is" {
+  with_office(office => {
+    sam = office.sam
+    id = draw(office, "0-0", road("A"))
+    (off_sheet, stale) = (adding("1-0", well()), removing("0-0", id, 2))
+    for (refused, expected, place) in [
+      (propose_correction(sam, [off_sheet, stale, removing("0-0", id, 1)]), "400 bad_request", 2),
+      (propose_correction(sam, [off_sheet, stale]), "422 off_sheet", 0),
+      (propose_correction(sam, [stale, off_sheet]), "409 stale", 0),
+    ] {
+      expect refusal(refused) == expected
+      expect refused.text_at("message").starts_with("parts[{place}]")
+    }
+
+    for path in ["/proposals", "/corrections"] { expect sam.get(path).json_at("items") == "[]" }
+  })
+}
+
 test "a correction has 1 to 200 parts, which are about different features" {
   with_office(office => {
     sam = office.sam

@@ -93,6 +93,13 @@ test "an edition and the proposals in it say who did what, and when" {
   })
 }
 
+test "a title may have 400 bytes, and can't be blank" {
+  with_office(Office { sue, .. } => {
+    for title in ["   ", "x".repeat(401)] { expect close_edition(sue, title).status() == 400 }
+    expect close_edition(sue, "x".repeat(400)).status() == 201
+  })
+}
+
 test "an edition of an empty map keeps its own grid" {
   with_office(office => {
     expect close_edition(office.sue).status() == 201

@@ -3,10 +3,10 @@ import tasks
 import server/scenarios { kill, start }
 import ./drawing { Drawing }
 import ./office {
-  Office, accept, close_edition, draw, grid_json, propose_addition, propose_change, propose_removal,
-  refusal, signed_in, with_office, with_server,
+  Office, accept, accept_correction, close_edition, draw, grid_json, parts_of, propose_addition,
+  propose_change, propose_correction, propose_removal, refusal, signed_in, with_office, with_server,
 }
-import ./samples { east_half, line, marked, mill_road, west_half }
+import ./samples { addition, east_half, line, marked, mill_road, west_half }
 import ./state { Feature }
 
 with scenarios
@@ -31,6 +31,40 @@ test "a ring that begins and ends on an edge is reported once" {
     report = office.sue.get("/mismatches")
     expect report.int_at("total") == 1 and report.int_at("items.size") == 1
     expect close_edition(office.sue).text_at("message").contains("without a partner: 1.")
+  })
+}
+
+test "an outline that follows an edge between its ends isn't checked there" {
+  with_office(office => {
+    _ = draw(office, "0-0", line("lake", "", [(900, 400), (1_000, 300), (1_000, 500), (900, 400)]))
+    expect office.sue.get("/mismatches").int_at("total") == 0
+    expect close_edition(office.sue).status() == 201
+  })
+}
+
+test "an outline that was sent whole and cut is reported if it loses a piece" {
+  with_office(office => {
+    Office { sue, sam, .. } = office
+    lake = line("lake", "", [(900, 400), (1_000, 300), (1_100, 400), (1_000, 500), (900, 400)])
+    sent = propose_correction(sam, [addition(lake)])
+    pieces = parts_of(sam, sent)
+    expect pieces.map(piece => piece.text_at("sheet")) == ["0-0", "1-0", "0-0"]
+    expect pieces[1].json_at("drawing")
+      == line("lake", "", [(1_000, 300), (1_100, 400), (1_000, 500)])
+
+    accept_correction(office, sent)
+    expect sue.get("/mismatches").int_at("total") == 0
+
+    accept(office, propose_removal(sam, "1-0", pieces[1].text_at("feature_id"), 1))
+    report = sue.get("/mismatches")
+    expect report.int_at("total") == 2
+    for i, at in [`{"x":1000,"y":300}`, `{"x":1000,"y":500}`] {
+      expect report.text_at("items.{i}.problem") == "no_partner"
+      expect report.text_at("items.{i}.crossing.sheet") == "0-0"
+      expect report.json_at("items.{i}.crossing.at") == at
+    }
+
+    expect refusal(close_edition(sue)) == "409 mismatches"
   })
 }
 

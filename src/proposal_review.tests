@@ -2,10 +2,10 @@
 import tasks
 import server/scenarios { move_clock }
 import ./office {
-  Office, draw, lock, merge, propose_addition, propose_change, propose_removal, refusal, reject,
-  with_office,
+  Office, draw, id_of, lock, merge, propose_addition, propose_change, propose_removal, refusal,
+  reject, send_proposal, with_office,
 }
-import ./samples { road }
+import ./samples { addition, noted, road }
 
 with scenarios
 
@@ -53,6 +53,38 @@ test "only the current holder of the sheet's lock merges or rejects" {
     expect refusal(reject(ed, proposal)) == "409 lock_not_held"
     for client in [sue, sam] { expect refusal(merge(client, proposal)) == "403 wrong_role" }
     expect merge(eve, proposal).status() == 200
+  })
+}
+
+test "a proposal and a lock outlast their disabled owners, and merging doesn't renew a lock" {
+  with_office(Office { sue, sam, ed, eve } => {
+    proposal = propose_addition(sam, "0-0", road("A"))
+    expect lock(ed, "0-0").status() == 200
+    for name in ["sam", "ed"] {
+      expect sue.post("/members/{id_of(name)}/disable", "").status() == 204
+    }
+
+    expect refusal(lock(eve, "0-0")) == "409 locked"
+    expect sue.delete("/sheets/0-0/lock").status() == 204
+    taken = lock(eve, "0-0")
+    expect taken.status() == 200
+
+    move_clock(1s)
+    expect merge(eve, proposal).status() == 200
+    expect eve.get("/sheets/0-0").json_at("lock") == taken.body
+  })
+}
+
+test "a note and a reason may each have 2,000 bytes" {
+  with_office(Office { sam, ed, .. } => {
+    (body, note) = (addition(road("A")), "\u{e9}".repeat(1_000))
+    proposal = send_proposal(sam, "0-0", noted(body, note))
+    expect proposal.status() == 201
+    expect send_proposal(sam, "0-0", noted(body, note + "x")).status() == 400
+
+    expect lock(ed, "0-0").status() == 200
+    expect reject(ed, proposal, "x".repeat(2_001)).status() == 400
+    expect reject(ed, proposal, "x".repeat(2_000)).status() == 200
   })
 }
 

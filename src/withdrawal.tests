@@ -296,6 +296,18 @@ test "withdrawing frees a proposal's points at once" {
   })
 }
 
+test "withdrawing a correction frees room for as many proposals as it has parts" {
+  set_time_limit(120s)
+  with_office(Office { sam, .. } => {
+    corrections = List.filled_by(50, _ => propose_wells(sam, 200))
+    expect corrections.all(sent => sent.status() == 201)
+    expect refusal(propose_well(sam)) == "409 queue_full"
+    expect withdraw_correction(sam, corrections[0]).status() == 200
+    expect propose_wells(sam, 200).status() == 201
+    expect refusal(propose_well(sam)) == "409 queue_full"
+  })
+}
+
 test "a surveyor may withdraw 1,000,000 points in one UTC day" {
   set_time_limit(120s)
   with_office(office => {
