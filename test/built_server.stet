@@ -1,8 +1,9 @@
-// What the scripts share, to start the built server and sign in to it.
+// What the scripts share, to start and stop the built server and sign in to it.
 import exec
 import json { Json }
 import settings
 import system { Setting }
+import unix
 import web
 
 data Session is Json { token: Text }
@@ -29,6 +30,16 @@ pub fn start(folder: Setting = "data", memory_mib: Int? = none) -> exec.Child {
   :started(server) = exec.start(program, options) else panic("the server didn't start")
   if Exec.stream(server, :output)?.next() is none { panic("the server didn't start") }
   server
+}
+
+pub fn kill(server: exec.Child) { _ = exec.stop(server, :kill, 0s) }
+
+pub fn stop_cleanly(server: exec.Child) {
+  // On Windows, :term is a kill.
+  stopped = exec.stop(server, :term, 10s)
+  if stopped is not :exited(0) and Process.system() is not :windows {
+    panic("the server didn't stop cleanly")
+  }
 }
 
 pub fn log_in(name: Str) -> web.Client {

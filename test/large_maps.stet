@@ -1,11 +1,10 @@
 // Checks and closes maps that take about a third of the built server's memory, in which every line
 // crosses an edge. slow/large_maps.stet does the same with ten times the lines and the memory.
-import exec
 import io
-import json { Json }
 import tasks
 import web
-import ./built_server { hire, log_in, start }
+import ./api { Addition, Drawing, Mismatch, Point, Report }
+import ./built_server { hire, kill, log_in, start }
 
 const side = 10_000_000
 const max_parts = 200
@@ -29,28 +28,17 @@ pub fn trials(scale: Int) -> List<Trial> {
   ]
 }
 
-data Correction is Json { id: Text }
-data Mismatch { problem: Text }
-data Report is Json { total: Int, items: List<Mismatch> }
-
 fn set_tolerance(supervisor: web.Client, tolerance: Int) {
-  layout = json.object()
-    .put("columns", 3)
-    .put("rows", 3)
-    .put("sheet_width", side)
-    .put("sheet_height", side)
-    .put("tolerance", tolerance)
-  _ = supervisor.request("/grid", web.Request { method: "PUT", body: :json(layout.finish()) })
+  api.set_grid(supervisor, columns: 3, rows: 3, side: side, tolerance: tolerance)
 }
 
 // The roads run from west to east, right across the grid's middle row.
-fn Trial.part_json(self, number: Int) -> Text {
+fn Trial.road(self, number: Int) -> Addition {
   (column, road) = (number % 3, number / 3)
   y = side + 10 + if @is_staggered { 10 * road + column } else { road }
   name = "Mill Road {road}".pad_end(@name_size, 'x')
-  line = "[\{\"x\":{column * side},\"y\":{y}},\{\"x\":{(column + 1) * side},\"y\":{y}}]"
-  drawing = "\{\"type\":\"road\",\"name\":\"{name}\",\"geometry\":\{\"line\":{line}}}"
-  "\{\"sheet\":\"{column}-1\",\"action\":\"add\",\"drawing\":{drawing}}"
+  ends = [column, column + 1].map(edge => Point { x: edge * side, y })
+  Addition { sheet: "{column}-1", drawing: Drawing { kind: "road", name, geometry: :line(ends) } }
 }
 
 fn Trial.save_map(self) {
@@ -59,22 +47,11 @@ fn Trial.save_map(self) {
   set_tolerance(supervisor, @tolerance)
   (surveyor, editor) = (hire(supervisor, "sam", "surveyor"), hire(supervisor, "ed", "editor"))
   _ = tasks.map_index(@lines / max_parts, max_tasks: 4, batch => {
-    parts = List.filled_by(max_parts, i => @part_json(batch * max_parts + i))
-    body = json.parse("\{\"parts\":[{parts.join(",")}]}").root().json()
-    sent = surveyor.post_json<Correction>("/corrections", body)
-    _ = editor.request("/corrections/{sent.id}/lock", web.Request { method: "PUT" })
-    editor.post("/corrections/{sent.id}/merge", :empty)
+    api.correct(surveyor, editor, List.filled_by(max_parts, i => @road(batch * max_parts + i)))
   })
 
-  _ = exec.stop(server, :kill, 0s)
+  kill(server)
 }
-
-fn close(supervisor: web.Client) -> Int? {
-  request = web.Request { method: "POST", body: :json(`{"title":"Large"}`) }
-  supervisor.send("/editions", request).status()
-}
-
-fn report(supervisor: web.Client) -> Report { supervisor.get_json<Report>("/mismatches?limit=1") }
 
 fn Trial.run(self) {
   @save_map()
@@ -82,8 +59,8 @@ fn Trial.run(self) {
   (supervisor, editor) = (log_in("supervisor"), log_in("ed"))
   if @is_staggered {
     set_tolerance(supervisor, 0)
-    if close(supervisor) != 409 { panic("the close wasn't refused for its mismatches") }
-    Report { total, items } = report(supervisor)
+    if api.try_closing(supervisor) != 409 { panic("the close wasn't refused for its mismatches") }
+    Report { total, items } = api.report(supervisor)
     if total != @lines / 3 * 4 or items != [Mismatch { problem: "too_far" }] {
       panic("the report is wrong")
     }
@@ -92,13 +69,13 @@ fn Trial.run(self) {
   }
 
   (closed, reports, _) = tasks.all(
-    () => close(supervisor),
-    () => tasks.map_index(@reports, max_tasks: 8, _ => report(supervisor)),
-    () => editor.request("/sheets/0-0/lock", web.Request { method: "PUT" }),
+    () => api.try_closing(supervisor),
+    () => tasks.map_index(@reports, max_tasks: 8, _ => api.report(supervisor)),
+    () => api.lock(editor, "0-0"),
   )
   if closed != 201 { panic("the edition didn't close") }
   if reports.any(it => it.total != 0) { panic("the roads don't match") }
-  _ = exec.stop(server, :kill, 0s)
+  kill(server)
 }
 
 pub fn run_all(all: [Trial]) {
