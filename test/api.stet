@@ -20,13 +20,19 @@ pub data Report is Json { total: Int, items: List<Mismatch> }
 pub data Feature { drawing: Drawing }
 data Features is Json { items: List<Feature>, next: Text? }
 
-// The sheets are square.
-pub fn set_grid(supervisor: web.Client, columns: Int, rows: Int, side: Int, tolerance: Int) {
+pub fn set_grid(
+  supervisor: web.Client,
+  columns: Int,
+  rows: Int,
+  width: Int,
+  height: Int,
+  tolerance: Int,
+) {
   layout = json.object()
     .put("columns", columns)
     .put("rows", rows)
-    .put("sheet_width", side)
-    .put("sheet_height", side)
+    .put("sheet_width", width)
+    .put("sheet_height", height)
     .put("tolerance", tolerance)
   _ = supervisor.request("/grid", web.Request { method: "PUT", body: :json(layout.finish()) })
 }

@@ -29,7 +29,7 @@ pub fn trials(scale: Int) -> List<Trial> {
 }
 
 fn set_tolerance(supervisor: web.Client, tolerance: Int) {
-  api.set_grid(supervisor, columns: 3, rows: 3, side: side, tolerance: tolerance)
+  api.set_grid(supervisor, columns: 3, rows: 3, width: side, height: side, tolerance: tolerance)
 }
 
 // The roads run from west to east, right across the grid's middle row.

@@ -14,7 +14,7 @@ pub data Office { supervisor: web.Client, surveyor: web.Client, editor: web.Clie
 // Sets the grid, and has the editor lock every sheet.
 pub fn open_office() -> Office {
   supervisor = log_in("supervisor")
-  api.set_grid(supervisor, columns, rows: 1, side: side, tolerance: 3)
+  api.set_grid(supervisor, columns, rows: 1, width: side, height: side, tolerance: 3)
   (surveyor, editor) = (hire(supervisor, "sam", "surveyor"), hire(supervisor, "ed", "editor"))
   for column in 0..columns { api.lock(editor, "{column}-0") }
   Office { supervisor, surveyor, editor }
