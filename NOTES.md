@@ -9,9 +9,10 @@
    right now, and it never overwrites newer work: its base is the version that the surveyor named,
    and never a later one. Nobody can take over a lock before it's released or has run out, which is
    30 minutes after it was taken or last renewed.
-3. The map changes only by merging a proposal, exactly as it was proposed. A proposal or a correction
-   stops being pending just once, when it's merged, rejected or withdrawn. Only its author withdraws
-   it, which changes no feature, lock or edition, and then no part of it ever reaches the map.
+3. The map changes only by merging a proposal, exactly as it was proposed. A proposal or a
+   correction stops being pending just once, when it's merged, rejected or withdrawn. Only its
+   author withdraws it, which changes no feature, lock or edition, and then no part of it ever
+   reaches the map.
 4. A correction's parts are all pending, all merged, all rejected or all withdrawn. No reply,
    edition or crash shows it half done.
 5. A cut line keeps every sent point, in order. Each piece stays within its sheet and begins exactly
@@ -19,22 +20,22 @@
 6. A closed edition has exactly the features that passed its check, and reads the same forever,
    even if it closed under an earlier rule about crossings.
 7. What the service has acknowledged survives a crash.
-8. No accepted drawing leaves its surveyor with more than 1,000,000 pending points, and no withdrawal
-   takes them past 10,000 withdrawn proposals, or 1,000,000 withdrawn points, in one UTC day.
-9. A map within README.md's memory advice can always have its mismatches listed, and closes if it has
-   none.
+8. No accepted drawing leaves its surveyor with more than 1,000,000 pending points, and no
+   withdrawal takes them past 10,000 withdrawn proposals, or 1,000,000 withdrawn points, in one UTC
+   day.
+9. A map within README.md's memory advice can always have its mismatches listed, and closes if it
+   has none.
 
 ## Other rules that a user would notice
 
 Accounts:
 
-- Roles don't overlap, so someone with two jobs needs two accounts. Supervisors are trusted, since
-  they can add an account of any role.
+- Supervisors are trusted, since they can add an account of any role.
 - A supervisor chooses a member's first password, and can sign in as them until they change it.
   Roles can't be changed, passwords can't be reset and disabling is final, so each of those takes a
   new account.
-- Disabling an editor doesn't release their locks. A disabled surveyor's proposals stay in the queue,
-  and can be merged.
+- Disabling an editor doesn't release their locks. A disabled surveyor's proposals stay in the
+  queue, and can be merged.
 - A token lasts 30 days, and a member's 21st ends the one that they used least recently.
 
 The map:
@@ -46,8 +47,7 @@ The map:
 - A name is saved without the spaces around it, and in Unicode's composed form (NFC). Names agree
   only when they're saved with the same characters, so case or a no-break space makes them differ.
 - A name or a title may have 400 bytes, and a note or a reason 2,000. A title can't be blank.
-- Two lines may share a partner, so a road may fork at an edge, and a line that's drawn twice isn't
-  reported.
+- A road may fork at an edge, and a line that's drawn twice isn't reported.
 - A line that ends where it began has one end there, which is one crossing if it's on or near an
   edge. Either word in `true_ends` marks it.
 - Marks are part of a drawing, so a change that leaves them out takes them off.
@@ -64,8 +64,8 @@ Proposals:
   points for the queue.
 - A surveyor whose saved proposals are already over the limit on points keeps them, and may still
   propose removals.
-- A withdrawal counts toward the day on which it's made, by the server's clock, whenever the proposal
-  was sent. Those from before there were daily limits don't count.
+- A withdrawal counts toward the day on which it's made, by the server's clock, whenever the
+  proposal was sent. Those from before there were daily limits don't count.
 
 Corrections:
 
