@@ -1,3 +1,4 @@
+// Compares a front with a search of every end.
 type Small = Int where 0 <= it <= 40
 
 test "a front agrees with a search of every end" (radius: Small, places: List<(Small, Small)>) {

@@ -1,4 +1,4 @@
-// The stored data. The steps that change it are in these parts, by subject.
+// The stored data. The steps of the review process are in these parts, by subject.
 part state_locks, state_proposals, state_corrections, state_limits, state_editions
 
 // These check the steps: the rules that every change has to follow, what those keep true of all the
